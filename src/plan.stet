@@ -1,0 +1,45 @@
+// What a manager supplies, in the manager's terms: names and dates. The team module checks that a
+// plan's parts agree with each other.
+import json { Json }
+import time { Date }
+import unicode
+
+pub type Name = Text where not unicode.trim(it).is_empty(), "can't be blank"
+pub type Count = Int where it >= 0, "can't be negative"
+pub type Weekday = mon | tue | wed | thu | fri | sat | sun
+
+// A run of dates that includes both of its ends.
+pub data Dates { from: Date, to: Date } where from <= to, "ends before it starts"
+
+pub data Plan {
+  period: Dates,
+  workdays: List<Weekday> = [:mon, :tue, :wed, :thu, :fri],
+  holidays: List<Date> = [],
+  cover: List<Cover> = [],
+  people: List<Person>,
+}
+
+// How many people with a skill have to be at work. It applies to every working day, unless `dates`
+// or `weekdays` narrows it.
+pub data Cover { skill: Name, minimum: Count, dates: Dates?, weekdays: List<Weekday>? }
+
+pub data Person {
+  name: Name,
+  skills: List<Name> = [],
+  balance: Count,  // in working days
+}
+
+pub Plan is Json
+
+// Rejects unknown fields, since a misspelled "cover" would otherwise leave every skill unguarded.
+pub fn Plan.parse(text: [u8]) -> Plan { json.decode_strict<Plan>(text) }
+
+pub fn Weekday.of(date: Date) -> Weekday { Weekday.all[date.weekday() - 1] }
+
+pub fn Dates.has(self, date: Date) -> Bool { @from <= date <= @to }
+
+pub fn Cover.applies_on(self, date: Date) -> Bool {
+  if @dates is some(dates) and not dates.has(date) { return false }
+  if @weekdays is some(weekdays) and not weekdays.has(Weekday.of(date)) { return false }
+  true
+}
