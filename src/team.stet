@@ -7,6 +7,12 @@ import ./plan { Count, Plan, Weekday }
 pub type Day = Size       // a position in Team.days
 pub type MemberId = Size  // a position in Team.members
 
+// The working days from `start` up to `end`, which isn't included.
+pub data Span { start: Day, end: Day } where start < end
+
+pub fn Span.length(self) -> Int { @end - @start }
+pub fn Span.has(self, day: Int) -> Bool { @start <= day < @end }
+
 pub data Member { name: Text, balance: Count }
 
 // `minimums` says how many of the holders have to be at work, for each Day.

@@ -1,0 +1,108 @@
+// Who is away when. Leave can only be added through `book`, so the rules about cover and balances
+// hold whatever order the requests are taken in.
+import ./team { Day, MemberId, Skill, Span, Team }
+
+pub type Roster {
+  pub readonly team: Team,
+  pub readonly leave: List<List<Span>>,  // for each MemberId
+}
+  claim @leave.size == @team.members.size
+
+  // Every working day has its cover for every skill.
+  claim every skill in @team.skills { is_covered(skill, @leave) }
+
+  // Nobody has more days of leave than their balance.
+  claim every member, spans in @leave {
+    spans.sum(span => span.end - span.start) <= @team.members[member].balance
+  }
+
+  // Nobody is charged for a day twice.
+  claim every spans in @leave { never_overlap(spans) }
+
+pub spec fn is_on_leave(leave: [List<Span>], member: Int, day: Int) -> Bool {
+  0 <= member < leave.size and any span in leave[member] { span.start <= day < span.end }
+}
+
+spec fn is_covered(skill: Skill, leave: [List<Span>]) -> Bool {
+  every day, minimum in skill.minimums {
+    skill.holders.count(holder => not is_on_leave(leave, holder, day)) >= minimum
+  }
+}
+
+spec fn are_apart(a: Span, b: Span) -> Bool { a.end <= b.start or b.end <= a.start }
+
+spec fn never_overlap(spans: [Span]) -> Bool {
+  every i in 0..spans.size {
+    every j in 0..i { are_apart(spans[i], spans[j]) }
+  }
+}
+
+pub fn Roster.new(take team: Team) -> Roster {
+  claim result.team == old team
+  claim every spans in result.leave { spans.is_empty() }
+
+  leave = List.filled(team.members.size, List<Span>())
+  Roster { team, leave }
+}
+
+pub fn Roster.is_away(self, member: MemberId, day: Day) -> Bool {
+  claim result == is_on_leave(@leave, member, day)
+
+  @leave[member].any(span => span.has(day))
+}
+
+pub fn Roster.days_left(self, member: MemberId) -> Int {
+  @team.members[member].balance - @leave[member].sum(span => span.end - span.start)
+}
+
+// Counts the people with this skill who'd be at work on `day`, if `party` were away too.
+pub fn Roster.at_work(self, skill: Skill, day: Day, party: [MemberId] = []) -> Size {
+  skill.holders.count(holder => not @is_away(holder, day) and not party.has(holder))
+}
+
+// The party is counted as a whole, since a day may be able to spare either of them but not both.
+pub fn Roster.would_be_short(self, skill: Skill, day: Day, party: [MemberId]) -> Bool {
+  @at_work(skill, day, party) < skill.minimums[day]
+}
+
+// Says whether all of `party` could have this day off, if their balances allowed it.
+pub fn Roster.is_open(self, party: [MemberId], day: Day) -> Bool {
+  party.all(member => not @is_away(member, day))
+    and @team.skills.all(skill => not @would_be_short(skill, day, party))
+}
+
+pub fn Roster.fits(self, party: [MemberId], span: Span) -> Bool {
+  party.all(member => span.length() <= @days_left(member))
+    and every day in span.start..span.end { @is_open(party, day) }
+}
+
+pub fn Roster.book(edit self, party: [MemberId], span: Span) {
+  proved require @fits(party, span)
+  claim @team == old @team
+
+  // All of the party get these days, and nobody else's leave changes.
+  claim every member, before in old @leave {
+    @leave[member] == if party.has(member) { before + [span] } else { before }
+  }
+
+  spec before = self
+  for member, edit spans in @leave {
+    if party.has(member) { spans.push(span) }
+  }
+
+  prove every member, spans in @leave { never_overlap(spans) } by {
+    if party.has(member) { stays_apart(before, party, span, member) }
+  }
+}
+
+proof fn stays_apart(roster: Roster, party: [MemberId], span: Span, member: MemberId) {
+  require roster.fits(party, span), party.has(member), member < roster.leave.size
+  claim never_overlap(roster.leave[member] + [span])
+
+  // Two spans that overlap both have the later of their first days.
+  prove every booked in roster.leave[member] { are_apart(span, booked) } by {
+    spec day = max(span.start, booked.start)
+    prove if day < span.end { roster.is_open(party, day) }
+    prove if day < span.end { not is_on_leave(roster.leave, member, day) }
+  }
+}
