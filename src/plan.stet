@@ -6,6 +6,7 @@ import unicode
 
 pub type Name = Text where not unicode.trim(it).is_empty(), "can't be blank"
 pub type Count = Int where it >= 0, "can't be negative"
+pub type Positive = Int where it >= 1, "must be at least 1"
 pub type Weekday = mon | tue | wed | thu | fri | sat | sun
 
 // A run of dates that includes both of its ends.
@@ -17,6 +18,7 @@ pub data Plan {
   holidays: List<Date> = [],
   cover: List<Cover> = [],
   people: List<Person>,
+  requests: List<Request> = [],
 }
 
 // How many people with a skill have to be at work. It applies to every working day, unless `dates`
@@ -28,6 +30,16 @@ pub data Person {
   skills: List<Name> = [],
   balance: Count,  // in working days
 }
+
+// A request that names several people is linked: they get the same days, or none of them does.
+pub data Request {
+  who: Names,
+  rank: Positive = 1,  // each person's lowest number is decided first
+  dates: Dates,
+  fallbacks: List<Dates> = [],  // best first
+}
+
+pub type Names = List<Name> where it.size > 0, "needs at least one name"
 
 pub Plan is Json
 

@@ -2,7 +2,7 @@
 // working days are numbered, so the rules never have to think about weekends or holidays.
 import time { Date }
 import unicode
-import ./plan { Count, Plan, Weekday }
+import ./plan { Count, Dates, Plan, Weekday }
 
 pub type Day = Size       // a position in Team.days
 pub type MemberId = Size  // a position in Team.members
@@ -18,10 +18,14 @@ pub data Member { name: Text, balance: Count }
 // `minimums` says how many of the holders have to be at work, for each Day.
 pub data Skill { name: Text, holders: List<MemberId>, minimums: List<Count> }
 
+// `choices` has the dates that were asked for, and then the fallbacks.
+pub data Request { party: List<MemberId>, rank: Int, choices: List<Span> }
+
 pub type Team {
   pub readonly days: List<Date>,
   pub readonly members: List<Member>,
-  pub readonly skills: List<Skill>,  // only those that have a minimum
+  pub readonly skills: List<Skill>,      // only those that have a minimum
+  pub readonly requests: List<Request>,  // by rank, and then as the plan lists them
 }
   claim every skill in @skills { skill.can_be_covered(@days.size) }
 
@@ -34,6 +38,10 @@ pub type PlanError =
   | repeated_name(name: Text)
   | too_few_holders(skill: Text, minimum: Int, holders: Int)
   | cover_never_applies(skill: Text)
+  | unknown_person(name: Text)
+  | linked_to_self(name: Text)
+  | outside_period(Dates)
+  | no_working_day(Dates)
 
 pub fn PlanError.message(self) -> Text {
   match self {
@@ -41,14 +49,27 @@ pub fn PlanError.message(self) -> Text {
     :too_few_holders(skill, minimum, holders) =>
       "{skill} has a minimum of {minimum}, but the team has {holders} with that skill"
     :cover_never_applies(skill) => "a minimum for {skill} applies to no working day of the period"
+    :unknown_person(name) => "a request names {name}, who isn't on the team"
+    :linked_to_self(name) => "a request names {name} twice"
+    :outside_period(dates) => "{dates.from} to {dates.to} isn't within the period"
+    :no_working_day(dates) => "{dates.from} to {dates.to} has no working day"
   }
 }
 
 pub fn Team.new(plan: Plan) -> Team {
-  _ = member_ids(plan)
+  ids = member_ids(plan)
   days = working_days(plan)
   members = plan.people.map(person => Member { name: person.name, balance: person.balance })
-  Team { days, members, skills: covered_skills(plan, days) }
+  skills = covered_skills(plan, days)
+  var requests = plan.requests.map(request => Request {
+    party: party_of(request.who, ids),
+    rank: request.rank,
+    choices: ([request.dates] + request.fallbacks).map(dates => span_of(dates, plan.period, days)),
+  })
+
+  requests.sort_by(request => request.rank)
+
+  Team { days, members, skills, requests }
 }
 
 fn working_days(plan: Plan) -> List<Date> {
@@ -108,4 +129,25 @@ fn holders_of(plan: Plan, skill: Str) -> List<MemberId> {
   }
 
   holders
+}
+
+fn party_of(names: [Text], ids: Map<Text, MemberId>) -> List<MemberId> {
+  var party = List<MemberId>()
+  for name in names {
+    id = ids.get(unicode.name_key(name)) else fail PlanError.unknown_person(name)
+    if party.has(id) { fail PlanError.linked_to_self(name) }
+    party.push(id)
+  }
+
+  party
+}
+
+fn span_of(dates: Dates, period: Dates, days: [Date]) -> Span {
+  // The plan says nothing about the cover that's needed outside its period.
+  if not (period.has(dates.from) and period.has(dates.to)) { fail PlanError.outside_period(dates) }
+
+  start = days.partition_point(date => date < dates.from)
+  end = days.partition_point(date => date <= dates.to)
+  if start >= end { fail PlanError.no_working_day(dates) }
+  Span { start, end }
 }

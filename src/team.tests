@@ -1,5 +1,5 @@
 import ./plan { Cover, Person }
-import ./samples { august, cover, dates, nurse, ward }
+import ./samples { ask, august, cover, dates, nurse, ward }
 
 test "weekends and holidays aren't working days" {
   plan = Plan { ..ward([nurse("Ann")], 0), period: dates(5, 10), holidays: [august(9)] }
@@ -35,4 +35,28 @@ test "a minimum that can't be met, or that guards nothing, is rejected" {
     ..plan,
     cover: [Cover { ..cover("nurse", 1), dates: dates(7, 8) }],
   }) fails :cover_never_applies("nurse")
+}
+
+fn requests_of(requests: List<plan.Request>) -> List<Request> {
+  Team(ward([nurse("Ann"), nurse("Bo")], 1, requests)).requests
+}
+
+test "a request covers the working days between its dates" {
+  request = plan.Request { ..ask(["bo", "Ann"], 7, 15), fallbacks: [dates(6, 9)] }
+  choices: List<Span> = [Span { start: 5, end: 10 }, Span { start: 4, end: 6 }]
+  expect requests_of([request]) == [Request { party: [1, 0], rank: 1, choices }]
+}
+
+test "requests are put in order of rank, and equal ranks stay as they were listed" {
+  requests = requests_of([ask(["Ann"], 2, 2, rank: 7), ask(["Ann"], 4, 4), ask(["Ann"], 3, 3)])
+  expect requests.map(request => request.choices[0].start) == [2, 1, 0]
+}
+
+test "a request has to name real people and working days of the period" {
+  expect requests_of([ask(["Di"], 2, 6)]) fails :unknown_person("Di")
+  expect requests_of([ask(["Ann", "ann"], 2, 6)]) fails :linked_to_self("ann")
+  expect requests_of([ask(["Ann"], 7, 8)]) fails :no_working_day(_)
+  short = Plan { ..ward([nurse("Ann")], 0), period: dates(9, 13) }
+  expect Team(Plan { ..short, requests: [ask(["Ann"], 6, 13)] }) fails :outside_period(_)
+  expect Team(Plan { ..short, requests: [ask(["Ann"], 9, 16)] }) fails :outside_period(_)
 }
