@@ -37,6 +37,29 @@ spec fn never_overlap(spans: [Span]) -> Bool {
   }
 }
 
+// These say when leave has to be allowed. The code's own tests are proved to agree with them.
+pub spec fn Roster.allows(self, party: [MemberId], start: Int, end: Int) -> Bool {
+  every member in party { @can_pay(member, end - start) }
+    and every day in start..end { @can_spare(party, day) }
+}
+
+pub spec fn Roster.can_pay(self, member: Int, length: Int) -> Bool {
+  0 <= member < @leave.size
+    and @leave[member].sum(span => span.end - span.start) + length <= @team.members[member].balance
+}
+
+pub spec fn Roster.can_spare(self, party: [MemberId], day: Int) -> Bool {
+  every member in party { not is_on_leave(@leave, member, day) }
+    and every skill in @team.skills { @keeps_cover(skill, party, day) }
+}
+
+pub spec fn Roster.keeps_cover(self, skill: Skill, party: [MemberId], day: Int) -> Bool {
+  0 <= day < skill.minimums.size
+    and skill.holders.count(
+      holder => not is_on_leave(@leave, holder, day) and not party.has(holder)
+    ) >= skill.minimums[day]
+}
+
 pub fn Roster.new(take team: Team) -> Roster {
   claim result.team == old team
   claim every spans in result.leave { spans.is_empty() }
@@ -52,6 +75,8 @@ pub fn Roster.is_away(self, member: MemberId, day: Day) -> Bool {
 }
 
 pub fn Roster.days_left(self, member: MemberId) -> Int {
+  claim every length: Int { @can_pay(member, length) == (length <= result) }
+
   @team.members[member].balance - @leave[member].sum(span => span.end - span.start)
 }
 
@@ -62,22 +87,28 @@ pub fn Roster.at_work(self, skill: Skill, day: Day, party: [MemberId] = []) -> S
 
 // The party is counted as a whole, since a day may be able to spare either of them but not both.
 pub fn Roster.would_be_short(self, skill: Skill, day: Day, party: [MemberId]) -> Bool {
+  claim result == not @keeps_cover(skill, party, day)
+
   @at_work(skill, day, party) < skill.minimums[day]
 }
 
 // Says whether all of `party` could have this day off, if their balances allowed it.
 pub fn Roster.is_open(self, party: [MemberId], day: Day) -> Bool {
+  claim result == @can_spare(party, day)
+
   party.all(member => not @is_away(member, day))
     and @team.skills.all(skill => not @would_be_short(skill, day, party))
 }
 
 pub fn Roster.fits(self, party: [MemberId], span: Span) -> Bool {
+  claim result == @allows(party, span.start, span.end)
+
   party.all(member => span.length() <= @days_left(member))
     and every day in span.start..span.end { @is_open(party, day) }
 }
 
 pub fn Roster.book(edit self, party: [MemberId], span: Span) {
-  proved require @fits(party, span)
+  proved require @allows(party, span.start, span.end)
   claim @team == old @team
 
   // All of the party get these days, and nobody else's leave changes.
@@ -96,13 +127,13 @@ pub fn Roster.book(edit self, party: [MemberId], span: Span) {
 }
 
 proof fn stays_apart(roster: Roster, party: [MemberId], span: Span, member: MemberId) {
-  require roster.fits(party, span), party.has(member), member < roster.leave.size
+  require roster.allows(party, span.start, span.end), party.has(member), member < roster.leave.size
   claim never_overlap(roster.leave[member] + [span])
 
   // Two spans that overlap both have the later of their first days.
   prove every booked in roster.leave[member] { are_apart(span, booked) } by {
     spec day = max(span.start, booked.start)
-    prove if day < span.end { roster.is_open(party, day) }
+    prove if day < span.end { roster.can_spare(party, day) }
     prove if day < span.end { not is_on_leave(roster.leave, member, day) }
   }
 }

@@ -1,0 +1,24 @@
+import ./samples { nurse, ward }
+import ./team { Team }
+
+const ann = 0
+const bo = 1
+
+test "each cause is listed with just the days that it blocks" {
+  var roster = Roster(Team(ward([nurse("Ann", balance: 5), nurse("Bo")], 1)))
+  roster.book([ann], Span { start: 0, end: 1 })
+  roster.book([bo], Span { start: 2, end: 4 })
+
+  expect find(roster, [ann], Span { start: 0, end: 6 }) == [
+    Blocker { cause: :short_of(0), days: [2, 3] },
+    Blocker { cause: :already_away(ann), days: [0] },
+    Blocker { cause: :over_balance(ann), days: [4, 5] },
+  ]
+  expect find(roster, [ann], Span { start: 4, end: 8 }).is_empty()
+}
+
+test "a couple is blocked by either partner's balance" {
+  roster = Roster(Team(ward([nurse("Ann"), nurse("Bo", balance: 0)], 0)))
+  expect find(roster, [ann, bo], Span { start: 3, end: 5 })
+    == [Blocker { cause: :over_balance(bo), days: [3, 4] }]
+}
