@@ -1,0 +1,106 @@
+// The library's entry point, which settles all of a team's requests.
+import ./answers { Answer }
+import ./roster { Roster }
+import ./team { MemberId, Request, Span, Team }
+import ./turns
+
+pub data Decision { round: Int, request: Request, answer: Answer }
+
+pub type Settlement {
+  pub readonly roster: Roster,
+  pub readonly decisions: List<Decision>,  // in the order that they were made
+}
+  // Each person's leave is just what their requests were granted, so linked people have the same
+  // days, and a refusal gives nothing to any of them.
+  claim every member, spans in @roster.leave {
+    spans == @decisions.flat_map(decision => decision.leave_for(member))
+  }
+
+  // Nobody is granted two requests in one round.
+  claim every i in 0..@decisions.size {
+    every j in 0..i { not serve_someone_twice(@decisions[i], @decisions[j]) }
+  }
+
+spec fn Decision.leave_for(self, member: Int) -> [Span] {
+  if @answer.leave is some(span) and @serves(member) { [span] } else { [] }
+}
+
+spec fn Decision.serves(self, member: Int) -> Bool {
+  @answer.leave is not none and any named in @request.party { named == member }
+}
+
+spec fn serve_someone_twice(a: Decision, b: Decision) -> Bool {
+  a.round == b.round and any member in a.request.party { a.serves(member) and b.serves(member) }
+}
+
+spec fn times_decided(decisions: [Decision], request: Request) -> Int {
+  decisions.count(decision => decision.request == request)
+}
+
+pub fn settle(team: Team) -> Settlement {
+  claim result.roster.team == team
+
+  // Every request is decided, just once.
+  claim every request: Request {
+    times_decided(result.decisions, request) == team.requests.count_of(request)
+  }
+
+  var settlement = Settlement { roster: Roster(team), decisions: [] }
+  var open = copy team.requests, round = 0
+
+  // This ends, because the first open request is always ready when a round begins.
+  while not open.is_empty() {
+    round += 1
+    settlement.play_round(round, edit open)
+  }
+
+  settlement
+}
+
+// A refusal doesn't use up a turn, so its people go on to their next requests in the same round.
+fn Settlement.play_round(edit self, round: Int, edit open: List<Request>) {
+  proved require every decision in @decisions { decision.round < round }
+  claim every decision in @decisions { decision.round <= round }
+  claim @roster.team == old @roster.team
+  claim every request: Request {
+    times_decided(@decisions, request) + open.count_of(request)
+      == times_decided(old @decisions, request) + (old open).count_of(request)
+  }
+
+  var served = List.filled(@roster.team.members.size, false)
+  while turns.next(open, served) is some(at) {
+    invariant every request: Request {
+      times_decided(@decisions, request) + open.count_of(request)
+        == times_decided(old @decisions, request) + (old open).count_of(request)
+    }
+
+    invariant every member, is_served in served {
+      is_served or not was_served(@decisions, round, member)
+    }
+
+    request = open.remove(at)
+    if @decide(round, request) {
+      for member in request.party { served[member] = true }
+    }
+  }
+}
+
+spec fn was_served(decisions: [Decision], round: Int, member: Int) -> Bool {
+  any decision in decisions { decision.round == round and decision.serves(member) }
+}
+
+// Returns true if the request was granted.
+fn Settlement.decide(edit self, round: Int, request: Request) -> Bool {
+  proved require every member in request.party { not was_served(@decisions, round, member) }
+  claim @roster.team == old @roster.team
+  claim @decisions.last() is some(last)
+    and @decisions == old @decisions + [last]
+    and last.round == round
+    and last.request == request
+    and result == (last.answer.leave is not none)
+
+  answer = answers.answer(@roster, request)
+  if answer.leave is some(span) { @roster.book(request.party, span) }
+  @decisions.push(Decision { round, request, answer })
+  answer.leave is not none
+}

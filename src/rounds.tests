@@ -1,0 +1,58 @@
+import ./plan { Person, Plan }
+import ./samples { ask, nurse, ward }
+
+// Describes each decision by its round, its people, and its first and last days in August.
+fn outline(plan: Plan) -> List<Text> {
+  team = Team(plan)
+  settle(team).decisions.map(decision => {
+    who = decision.request.party.map(member => team.members[member].name).join("+")
+    span = decision.answer.leave else return "{decision.round} {who} refused"
+    "{decision.round} {who} {team.days[span.start].day}-{team.days[span.end - 1].day}"
+  })
+}
+
+fn three_nurses() -> List<Person> { [nurse("Ann"), nurse("Bo"), nurse("Cy")] }
+
+test "with no people or no requests, nothing is decided" {
+  expect outline(ward([], 0)).is_empty()
+  expect outline(ward(three_nurses(), 3)).is_empty()
+}
+
+test "everyone has a first grant before anyone has a second" {
+  requests = [ask(["Ann"], 9, 13, rank: 2), ask(["Ann"], 2, 6), ask(["Cy"], 9, 13)]
+  expect outline(ward(three_nurses(), 2, requests)) == ["1 Ann 2-6", "1 Cy 9-13", "2 Ann refused"]
+}
+
+test "a refusal doesn't use up a turn" {
+  requests = [
+    ask(["Ann"], 2, 6),
+    ask(["Bo"], 2, 6),
+    ask(["Bo"], 9, 13, rank: 2),
+    ask(["Cy"], 9, 13),
+  ]
+  expect outline(ward(three_nurses(), 2, requests))
+    == ["1 Ann 2-6", "1 Bo refused", "1 Bo 9-13", "1 Cy refused"]
+}
+
+test "a couple succeeds or fails together, at the later partner's turn" {
+  requests = [ask(["Ann", "Cy"], 2, 6), ask(["Bo"], 2, 6)]
+  expect outline(ward(three_nurses(), 0, requests)) == ["1 Bo 2-6", "1 Ann+Cy 2-6"]
+  expect outline(ward(three_nurses(), 1, requests)) == ["1 Bo 2-6", "1 Ann+Cy refused"]
+}
+
+test "a linked request waits for each partner's better ones, and is a grant for both" {
+  requests = [ask(["Bo"], 2, 6), ask(["Ann", "Bo"], 9, 13, rank: 2), ask(["Ann"], 16, 20, rank: 3)]
+  expect outline(ward(three_nurses(), 1, requests)) == ["1 Bo 2-6", "2 Ann+Bo 9-13", "3 Ann 16-20"]
+}
+
+test "when a couple is refused, the partner who waited goes next" {
+  requests = [ask(["Ann", "Bo"], 2, 6), ask(["Ann"], 2, 6, rank: 2), ask(["Cy"], 2, 6)]
+  expect outline(ward(three_nurses(), 2, requests))
+    == ["1 Ann+Bo refused", "1 Ann 2-6", "1 Cy refused"]
+}
+
+test "links that form a ring are all decided" {
+  requests = [ask(["Ann", "Bo"], 2, 2), ask(["Bo", "Cy"], 3, 3), ask(["Cy", "Ann"], 4, 4)]
+  expect outline(ward(three_nurses(), 1, requests))
+    == ["1 Ann+Bo 2-2", "2 Bo+Cy 3-3", "3 Cy+Ann 4-4"]
+}
