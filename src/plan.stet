@@ -1,7 +1,7 @@
 // What a manager supplies, in the manager's terms: names and dates. The team module checks that a
 // plan's parts agree with each other.
 import json { Json }
-import time { Date }
+import time { Date, Year }
 import unicode
 
 pub type Name = Text where not unicode.trim(it).is_empty(), "can't be blank"
@@ -16,6 +16,7 @@ pub data Plan {
   period: Dates,
   workdays: List<Weekday> = [:mon, :tue, :wed, :thu, :fri],
   holidays: List<Date> = [],
+  peak_weeks: List<Dates> = [],
   cover: List<Cover> = [],
   people: List<Person>,
   requests: List<Request> = [],
@@ -28,7 +29,9 @@ pub data Cover { skill: Name, minimum: Count, dates: Dates?, weekdays: List<Week
 pub data Person {
   name: Name,
   skills: List<Name> = [],
-  balance: Count,  // in working days
+  balance: Count,               // in working days
+  peak_years: List<Year> = [],  // the earlier years in which they got a peak week
+  joined: Year? = none,
 }
 
 // A request that names several people is linked: they get the same days, or none of them does.

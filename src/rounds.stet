@@ -1,6 +1,7 @@
 // The library's entry point, which settles all of a team's requests.
 import ./answers { Answer }
 import ./roster { Roster }
+import ./rotation
 import ./team { MemberId, Request, Span, Team }
 import ./turns
 
@@ -67,8 +68,9 @@ fn Settlement.play_round(edit self, round: Int, edit open: List<Request>) {
       == times_decided(old @decisions, request) + (old open).count_of(request)
   }
 
+  waits = rotation.waits(@roster)
   var served = List.filled(@roster.team.members.size, false)
-  while turns.next(open, served) is some(at) {
+  while turns.next(open, served, waits) is some(at) {
     invariant every request: Request {
       times_decided(@decisions, request) + open.count_of(request)
         == times_decided(old @decisions, request) + (old open).count_of(request)

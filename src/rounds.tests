@@ -1,5 +1,6 @@
-import ./plan { Person, Plan }
-import ./samples { ask, nurse, ward }
+import time { Year }
+import ./plan { Name, Person, Plan }
+import ./samples { ask, dates, nurse, ward }
 
 // Describes each decision by its round, its people, and its first and last days in August.
 fn outline(plan: Plan) -> List<Text> {
@@ -55,4 +56,60 @@ test "links that form a ring are all decided" {
   requests = [ask(["Ann", "Bo"], 2, 2), ask(["Bo", "Cy"], 3, 3), ask(["Cy", "Ann"], 4, 4)]
   expect outline(ward(three_nurses(), 1, requests))
     == ["1 Ann+Bo 2-2", "2 Bo+Cy 3-3", "3 Cy+Ann 4-4"]
+}
+
+fn had_peak(name: Name, peak_years: List<Year>) -> Person { Person { ..nurse(name), peak_years } }
+
+fn all_ask_for_one_week(people: List<Person>, minimum: Size) -> Plan {
+  requests = people.map(person => ask([person.name], 2, 6))
+  Plan { ..ward(people, minimum, requests), peak_weeks: [dates(2, 6)] }
+}
+
+test "whoever has waited longest chooses first" {
+  people: List<Person> = [
+    had_peak("Ann", [2026]),
+    Person { ..nurse("Bo"), joined: 2026 },
+    had_peak("Cy", [2024, 2023]),
+    nurse("Di"),
+  ]
+  expect outline(all_ask_for_one_week(people, 2))
+    == ["1 Di 2-6", "1 Cy 2-6", "1 Bo refused", "1 Ann refused"]
+}
+
+test "a link to someone who has waited longer is no way to jump the queue" {
+  people: List<Person> = [nurse("Ann"), had_peak("Bo", [2026]), had_peak("Cy", [2025])]
+  expect outline(ward(people, 1, [ask(["Ann", "Bo"], 2, 6), ask(["Cy"], 2, 6)]))
+    == ["1 Cy 2-6", "1 Ann+Bo refused"]
+}
+
+test "one day of a peak week sends someone to the back of the next round" {
+  people: List<Person> = [nurse("Ann"), had_peak("Bo", [2026])]
+  requests = [
+    ask(["Ann"], 2, 6),
+    ask(["Bo"], 23, 27),
+    ask(["Ann"], 9, 13, rank: 2),
+    ask(["Bo"], 9, 13, rank: 2),
+  ]
+  plan = ward(people, 1, requests)
+  expect outline(Plan { ..plan, peak_weeks: [dates(6, 13)] })
+    == ["1 Ann 2-6", "1 Bo 23-27", "2 Bo 9-13", "2 Ann refused"]
+  expect outline(Plan { ..plan, peak_weeks: [dates(7, 13)] })
+    == ["1 Ann 2-6", "1 Bo 23-27", "2 Ann 9-13", "2 Bo refused"]
+}
+
+test "over the years, nobody gets the peak week twice more than a colleague" {
+  size = each(2..=7)
+  room = each(1..size)
+  var people = List.filled_by(size, at => nurse("Nurse {at}"))
+
+  // Each pass stands for a year, and its winners go into the history of the next.
+  for year in 2010..2027 {
+    settlement = settle(Team(all_ask_for_one_week(people, size - room)))
+    winners = rotation.peak_winners(settlement.roster)
+    expect winners.size == room
+    for member in winners { people[member].peak_years.push(year) }
+
+    wins = people.map(person => person.peak_years.size)
+    expect wins.all(a => wins.all(b => a - b <= 1))
+  }
 }

@@ -2,7 +2,7 @@
 // working days are numbered, so the rules never have to think about weekends or holidays.
 import time { Date }
 import unicode
-import ./plan { Count, Dates, Plan, Weekday }
+import ./plan { Count, Dates, Person, Plan, Weekday }
 
 pub type Day = Size       // a position in Team.days
 pub type MemberId = Size  // a position in Team.members
@@ -12,8 +12,10 @@ pub data Span { start: Day, end: Day } where start < end
 
 pub fn Span.length(self) -> Int { @end - @start }
 pub fn Span.has(self, day: Int) -> Bool { @start <= day < @end }
+pub fn Span.overlaps(self, other: Span) -> Bool { @start < other.end and other.start < @end }
 
-pub data Member { name: Text, balance: Count }
+// `wait_starts` has each earlier year after which they began to wait for a peak week, latest first.
+pub data Member { name: Text, balance: Count, wait_starts: List<Int> }
 
 // `minimums` says how many of the holders have to be at work, for each Day.
 pub data Skill { name: Text, holders: List<MemberId>, minimums: List<Count> }
@@ -22,7 +24,9 @@ pub data Skill { name: Text, holders: List<MemberId>, minimums: List<Count> }
 pub data Request { party: List<MemberId>, rank: Int, choices: List<Span> }
 
 pub type Team {
+  pub readonly year: Int,  // the year in which the period starts
   pub readonly days: List<Date>,
+  pub readonly peak_weeks: List<Span>,
   pub readonly members: List<Member>,
   pub readonly skills: List<Skill>,      // only those that have a minimum
   pub readonly requests: List<Request>,  // by rank, and then as the plan lists them
@@ -36,6 +40,8 @@ spec fn Skill.can_be_covered(self, day_count: Int) -> Bool {
 
 pub type PlanError =
   | repeated_name(name: Text)
+  | peak_year_not_past(name: Text, year: Int)
+  | joins_after_period(name: Text)
   | too_few_holders(skill: Text, minimum: Int, holders: Int)
   | cover_never_applies(skill: Text)
   | unknown_person(name: Text)
@@ -46,6 +52,8 @@ pub type PlanError =
 pub fn PlanError.message(self) -> Text {
   match self {
     :repeated_name(name) => "two people are named {name}"
+    :peak_year_not_past(name, year) => "{name}'s peak_years has {year}, which isn't an earlier year"
+    :joins_after_period(name) => "{name} joins after the period has ended"
     :too_few_holders(skill, minimum, holders) =>
       "{skill} has a minimum of {minimum}, but the team has {holders} with that skill"
     :cover_never_applies(skill) => "a minimum for {skill} applies to no working day of the period"
@@ -59,7 +67,8 @@ pub fn PlanError.message(self) -> Text {
 pub fn Team.new(plan: Plan) -> Team {
   ids = member_ids(plan)
   days = working_days(plan)
-  members = plan.people.map(person => Member { name: person.name, balance: person.balance })
+  peak_weeks = plan.peak_weeks.map(dates => span_of(dates, plan.period, days))
+  members = plan.people.map(person => member_of(person, plan.period))
   skills = covered_skills(plan, days)
   var requests = plan.requests.map(request => Request {
     party: party_of(request.who, ids),
@@ -69,7 +78,7 @@ pub fn Team.new(plan: Plan) -> Team {
 
   requests.sort_by(request => request.rank)
 
-  Team { days, members, skills, requests }
+  Team { year: plan.period.from.year, days, peak_weeks, members, skills, requests }
 }
 
 fn working_days(plan: Plan) -> List<Date> {
@@ -88,6 +97,24 @@ fn member_ids(plan: Plan) -> Map<Text, MemberId> {
   }
 
   ids
+}
+
+fn member_of(person: Person, period: Dates) -> Member {
+  var years = List<Int>()
+  for year in person.peak_years {
+    if year >= period.from.year { fail PlanError.peak_year_not_past(person.name, year) }
+    years.push(year)
+  }
+
+  // A newcomer has missed as many years as someone who had a peak week in the year before.
+  if person.joined is some(joined) {
+    if joined > period.to.year { fail PlanError.joins_after_period(person.name) }
+    years.push(min(joined, period.from.year) - 1)
+  }
+
+  years.sort_by(year => -year)
+  years.dedup()
+  Member { name: person.name, balance: person.balance, wait_starts: years }
 }
 
 fn covered_skills(plan: Plan, days: [Date]) -> List<Skill> {

@@ -60,3 +60,13 @@ test "a request has to name real people and working days of the period" {
   expect Team(Plan { ..short, requests: [ask(["Ann"], 6, 13)] }) fails :outside_period(_)
   expect Team(Plan { ..short, requests: [ask(["Ann"], 9, 16)] }) fails :outside_period(_)
 }
+
+test "a history is put latest first, and has to be in the past" {
+  ann = Person { ..nurse("Ann"), peak_years: [2022, 2025, 2022], joined: 2020 }
+  expect Team(ward([ann], 0)).members[0].wait_starts == [2025, 2022, 2019]
+  expect Team(ward([Person { ..ann, peak_years: [2027] }], 0)) fails :peak_year_not_past(
+    "Ann",
+    2027,
+  )
+  expect Team(ward([Person { ..ann, joined: 2028 }], 0)) fails :joins_after_period("Ann")
+}

@@ -1,15 +1,23 @@
 // Decides whose request comes next within a round.
+import ./rotation { Wait }
 import ./team { MemberId, Request }
 
 // Returns the position in `open` of the next request to decide, or none if the round is over.
 // `open` is in order of rank, and `served` says who has been granted something in this round.
-pub fn next(open: [Request], served: [Bool]) -> Size? {
+pub fn next(open: [Request], served: [Bool], waits: [Wait]) -> Size? {
   claim if result is some(at) { is_ready(open, served, at) }
   claim if result is none {
     every at in 0..open.size { not is_ready(open, served, at) }
   }
 
-  ready_requests(open, served).min_by(at => turn_of(open[at].party))
+  // It never passes over a ready request whose people have all waited longer than one of its own.
+  claim if result is some(chosen) {
+    every at in 0..open.size {
+      not (is_ready(open, served, at) and jumps_ahead(open[chosen].party, open[at].party, waits))
+    }
+  }
+
+  ready_requests(open, served).min_by(at => turn_of(open[at].party, waits))
 }
 
 // A request is ready once it's the best one left for all of its people, unless one of them has
@@ -20,6 +28,16 @@ pub spec fn is_ready(open: [Request], served: [Bool], at: Int) -> Bool {
 
 spec fn is_free(open: [Request], served: [Bool], at: Int, member: MemberId) -> Bool {
   served.get(member) == false and every earlier in open[..at] { not earlier.party.has(member) }
+}
+
+spec fn jumps_ahead(party: [MemberId], others: [MemberId], waits: [Wait]) -> Bool {
+  any member in party {
+    every other in others { has_waited_longer(waits, other, member) }
+  }
+}
+
+spec fn has_waited_longer(waits: [Wait], a: MemberId, b: MemberId) -> Bool {
+  a < waits.size and b < waits.size and waits[a].since < waits[b].since
 }
 
 fn ready_requests(open: [Request], served: [Bool]) -> List<Size> {
@@ -42,5 +60,7 @@ fn ready_requests(open: [Request], served: [Bool]) -> List<Size> {
   ready
 }
 
-// Linked people go at the turn of the last of them.
-fn turn_of(party: [MemberId]) -> MemberId { party.max() else panic("a request names someone") }
+// Linked people go at the turn of the last of them, so that a link is no way to jump the queue.
+fn turn_of(party: [MemberId], waits: [Wait]) -> read Wait {
+  waits[party.max_by(member => waits[member]) else panic("a request names someone")]
+}

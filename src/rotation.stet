@@ -1,0 +1,36 @@
+// Works out how long each person has waited for a peak week.
+import ./roster { Roster }
+import ./team { MemberId }
+
+// The lesser of two Waits chooses first. Without `earlier`, whoever is listed first would win every
+// tie, and could have the peak weeks year after year.
+pub data Wait {
+  since: Int,          // the year of their last peak week
+  earlier: List<Int>,  // the years of those before it, latest first
+  member: MemberId,
+}
+
+pub Wait is Ordered
+
+const before_any_year = Int.min_value()
+
+// Returns a Wait for each MemberId. A peak week that's in the roster counts as this year's.
+pub fn waits(roster: Roster) -> List<Wait> {
+  List.filled_by(roster.team.members.size, member => {
+    var earlier = copy roster.team.members[member].wait_starts
+    if has_peak_leave(roster, member) { earlier.insert(0, roster.team.year) }
+    since = if earlier.is_empty() { before_any_year } else { earlier.remove(0) }
+    Wait { since, earlier, member }
+  })
+}
+
+// Lists the people whose `peak_years` should have this year in next year's plan.
+pub fn peak_winners(roster: Roster) -> List<MemberId> {
+  List<MemberId>
+    .filled_by(roster.team.members.size, member => member)
+    .filter(member => has_peak_leave(roster, member))
+}
+
+fn has_peak_leave(roster: Roster, member: MemberId) -> Bool {
+  roster.leave[member].any(span => roster.team.peak_weeks.any(week => span.overlaps(week)))
+}
