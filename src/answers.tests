@@ -1,3 +1,4 @@
+import ./plan { Positive }
 import ./samples { nurse, ward }
 import ./team { Day, Team }
 
@@ -34,4 +35,32 @@ test "a refusal says what blocked each choice" {
       blockers: [Blocker { cause: :over_balance(ann), days: [13, 14] }],
     },
   ]
+}
+
+fn ann_gets(bo_away: List<Span>, choices: List<Span>, shortest: Positive) -> Span? {
+  answer(with_bo_away(bo_away), Request { ..ann_asks(choices), shortest }).leave
+}
+
+test "a fallback in full is better than a shorter break" {
+  expect ann_gets([days(4, 5)], [days(0, 5), days(5, 8)], 2) == days(5, 8)
+}
+
+test "a shorter break is the longest that fits in any choice" {
+  expect ann_gets([days(1, 2)], [days(0, 5)], 1) == days(2, 5)
+  expect ann_gets([days(3, 6)], [days(0, 5), days(5, 10)], 1) == days(6, 10)
+}
+
+test "among equal breaks, the better choice wins, and then the earlier days" {
+  expect ann_gets([days(4, 6)], [days(5, 10), days(0, 5)], 1) == days(6, 10)
+  expect ann_gets([days(2, 3)], [days(0, 5)], 1) == days(0, 2)
+}
+
+test "a break is never shorter than was accepted" {
+  expect ann_gets([days(3, 5)], [days(0, 5)], 3) == days(0, 3)
+  expect ann_gets([days(3, 5)], [days(0, 5)], 4) is none
+}
+
+test "a break is cut to fit the balance" {
+  expect ann_gets([], [days(0, 15)], 5) == days(0, 8)
+  expect ann_gets([], [days(0, 15)], 9) is none
 }

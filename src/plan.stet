@@ -40,6 +40,7 @@ pub data Request {
   rank: Positive = 1,  // each person's lowest number is decided first
   dates: Dates,
   fallbacks: List<Dates> = [],  // best first
+  shortest: Positive? = none,   // the fewest working days they'd accept, if no choice fits in full
 }
 
 pub type Names = List<Name> where it.size > 0, "needs at least one name"

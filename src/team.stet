@@ -2,7 +2,7 @@
 // working days are numbered, so the rules never have to think about weekends or holidays.
 import time { Date }
 import unicode
-import ./plan { Count, Dates, Person, Plan, Weekday }
+import ./plan { Count, Dates, Person, Plan, Positive, Weekday }
 
 pub type Day = Size       // a position in Team.days
 pub type MemberId = Size  // a position in Team.members
@@ -21,7 +21,12 @@ pub data Member { name: Text, balance: Count, wait_starts: List<Int> }
 pub data Skill { name: Text, holders: List<MemberId>, minimums: List<Count> }
 
 // `choices` has the dates that were asked for, and then the fallbacks.
-pub data Request { party: List<MemberId>, rank: Int, choices: List<Span> }
+pub data Request {
+  party: List<MemberId>,
+  rank: Int,
+  choices: List<Span>,
+  shortest: Positive? = none,
+}
 
 pub type Team {
   pub readonly year: Int,  // the year in which the period starts
@@ -74,6 +79,7 @@ pub fn Team.new(plan: Plan) -> Team {
     party: party_of(request.who, ids),
     rank: request.rank,
     choices: ([request.dates] + request.fallbacks).map(dates => span_of(dates, plan.period, days)),
+    shortest: request.shortest,
   })
 
   requests.sort_by(request => request.rank)
