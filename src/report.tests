@@ -1,0 +1,58 @@
+import ./plan { Dates, Name, Person, Plan, Request }
+import ./samples { ask, august, dates, nurse, ward }
+
+fn report_on(plan: Plan) -> Text { report(rounds.settle(Team(plan))) }
+
+test "each kind of answer is reported, with the days that blocked it" {
+  people: List<Person> = [nurse("Ann"), Person { ..nurse("Bo", balance: 9), peak_years: [2026] }]
+  requests: List<Request> = [
+    ask(["Ann"], 4, 4),
+    Request { ..ask(["Bo"], 2, 6), fallbacks: [dates(23, 27)] },
+    ask(["Ann"], 6, 9, rank: 2),
+    Request { ..ask(["Bo"], 2, 13, rank: 2), shortest: 3 },
+    ask(["Ann", "Bo"], 27, 27, rank: 3),
+  ]
+
+  expected = """
+    Round 1
+      Ann, rank 1: granted 4 Aug (1 day)
+      Bo, rank 1: granted a fallback, 23 Aug to 27 Aug (5 days)
+        2 Aug to 6 Aug was blocked:
+          too little nurse cover on 4 Aug
+
+    Round 2
+      Ann, rank 2: granted 6 Aug to 9 Aug (2 days)
+      Bo, rank 2: granted a shorter break, 10 Aug to 13 Aug (4 days)
+        2 Aug to 13 Aug was blocked:
+          too little nurse cover on 4 Aug, 6 Aug to 9 Aug
+          Bo has too little balance for 6 Aug to 13 Aug
+
+    Round 3
+      Ann and Bo, rank 3: refused
+        27 Aug was blocked:
+          too little nurse cover on 27 Aug
+          Bo is already on leave on 27 Aug
+          Bo has too little balance for 27 Aug
+
+    Name  Waiting since  Days granted  Days left  Peak week in 2027
+    Ann   the start                 3         17  yes
+    Bo    2026                      9          0  no
+
+    """
+  plan = Plan { ..ward(people, 1, requests), peak_weeks: [dates(9, 9)] }
+  expect report_on(plan).ends_with(expected)
+}
+
+test "a day in a later year is shown with its year" {
+  new_year = time.Date.of(2028, 1, 3) else panic("that's a date")
+  period = Dates { from: august(31), to: new_year }
+  request = Request { who: ["Ann"], dates: period }
+  expect report_on(Plan { ..ward([nurse("Ann", balance: 99)], 0, [request]), period })
+    .contains("granted 31 Aug to 3 Jan 2028 (90 days)")
+}
+
+test "a name can't forge a line or control the terminal" {
+  name: Name = "Ann\n\u{1b}[2J"
+  text = report_on(ward([nurse(name)], 0, [ask([name], 2, 2)]))
+  expect not text.contains("\u{1b}") and not text.contains("Ann\n")
+}
