@@ -1,3 +1,18 @@
+August 2027
+                 mo tu we th fr  mo tu we th fr  mo tu we th fr  mo tu we th fr  tu
+                  2  3  4  5  6   9 10 11 12 13  16 17 18 19 20  23 24 25 26 27  31
+                  *  *  *  *  *   *  *  *  *  *
+Ann               .  .  .  .  .   .  .  .  .  .   #  #  #  #  #   #  #  #  #  #   .
+Bo                #  #  #  #  #   #  #  #  #  #   .  .  .  .  .   .  .  .  .  .   .
+Cy                #  #  #  #  #   .  .  .  .  .   .  .  .  .  .   .  .  .  .  .   .
+Di                .  .  .  .  .   #  #  #  #  #   .  .  .  .  .   .  .  .  .  .   .
+Ed                .  .  .  .  .   .  .  .  .  .   #  #  #  #  #   .  .  .  .  .   .
+Flo               #  #  #  #  #   #  #  #  #  #   .  .  .  .  .   .  .  .  .  .   .
+spare nurse       0  0  0  0  0   0  0  0  0  0   0  1  1  1  1   0  1  1  1  1   2
+spare reception   1  1  1  1  1   0  0  0  0  0   1  1  1  1  1   2  2  2  2  2   2
+
+# on leave   . at work   * peak week   spare: how many more could be away
+
 Round 1
   Bo and Flo, rank 1: granted 2 Aug to 13 Aug (10 days)
   Di, rank 1: granted 9 Aug to 13 Aug (5 days)

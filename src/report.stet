@@ -3,13 +3,16 @@ import printf
 import time
 import unicode
 import ./blockers { Blocker }
+import ./calendar
 import ./roster { Roster }
 import ./rotation
 import ./rounds { Decision, Settlement }
 import ./team { Day, MemberId, Span, Team }
 
 pub fn report(settlement: Settlement) -> Text {
-  sections = round_sections(settlement) + [summary(settlement.roster)]
+  sections = [calendar.calendar(settlement.roster)]
+    + round_sections(settlement)
+    + [summary(settlement.roster)]
   sections.join("\n")
 }
 
