@@ -1,5 +1,7 @@
 import time { Year }
+import ./model { Outcome }
 import ./plan { Name, Person, Plan }
+import ./random_plans { random_plan }
 import ./samples { ask, dates, nurse, ward }
 
 // Describes each decision by its round, its people, and its first and last days in August.
@@ -111,5 +113,50 @@ test "over the years, nobody gets the peak week twice more than a colleague" {
 
     wins = people.map(person => person.peak_years.size)
     expect wins.all(a => wins.all(b => a - b <= 1))
+  }
+}
+
+fn outcome_of(team: Team, decision: Decision) -> Outcome {
+  var blocked = List<Text>()
+  for at, choice in decision.answer.blocked {
+    for blocker in choice.blockers {
+      cause = match blocker.cause {
+        :short_of(skill) => "cover {team.skills[skill].name}"
+        :already_away(member) => "away {team.members[member].name}"
+        :over_balance(member) => "balance {team.members[member].name}"
+      }
+
+      for day in blocker.days { blocked.push("{at} {team.days[day]} {cause}") }
+    }
+  }
+
+  Outcome {
+    round: decision.round,
+    who: decision.request.party.map(member => team.members[member].name),
+    leave: decision.answer.leave.map(span => copy team.days[span.start..span.end]) else [],
+    blocked: blocked.sorted(),
+  }
+}
+
+test "every answer, and every blocked day, matches the model's" (seed: u64) {
+  plan = random_plan(seed)
+  team = Team(plan)
+  expect settle(team).decisions.map(decision => outcome_of(team, decision)) == model.settle(plan)
+}
+
+test "in the first round, only a link of their own puts someone behind a shorter wait" (seed: u64) {
+  plan = random_plan(seed)
+  team = Team(plan)
+  since = team.members.map(member => member.wait_starts.first() else 0)
+  first_round = settle(team).decisions.filter(decision => decision.round == 1)
+  for at, later in first_round {
+    member = later.request.party[0]
+    if team.requests.any(request => request.party.has(member) and request.party.size > 1) {
+      continue
+    }
+
+    for earlier in first_round[..at] {
+      expect earlier.request.party.all(other => since[other] <= since[member])
+    }
   }
 }

@@ -1,0 +1,121 @@
+// A slow and obvious version of the rules, which works on the plan's own names and dates and calls
+// none of the library's code.
+import time { Date }
+import ./plan { Dates, Person, Plan, Request }
+
+// `blocked` has a line for each blocked day of each choice that was passed over, sorted.
+pub data Outcome { round: Int, who: List<Text>, leave: List<Date>, blocked: List<Text> }
+
+type Model { plan: Plan, outcomes: List<Outcome> = [] }
+
+pub fn settle(plan: Plan) -> List<Outcome> {
+  var model = Model { plan }, open = plan.requests.sorted_by(request => request.rank), round = 1
+  while not open.is_empty() {
+    if model.next_request(open, round) is some(at) {
+      outcome = model.decide(open.remove(at), round)
+      model.outcomes.push(outcome)
+    } else {
+      round += 1
+    }
+  }
+
+  model.outcomes
+}
+
+// Calls people in order, until everyone named in some request that can be decided has been called.
+fn Model.next_request(self, open: [Request], round: Int) -> Int? {
+  var called = List<Text>()
+  for person in @plan.people.sorted_by(person => @history(person)) {
+    has_grant = @outcomes.any(outcome => {
+      outcome.round == round and outcome.who.has(person.name) and not outcome.leave.is_empty()
+    })
+
+    if not has_grant { called.push(person.name) }
+
+    for at, request in open {
+      is_next = request.who.all(name => {
+        called.has(name) and open.find_where(other => other.who.has(name)) == at
+      })
+
+      if is_next { return at }
+    }
+  }
+
+  none
+}
+
+fn Model.history(self, person: Person) -> List<Int> {
+  this_year = @plan.period.from.year
+  has_peak = @leave_of(person.name).any(date => @plan.peak_weeks.any(week => within(week, date)))
+  var years = List<Int>()
+  for year in reverse 2000..=this_year {
+    is_start = person.peak_years.any(had => had == year) or person.joined == year + 1
+    if is_start or (year == this_year and has_peak) { years.push(year) }
+  }
+
+  years
+}
+
+fn Model.decide(self, request: Request, round: Int) -> Outcome {
+  var outcome = Outcome { round, who: request.who.map(name => name), leave: [], blocked: [] }
+  choices = ([request.dates] + request.fallbacks).map(dates => @working_days(dates))
+  for at, days in choices {
+    problems = @problems(request, days)
+    if problems.is_empty() { return Outcome { ..outcome, leave: days } }
+    outcome.blocked = (outcome.blocked + problems.map(problem => "{at} {problem}")).sorted()
+  }
+
+  for length in reverse (request.shortest else 99)..99 {
+    for days in choices {
+      for start in 0..days.size - length + 1 {
+        part = copy days[start..start + length]
+        if @problems(request, part).is_empty() { return Outcome { ..outcome, leave: part } }
+      }
+    }
+  }
+
+  outcome
+}
+
+fn Model.problems(self, request: Request, days: [Date]) -> List<Text> {
+  var problems = List<Text>()
+  for at, date in days {
+    for person in @plan.people.filter(person => request.who.has(person.name)) {
+      leave = @leave_of(person.name)
+      if leave.has(date) { problems.push("{date} away {person.name}") }
+      if leave.size + at + 1 > person.balance { problems.push("{date} balance {person.name}") }
+    }
+
+    for rule in @plan.cover {
+      if rule.dates is some(dates) and not within(dates, date) { continue }
+      if rule.weekdays is some(weekdays)
+          and not weekdays.any(day => Int(day) + 1 == date.weekday()) {
+        continue
+      }
+
+      present = @plan.people.count(person => {
+        person.skills.has(rule.skill)
+          and not request.who.has(person.name)
+          and not @leave_of(person.name).has(date)
+      })
+
+      if present < rule.minimum { problems.push_unique("{date} cover {rule.skill}") }
+    }
+  }
+
+  problems
+}
+
+fn Model.leave_of(self, name: Str) -> List<Date> {
+  @outcomes
+    .filter(outcome => outcome.who.any(named => named == name))
+    .flat_map(outcome => outcome.leave)
+}
+
+fn Model.working_days(self, dates: Dates) -> List<Date> {
+  dates.from.through(dates.to).filter(date => {
+    @plan.workdays.any(day => Int(day) + 1 == date.weekday()) and not @plan.holidays.has(date)
+  })
+}
+
+fn within(dates: Dates, date: Date) -> Bool { dates.from <= date and date <= dates.to }
