@@ -1,0 +1,39 @@
+#!/bin/sh
+# Settles a whole year for far more people than any one team has. Each has five requests.
+set -eu
+people=${PEOPLE:-1000}
+
+awk -v people="$people" '
+function dates(month, day) {
+  return sprintf("{\"from\": \"2027-%02d-%02d\", \"to\": \"2027-%02d-%02d\"}", month, day, month, day + 11)
+}
+BEGIN {
+  print "{\"period\": {\"from\": \"2027-01-01\", \"to\": \"2027-12-31\"},"
+  print "\"peak_weeks\": [" dates(8, 2) "], \"cover\": ["
+  for (skill = 0; skill < 20; skill++)
+    printf "%s{\"skill\": \"s%d\", \"minimum\": %d}\n", skill ? "," : "", skill, people / 10 * 0.85
+  print "], \"people\": ["
+  for (p = 0; p < people; p++)
+    printf "%s{\"name\": \"P%d\", \"skills\": [\"s%d\", \"s%d\"], \"balance\": 35, \"peak_years\": [%d]}\n",
+      p ? "," : "", p, p % 10, 10 + int(p / 10) % 10, 2020 + p % 7
+  print "], \"requests\": ["
+  for (p = 0; p < people; p++)
+    for (rank = 1; rank <= 5; rank++)
+      printf "%s{\"who\": [\"P%d\"%s], \"rank\": %d, \"dates\": %s, \"fallbacks\": [%s], \"shortest\": 5}\n",
+        (p || rank > 1) ? "," : "", p, p % 20 == 1 ? ", \"P" (p - 1) "\"" : "", rank,
+        rank == 1 ? dates(8, 2) : dates(1 + (p + rank) % 12, 1 + p % 17),
+        dates(1 + (p * 7 + rank * 5) % 12, 1 + (p + rank) % 17)
+  print "]}"
+}' > plan.json
+
+"$PROGRAM" plan.json > out
+
+test "$(grep -c ', rank [1-5]: ' out)" = $((people * 5))
+for answer in 'granted 2 Aug' 'granted a fallback' 'granted a shorter break' refused; do
+  grep -q ": $answer" out || { echo "no request was $answer"; exit 1; }
+done
+
+if grep -E ' -[0-9]' out; then
+  echo "some cover or some balance is below zero"
+  exit 1
+fi
