@@ -7,7 +7,7 @@ import ./calendar
 import ./roster { Roster }
 import ./rotation
 import ./rounds { Decision, Settlement }
-import ./team { Day, MemberId, Span, Team }
+import ./team { Day, Request, Span, Team }
 
 pub fn report(settlement: Settlement) -> Text {
   sections = [calendar.calendar(settlement.roster)]
@@ -38,7 +38,7 @@ fn decision_lines(team: Team, decision: Decision) -> List<Text> {
 }
 
 fn outcome(team: Team, decision: Decision) -> Text {
-  span = decision.answer.leave else return "refused"
+  span = decision.answer.leave else return refusal(decision.request)
   kind = match decision.request.choices.find(span) {
     some(0) => "granted"
     some(_) => "granted a fallback,"
@@ -46,6 +46,11 @@ fn outcome(team: Team, decision: Decision) -> Text {
   }
 
   "{kind} {span_text(team, span)} ({span.length().with_noun("day", "days")})"
+}
+
+fn refusal(request: Request) -> Text {
+  shortest = request.shortest else return "refused"
+  "refused, and no break of {shortest.with_noun("day", "days")} fits either"
 }
 
 fn blocker_text(team: Team, blocker: Blocker) -> Text {

@@ -1,15 +1,15 @@
-import ./plan { Dates, Name, Person, Plan, Request }
+import ./plan { Dates, Name, Person, Plan }
 import ./samples { ask, august, dates, nurse, ward }
 
 fn report_on(plan: Plan) -> Text { report(rounds.settle(Team(plan))) }
 
 test "each kind of answer is reported, with the days that blocked it" {
   people: List<Person> = [nurse("Ann"), Person { ..nurse("Bo", balance: 9), peak_years: [2026] }]
-  requests: List<Request> = [
+  requests: List<plan.Request> = [
     ask(["Ann"], 4, 4),
-    Request { ..ask(["Bo"], 2, 6), fallbacks: [dates(23, 27)] },
+    plan.Request { ..ask(["Bo"], 2, 6), fallbacks: [dates(23, 27)] },
     ask(["Ann"], 6, 9, rank: 2),
-    Request { ..ask(["Bo"], 2, 13, rank: 2), shortest: 3 },
+    plan.Request { ..ask(["Bo"], 2, 13, rank: 2), shortest: 3 },
     ask(["Ann", "Bo"], 27, 27, rank: 3),
   ]
 
@@ -39,14 +39,20 @@ test "each kind of answer is reported, with the days that blocked it" {
     Bo    2026                      9          0  no
 
     """
-  plan = Plan { ..ward(people, 1, requests), peak_weeks: [dates(9, 9)] }
-  expect report_on(plan).ends_with(expected)
+  month = Plan { ..ward(people, 1, requests), peak_weeks: [dates(9, 9)] }
+  expect report_on(month).ends_with(expected)
+}
+
+test "a refusal says if a shorter break was tried" {
+  request = plan.Request { ..ask(["Ann"], 2, 6), shortest: 3 }
+  expect report_on(ward([nurse("Ann", balance: 2)], 0, [request]))
+    .contains("Ann, rank 1: refused, and no break of 3 days fits either\n")
 }
 
 test "a day in a later year is shown with its year" {
   new_year = time.Date.of(2028, 1, 3) else panic("that's a date")
   period = Dates { from: august(31), to: new_year }
-  request = Request { who: ["Ann"], dates: period }
+  request = plan.Request { who: ["Ann"], dates: period }
   expect report_on(Plan { ..ward([nurse("Ann", balance: 99)], 0, [request]), period })
     .contains("granted 31 Aug to 3 Jan 2028 (90 days)")
 }
