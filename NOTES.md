@@ -4,6 +4,8 @@
 - **Whose turn does a couple use?** They can't go at both partners' places in the order. They go at
   the later one, so that nobody gets ahead of a colleague by linking to someone who has waited
   longer. The partner who has waited longer gives up their place for that request.
+- **Can partners rank a linked request differently, or want different dates?** Here they can't: it's
+  one request, with one rank and one list of dates. So two linked requests can't wait for each other.
 - **Can one person cover two skills at once?** Here they can: someone at work counts toward every
   skill that they have.
 - **Is a fallback better than a shorter break?** Here it is: every choice of dates is tried in full
@@ -19,3 +21,23 @@
 5. Within a round, whoever has waited longest for a peak week chooses first.
 6. Every request gets one answer, and is refused only if none of the dates that it accepts fit.
 7. A refusal names the days that blocked it.
+
+## Other rules
+- Someone with no `peak_years` and no `joined` has waited longest of all. Someone who joined in 2025
+  has waited as if they'd had a peak week in 2024.
+- Equal waits go by the peak week before that, and so on back, and then by the order of `people`.
+- A plan's year is the one in which its period starts. `peak_years` have to be earlier, and someone
+  who joins after that year counts as joining in it. `joined` only affects the order, and not cover.
+- Requests of equal rank are taken as they're listed.
+- Nobody's request is decided before their better ones. So someone whose next request is linked sits
+  out the round if a partner has already had a grant in it.
+- If a linked request is refused, a partner who was waiting for it goes next.
+- Among shorter breaks of equal length, the better choice wins, and then the earlier days. A break may
+  be cut short to fit a balance. `shortest` doesn't apply to dates that fit in full.
+- If the balance is too small, the days named are the last ones, which it doesn't reach.
+- Leave is shown from its first working day to its last. The calendar leaves out other days, months
+  with no leave, and people with none in that month.
+- Names and skills match whatever their case, and whatever spaces are around them.
+- A plan is rejected whole if it has an unknown field or person, two people of one name, a request that
+  names someone twice, someone who joins after the period, dates with no working day, or a minimum that
+  applies to no working day or that the whole team couldn't meet. Holidays outside the period are ignored.
