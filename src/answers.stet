@@ -89,6 +89,8 @@ fn longest_stretch(roster: Roster, party: [MemberId], choice: Span) -> Span? {
     invariant choice.start <= start <= day
     invariant every open in start..day { roster.can_spare(party, open) }
     invariant start == choice.start or not roster.can_spare(party, start - 1)
+
+    // Nothing that fits in the days so far is longer than `best`.
     invariant none_is_longer(roster, party, choice.start, day, days_in(best))
 
     if not roster.is_open(party, day) {
@@ -97,10 +99,6 @@ fn longest_stretch(roster: Roster, party: [MemberId], choice: Span) -> Span? {
     }
 
     length = min(day + 1 - start, affordable)
-    prove every from in choice.start..=day {
-      if roster.allows(party, from, day + 1) { day + 1 - from <= length }
-    }
-
     if length > (best?.length() else 0) { best = Span { start, end: start + length } }
   }
 

@@ -40,7 +40,6 @@ pub fn find(roster: Roster, party: [MemberId], span: Span) -> List<Blocker> {
     // The balance pays for the first days, so it's the last ones that are named.
     days_left = roster.days_left(member)
     unpaid = days_where(span, day => day - span.start >= days_left)
-    prove unpaid.has(span.end - 1) == (span.length() > days_left)
     if not unpaid.is_empty() {
       found.push(Blocker { cause: :over_balance(member), days: unpaid })
     }

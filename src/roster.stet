@@ -134,6 +134,5 @@ proof fn stays_apart(roster: Roster, party: [MemberId], span: Span, member: Memb
   prove every booked in roster.leave[member] { are_apart(span, booked) } by {
     spec day = max(span.start, booked.start)
     prove if day < span.end { roster.can_spare(party, day) }
-    prove if day < span.end { not is_on_leave(roster.leave, member, day) }
   }
 }

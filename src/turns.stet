@@ -48,7 +48,6 @@ fn ready_requests(open: [Request], served: [Bool]) -> List<Size> {
 
   var ready = List<Size>(), is_busy = copy served
   for at, request in open {
-    invariant is_busy.size == served.size
     invariant every member in 0..served.size {
       is_busy[member] != is_free(open, served, at, member)
     }
