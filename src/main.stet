@@ -22,8 +22,21 @@ fn stop(exit_code: u8, message: Str) -> u8 {
   io.report(exit_code, "vacation-rounds: {system.unquoted_line(message)}")
 }
 
+// All output goes through this, even the help, so that losing it always has the same exit code.
+fn print(text: Str) -> u8 {
+  io.with_stdout(add => add(text)) catch e {
+    return stop(output_lost, "the output is incomplete: {e}")
+  }
+
+  0
+}
+
 fn main() -> u8 {
-  options = cli.read<Options>("vacation-rounds") catch e { return cli.report(e) }
+  options = cli.read<Options>("vacation-rounds", prints_help: false) catch e {
+    if e.reason is not :help { return cli.report(e) }
+    return print(e.help.map(line => "{line}\n").join(""))
+  }
+
   input = io.reader_or_stdin(options.plan?.path()).read_all() catch e {
     return stop(unreadable, "{e}")
   }
@@ -31,10 +44,5 @@ fn main() -> u8 {
   plan = Plan.parse(input) catch e { return stop(bad_plan, "{e}") }
   team = Team(plan) catch e { return stop(bad_plan, e.message()) }
 
-  text = report.report(rounds.settle(team))
-  io.with_stdout(add => add(text)) catch e {
-    return stop(output_lost, "the output is incomplete: {e}")
-  }
-
-  0
+  print(report.report(rounds.settle(team)))
 }

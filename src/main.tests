@@ -1,4 +1,5 @@
 // These tests run the real main on a simulated machine.
+import system { FakeEnv, FakeLog, FakeStdin, FakeStdout }
 import tasks
 import server/scenarios { CommandResult, run_command, start_command }
 
@@ -37,8 +38,27 @@ test "a missing file, and help" with scenarios {
   with_tool(() => {
     expect run_command("x")
       == CommandResult { exit_code: 2, stderr: "vacation-rounds: \"x\": no such file or folder\n" }
-    expect run_command("--help").stdout.contains("usage")
+    help = run_command("--help")
+    expect help.exit_code == 0 and help.stdout.starts_with("usage: vacation-rounds [PLAN]\n")
   })
+}
+
+test "an unknown option exits with 2" with scenarios {
+  with_tool(() => {
+    result = run_command("clinic.json --fast")
+    expect result.exit_code == 2 and result.stdout == ""
+    expect result.stderr.contains("unknown option")
+  })
+}
+
+test "a lost report, or lost help, exits with 3"
+    with Env = FakeEnv.new(),
+      Log = FakeLog.new(),
+      Stdin = FakeStdin.new(clinic),
+      Stdout, Console = FakeStdout { lost: true } {
+  if each(false, true) { Env.arguments.push("--help") }
+  expect main() == 3
+  expect Log.lines.size == 1 and Log.lines[0].contains("the output is incomplete")
 }
 
 test "a reader that goes away ends the tool with 141" with scenarios {

@@ -31,3 +31,10 @@ expect_text err 'no such file or folder'
 
 expect_exit 0 "$PROGRAM" --help
 expect_text out usage
+
+if [ -w /dev/full ]; then
+  for argument in "$examples/clinic.json" --help; do
+    expect_exit 3 sh -c '"$0" "$1" > /dev/full' "$PROGRAM" "$argument"
+    expect_text err 'the output is incomplete'
+  done
+fi
