@@ -10,7 +10,12 @@ fn days(start: Day, end: Day) -> Span { Span { start, end } }
 // Ann and Bo can't both be away, and Bo already has these days.
 fn with_bo_away(spans: List<Span>) -> Roster {
   var roster = Roster(Team(ward([nurse("Ann", balance: 8), nurse("Bo")], 1)))
-  for span in spans { roster.book([bo], span) }
+  for span in spans {
+    // Tests don't check the `proved require` of `book`, so they could build a roster that can't be.
+    if not roster.fits([bo], span) { panic("Bo's leave has to fit") }
+    roster.book([bo], span)
+  }
+
   roster
 }
 
