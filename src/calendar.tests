@@ -1,6 +1,6 @@
 import ./plan { Dates, Plan, Request }
 import ./rounds
-import ./samples { ask, august, dates, nurse, ward }
+import ./samples { ask, august, date, dates, nurse, ward }
 
 fn calendar_of(plan: Plan) -> Text { calendar(rounds.settle(Team(plan)).roster) }
 
@@ -27,7 +27,7 @@ test "the calendar shows who is away, and the cover that's left" {
 }
 
 test "only months with leave are drawn" {
-  day = time.Date.of(2028, 8, 1) else panic("that's a date")
+  day = date(2028, 8, 1)
   requests = [ask(["Ann"], 2, 2), Request { who: ["Ann"], dates: Dates { from: day, to: day } }]
   plan = Plan { ..ward([nurse("Ann")], 0, requests), period: Dates { from: august(1), to: day } }
   titles = calendar_of(plan).lines().filter(line => line.contains(" 202"))

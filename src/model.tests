@@ -47,9 +47,10 @@ fn Model.next_request(self, open: [Request], round: Int) -> Int? {
 fn Model.history(self, person: Person) -> List<Int> {
   this_year = @plan.period.from.year
   has_peak = @leave_of(person.name).any(date => @plan.peak_weeks.any(week => within(week, date)))
+  joined = person.joined.map(year => if year > this_year { this_year } else { year })
   var years = List<Int>()
   for year in reverse 2000..=this_year {
-    is_start = person.peak_years.any(had => had == year) or person.joined == year + 1
+    is_start = person.peak_years.any(had => had == year) or joined == year + 1
     if is_start or (year == this_year and has_peak) { years.push(year) }
   }
 

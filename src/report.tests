@@ -1,5 +1,5 @@
 import ./plan { Dates, Name, Person, Plan }
-import ./samples { ask, august, dates, nurse, ward }
+import ./samples { ask, august, date, dates, nurse, ward }
 
 fn report_on(plan: Plan) -> Text { report(rounds.settle(Team(plan))) }
 
@@ -50,7 +50,7 @@ test "a refusal says if a shorter break was tried" {
 }
 
 test "a day in a later year is shown with its year" {
-  new_year = time.Date.of(2028, 1, 3) else panic("that's a date")
+  new_year = date(2028, 1, 3)
   period = Dates { from: august(31), to: new_year }
   request = plan.Request { who: ["Ann"], dates: period }
   expect report_on(Plan { ..ward([nurse("Ann", balance: 99)], 0, [request]), period })

@@ -3,7 +3,11 @@
 import time { Date }
 import ./plan { Count, Cover, Dates, Name, Names, Person, Plan, Positive, Request }
 
-pub fn august(day: Int) -> Date { Date.of(2027, 8, day) else panic("August has 31 days") }
+pub fn date(year: Int, month: Int, day: Int) -> Date {
+  Date.of(year, month, day) else panic("that isn't a date")
+}
+
+pub fn august(day: Int) -> Date { date(2027, 8, day) }
 
 pub fn dates(from: Int, to: Int) -> Dates { Dates { from: august(from), to: august(to) } }
 
@@ -18,6 +22,9 @@ pub fn cover(skill: Name, minimum: Count) -> Cover {
 pub fn ask(who: Names, from: Int, to: Int, rank: Positive = 1) -> Request {
   Request { who, rank, dates: dates(from, to) }
 }
+
+// From a Monday to a Friday, with two weeks on each side of New Year.
+pub fn winter() -> Dates { Dates { from: date(2027, 12, 20), to: date(2028, 1, 14) } }
 
 // A plan for the whole month, which needs `minimum` nurses at work each day.
 pub fn ward(people: List<Person>, minimum: Count, requests: List<Request> = []) -> Plan {

@@ -1,5 +1,5 @@
 import ./plan { Cover, Person }
-import ./samples { ask, august, cover, dates, nurse, ward }
+import ./samples { ask, august, cover, dates, nurse, ward, winter }
 
 test "weekends and holidays aren't working days" {
   plan = Plan { ..ward([nurse("Ann")], 0), period: dates(5, 10), holidays: [august(9)] }
@@ -69,4 +69,17 @@ test "a history is put latest first, and has to be in the past" {
     2027,
   )
   expect Team(ward([Person { ..ann, joined: 2028 }], 0)) fails :joins_after_period("Ann")
+}
+
+fn in_winter(person: Person) -> Team { Team(Plan { period: winter(), people: [person] }) }
+
+test "a period that runs over New Year belongs to the year in which it starts" {
+  ann = nurse("Ann")
+  expect in_winter(ann).year == 2027
+  expect in_winter(Person { ..ann, peak_years: [2026] }).members[0].wait_starts == [2026]
+
+  year = each(2027, 2028)
+  expect in_winter(Person { ..ann, peak_years: [year] }) fails :peak_year_not_past("Ann", _)
+  expect in_winter(Person { ..ann, joined: year }).members[0].wait_starts == [2026]
+  expect in_winter(Person { ..ann, joined: 2029 }) fails :joins_after_period("Ann")
 }
