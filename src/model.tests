@@ -3,12 +3,21 @@
 import time { Date }
 import ./plan { Dates, Person, Plan, Request }
 
-// `blocked` has a line for each blocked day of each choice that was passed over, sorted.
-pub data Outcome { round: Int, who: List<Text>, leave: List<Date>, blocked: List<Text> }
+pub type Verdict = first_choice | fallback | shorter_break | refused(shortest: Int?)
 
-type Model { plan: Plan, outcomes: List<Outcome> = [] }
+pub data Outcome {
+  round: Int,
+  who: List<Text>,
+  rank: Int,
+  verdict: Verdict,
+  leave: List<Date> = [],
+  passed_over: List<List<Date>> = [],  // the working days of each choice that didn't fit
+  blocked: List<Text> = [],            // a line for each cause on each of those days, sorted
+}
 
-pub fn settle(plan: Plan) -> List<Outcome> {
+pub data Model { plan: Plan, outcomes: List<Outcome> = [] }
+
+pub fn settle(plan: Plan) -> Model {
   var model = Model { plan }, open = plan.requests.sorted_by(request => request.rank), round = 1
   while not open.is_empty() {
     if model.next_request(open, round) is some(at) {
@@ -19,7 +28,7 @@ pub fn settle(plan: Plan) -> List<Outcome> {
     }
   }
 
-  model.outcomes
+  model
 }
 
 // Calls people in order, until everyone named in some request that can be decided has been called.
@@ -58,11 +67,25 @@ fn Model.history(self, person: Person) -> List<Int> {
 }
 
 fn Model.decide(self, request: Request, round: Int) -> Outcome {
-  var outcome = Outcome { round, who: request.who.map(name => name), leave: [], blocked: [] }
+  var outcome = Outcome {
+    round,
+    who: request.who.map(name => name),
+    rank: request.rank,
+    verdict: :refused(request.shortest),
+  }
+
   choices = ([request.dates] + request.fallbacks).map(dates => @working_days(dates))
   for at, days in choices {
     problems = @problems(request, days)
-    if problems.is_empty() { return Outcome { ..outcome, leave: days } }
+    if problems.is_empty() {
+      return Outcome {
+        ..outcome,
+        verdict: if at == 0 { :first_choice } else { :fallback },
+        leave: days,
+      }
+    }
+
+    outcome.passed_over.push(days)
     outcome.blocked = (outcome.blocked + problems.map(problem => "{at} {problem}")).sorted()
   }
 
@@ -70,7 +93,9 @@ fn Model.decide(self, request: Request, round: Int) -> Outcome {
     for days in choices {
       for start in 0..days.size - length + 1 {
         part = copy days[start..start + length]
-        if @problems(request, part).is_empty() { return Outcome { ..outcome, leave: part } }
+        if @problems(request, part).is_empty() {
+          return Outcome { ..outcome, verdict: :shorter_break, leave: part }
+        }
       }
     }
   }
@@ -113,7 +138,7 @@ fn Model.leave_of(self, name: Str) -> List<Date> {
     .flat_map(outcome => outcome.leave)
 }
 
-fn Model.working_days(self, dates: Dates) -> List<Date> {
+pub fn Model.working_days(self, dates: Dates) -> List<Date> {
   dates.from.through(dates.to).filter(date => {
     @plan.workdays.any(day => Int(day) + 1 == date.weekday()) and not @plan.holidays.has(date)
   })

@@ -1,4 +1,7 @@
+import ./model
 import ./plan { Dates, Name, Person, Plan }
+import ./printed
+import ./random_plans { random_plan }
 import ./samples { ask, august, date, dates, nurse, ward }
 
 fn report_on(plan: Plan) -> Text { report(rounds.settle(Team(plan))) }
@@ -47,6 +50,24 @@ test "a refusal says if a shorter break was tried" {
   request = plan.Request { ..ask(["Ann"], 2, 6), shortest: 3 }
   expect report_on(ward([nurse("Ann", balance: 2)], 0, [request]))
     .contains("Ann, rank 1: refused, and no break of 3 days fits either\n")
+}
+
+test "a second fallback is called one, and each choice before it is explained" {
+  request = plan.Request { ..ask(["Ann"], 2, 6), fallbacks: [dates(9, 12), dates(16, 18)] }
+  expect report_on(ward([nurse("Ann", balance: 3)], 0, [request])).contains("""
+      Ann, rank 1: granted a fallback, 16 Aug to 18 Aug (3 days)
+        2 Aug to 6 Aug was blocked:
+          Ann has too little balance for 5 Aug to 6 Aug
+        9 Aug to 12 Aug was blocked:
+          Ann has too little balance for 12 Aug
+
+    """)
+}
+
+test "the printed rounds give the model's answers, and name all of its blocked days" (seed: u64) {
+  plan = random_plan(seed)
+  expected = model.settle(plan)
+  expect printed.read_rounds(report_on(plan), expected) == expected.outcomes
 }
 
 test "a day in a later year is shown with its year" {

@@ -1,5 +1,5 @@
-import time { Year }
-import ./model { Outcome }
+import time { Date, Year }
+import ./model { Outcome, Verdict }
 import ./plan { Name, Person, Plan }
 import ./random_plans { random_plan }
 import ./samples { ask, dates, nurse, ward }
@@ -116,6 +116,15 @@ test "over the years, nobody gets the peak week twice more than a colleague" {
   }
 }
 
+fn verdict_of(decision: Decision) -> Verdict {
+  if decision.answer.leave is none { return :refused(decision.request.shortest) }
+  passed_over = decision.answer.blocked.size
+  if passed_over == decision.request.choices.size { return :shorter_break }
+  if passed_over == 0 { :first_choice } else { :fallback }
+}
+
+fn dates_in(team: Team, span: Span) -> List<Date> { copy team.days[span.start..span.end] }
+
 fn outcome_of(team: Team, decision: Decision) -> Outcome {
   var blocked = List<Text>()
   for at, choice in decision.answer.blocked {
@@ -133,7 +142,10 @@ fn outcome_of(team: Team, decision: Decision) -> Outcome {
   Outcome {
     round: decision.round,
     who: decision.request.party.map(member => team.members[member].name),
-    leave: decision.answer.leave.map(span => copy team.days[span.start..span.end]) else [],
+    rank: decision.request.rank,
+    verdict: verdict_of(decision),
+    leave: decision.answer.leave.map(span => dates_in(team, span)) else [],
+    passed_over: decision.answer.blocked.map(choice => dates_in(team, choice.span)),
     blocked: blocked.sorted(),
   }
 }
@@ -141,7 +153,8 @@ fn outcome_of(team: Team, decision: Decision) -> Outcome {
 test "every answer, and every blocked day, matches the model's" (seed: u64) {
   plan = random_plan(seed)
   team = Team(plan)
-  expect settle(team).decisions.map(decision => outcome_of(team, decision)) == model.settle(plan)
+  expect settle(team).decisions.map(decision => outcome_of(team, decision))
+    == model.settle(plan).outcomes
 }
 
 test "in the first round, only a link of their own puts someone behind a shorter wait" (seed: u64) {
