@@ -1,4 +1,7 @@
+import time { Date }
+import ./model { Model }
 import ./plan { Dates, Plan, Request }
+import ./random_plans { random_plan }
 import ./rounds
 import ./samples { ask, august, date, dates, nurse, ward }
 
@@ -33,4 +36,82 @@ test "only months with leave are drawn" {
   titles = calendar_of(plan).lines().filter(line => line.contains(" 202"))
   expect titles == ["August 2027", "August 2028"]
   expect calendar_of(Plan { ..plan, requests: [] }) == "No leave was granted.\n"
+}
+
+test "each side of New Year has its own title, and its weeks set apart" {
+  period = Dates { from: date(2025, 12, 26), to: date(2026, 1, 5) }
+  plan = Plan {
+    period,
+    people: [nurse("Ann")],
+    requests: [Request { who: ["Ann"], dates: period }],
+  }
+
+  expect calendar_of(plan) == """
+    December 2025
+         fr  mo tu we
+         26  29 30 31
+    Ann   #   #  #  #
+
+    January 2026
+         th fr  mo
+          1  2   5
+    Ann   #  #   #
+
+    {legend}
+    """
+}
+
+// The words of each row that a month should have.
+fn expected_month(model: Model, days: [Date]) -> List<Text> {
+  var rows = List<Text>()
+  for person in model.plan.people {
+    leave = model.leave_of(person.name)
+    cells = days.map(day => if leave.has(day) { "#" } else { "." })
+    if days.any(day => leave.has(day)) { rows.push("{person.name} {cells.join(" ")}") }
+  }
+
+  if rows.is_empty() { return [] }
+  for rule in model.plan.cover {
+    cells = days.map(day => "{model.spare(rule.skill, day)}")
+    rows.push_unique("spare {rule.skill} {cells.join(" ")}")
+  }
+
+  weekdays = ["mo", "tu", "we", "th", "fr", "sa", "su"]
+  var headings: List<Text> = [
+    "{time.month_names[days[0].month - 1]} {days[0].year}",
+    days.map(day => weekdays[day.weekday() - 1]).join(" "),
+    days.map(day => "{day.day}").join(" "),
+  ]
+
+  peak_days = days.filter(day => model.is_peak(day))
+  if not peak_days.is_empty() { headings.push(peak_days.map(day => "*{day.day}").join(" ")) }
+  headings + rows
+}
+
+// Drops the layout. The row of stars has blanks, so each star is given the number that's above it.
+fn words_of_rows(drawn: Str) -> List<Text> {
+  lines = drawn.trim_suffix(legend).lines().filter(line => not line.is_empty())
+  List.filled_by(lines.size, row => {
+    if not lines[row].contains("*") { return lines[row].words().list().join(" ") }
+    var stars = List<Text>()
+    for column, byte in lines[row].bytes {
+      if byte == '*' {
+        stars.push("*{lines[row - 1][column - 1..column + 1].trim()}")
+      }
+    }
+
+    stars.join(" ")
+  })
+}
+
+test "every cell of the calendar matches the model's" (seed: u64) {
+  plan = random_plan(seed)
+  settled = model.settle(plan)
+  months = settled.working_days(plan.period).chunks_by(day => day.month)
+  expected = months.flat_map(days => expected_month(settled, days))
+  if expected.is_empty() {
+    expect calendar_of(plan) == "No leave was granted.\n"
+  } else {
+    expect words_of_rows(calendar_of(plan)) == expected
+  }
 }

@@ -53,9 +53,9 @@ fn Model.next_request(self, open: [Request], round: Int) -> Int? {
   none
 }
 
-fn Model.history(self, person: Person) -> List<Int> {
+pub fn Model.history(self, person: Person) -> List<Int> {
   this_year = @plan.period.from.year
-  has_peak = @leave_of(person.name).any(date => @plan.peak_weeks.any(week => within(week, date)))
+  has_peak = @leave_of(person.name).any(date => @is_peak(date))
   joined = person.joined.map(year => if year > this_year { this_year } else { year })
   var years = List<Int>()
   for year in reverse 2000..=this_year {
@@ -113,26 +113,39 @@ fn Model.problems(self, request: Request, days: [Date]) -> List<Text> {
     }
 
     for rule in @plan.cover {
-      if rule.dates is some(dates) and not within(dates, date) { continue }
-      if rule.weekdays is some(weekdays)
-          and not weekdays.any(day => Int(day) + 1 == date.weekday()) {
-        continue
+      if @spare(rule.skill, date, request.who.map(name => name)) < 0 {
+        problems.push_unique("{date} cover {rule.skill}")
       }
-
-      present = @plan.people.count(person => {
-        person.skills.has(rule.skill)
-          and not request.who.has(person.name)
-          and not @leave_of(person.name).has(date)
-      })
-
-      if present < rule.minimum { problems.push_unique("{date} cover {rule.skill}") }
     }
   }
 
   problems
 }
 
-fn Model.leave_of(self, name: Str) -> List<Date> {
+// How many more with this skill could be away on a date, once those in `leaving` have gone.
+pub fn Model.spare(self, skill: Str, date: Date, leaving: List<Text> = []) -> Int {
+  var needed = 0
+  for rule in @plan.cover {
+    if rule.dates is some(dates) and not within(dates, date) { continue }
+    if rule.weekdays is some(weekdays) and not weekdays.any(day => Int(day) + 1 == date.weekday()) {
+      continue
+    }
+
+    if rule.skill == skill and rule.minimum > needed { needed = rule.minimum }
+  }
+
+  present = @plan.people.count(person => {
+    person.skills.any(name => name == skill)
+      and not leaving.has(person.name)
+      and not @leave_of(person.name).has(date)
+  })
+
+  present - needed
+}
+
+pub fn Model.is_peak(self, date: Date) -> Bool { @plan.peak_weeks.any(week => within(week, date)) }
+
+pub fn Model.leave_of(self, name: Str) -> List<Date> {
   @outcomes
     .filter(outcome => outcome.who.any(named => named == name))
     .flat_map(outcome => outcome.leave)

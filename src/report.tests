@@ -1,4 +1,4 @@
-import ./model
+import ./model { Model }
 import ./plan { Dates, Name, Person, Plan }
 import ./printed
 import ./random_plans { random_plan }
@@ -68,6 +68,21 @@ test "the printed rounds give the model's answers, and name all of its blocked d
   plan = random_plan(seed)
   expected = model.settle(plan)
   expect printed.read_rounds(report_on(plan), expected) == expected.outcomes
+}
+
+test "the summary has the model's waits, balances and peak weeks" (seed: u64) {
+  plan = random_plan(seed)
+  settled = model.settle(plan)
+  expected = plan.people.map(person => {
+    since = Model { plan }.history(person).first().map(year => "{year}") else "the start"
+    leave = settled.leave_of(person.name)
+    peak = if leave.any(day => settled.is_peak(day)) { "yes" } else { "no" }
+    "{person.name} {since} {leave.size} {person.balance - leave.size} {peak}"
+  })
+
+  text = report_on(plan)
+  rows = text.cut_text("Peak week in {plan.period.from.year}\n").1 else panic("it has a summary")
+  expect rows.lines().map(row => row.words().list().join(" ")) == expected
 }
 
 test "a day in a later year is shown with its year" {
