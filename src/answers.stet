@@ -32,7 +32,7 @@ pub fn answer(roster: Roster, request: Request) -> Answer {
     }
   }
 
-  // A choice is passed over only if it doesn't fit, and then a day is named.
+  // A choice is passed over only if it doesn't fit, and then just the blocked days are named.
   claim result.blocked.size <= request.choices.size
   claim every at, blocked in result.blocked {
     blocked.span == request.choices[at] and blocked.is_justified(roster, request)
@@ -51,6 +51,7 @@ pub fn answer(roster: Roster, request: Request) -> Answer {
 spec fn BlockedChoice.is_justified(self, roster: Roster, request: Request) -> Bool {
   not roster.allows(request.party, @span.start, @span.end)
     and any blocker in @blockers { not blocker.days.is_empty() }
+    and blockers.are_exact(@blockers, roster, request.party, @span)
 }
 
 spec fn accepts_shorter(request: Request, start: Int, end: Int) -> Bool {

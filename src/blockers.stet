@@ -9,15 +9,59 @@ pub type Cause =
 
 pub data Blocker { cause: Cause, days: List<Day> }
 
+// Each day that's named is blocked for the cause that's given, and no cause or day is left out.
+pub spec fn are_exact(found: [Blocker], roster: Roster, party: [MemberId], span: Span) -> Bool {
+  all_are_true(found, roster, party, span) and every cause: Cause {
+    every day in span.start..span.end {
+      if blocks(cause, roster, party, span, day) { names(found, cause, day) }
+    }
+  }
+}
+
+spec fn all_are_true(found: [Blocker], roster: Roster, party: [MemberId], span: Span) -> Bool {
+  every blocker in found {
+    every day in blocker.days {
+      span.start <= day < span.end and blocks(blocker.cause, roster, party, span, day)
+    }
+  }
+}
+
+spec fn blocks(cause: Cause, roster: Roster, party: [MemberId], span: Span, day: Int) -> Bool {
+  match cause {
+    :short_of(at) =>
+      at < roster.team.skills.size and not roster.keeps_cover(roster.team.skills[at], party, day)
+    :already_away(member) => party.has(member) and is_on_leave(roster.leave, member, day)
+    :over_balance(member) => party.has(member) and not roster.can_pay(member, day + 1 - span.start)
+  }
+}
+
+spec fn names(found: [Blocker], cause: Cause, day: Int) -> Bool {
+  any blocker in found {
+    blocker.cause == cause and any named in blocker.days { named == day }
+  }
+}
+
 // Lists all that stops `party` from taking the whole of `span`.
 pub fn find(roster: Roster, party: [MemberId], span: Span) -> List<Blocker> {
   claim result.is_empty() == roster.allows(party, span.start, span.end)
   claim every blocker in result { not blocker.days.is_empty() }
+  claim are_exact(result, roster, party, span)
 
   var found = List<Blocker>()
   for at, skill in roster.team.skills {
     invariant found.is_empty() == every earlier in roster.team.skills[..at] {
       every day in span.start..span.end { roster.keeps_cover(earlier, party, day) }
+    }
+
+    invariant all_are_true(found, roster, party, span)
+    invariant every cause: Cause {
+      every day in span.start..span.end {
+        if cause is :short_of(earlier)
+            and earlier < at
+            and blocks(cause, roster, party, span, day) {
+          names(found, cause, day)
+        }
+      }
     }
 
     days = days_where(span, day => roster.would_be_short(skill, day, party))
@@ -31,6 +75,15 @@ pub fn find(roster: Roster, party: [MemberId], span: Span) -> List<Blocker> {
         roster.can_pay(earlier, span.length())
           and every day in span.start..span.end { not is_on_leave(roster.leave, earlier, day) }
       })
+
+    invariant all_are_true(found, roster, party, span)
+    invariant every cause: Cause {
+      every day in span.start..span.end {
+        if is_checked(cause, party[..at]) and blocks(cause, roster, party, span, day) {
+          names(found, cause, day)
+        }
+      }
+    }
 
     away = days_where(span, day => roster.is_away(member, day))
     if not away.is_empty() {
@@ -46,6 +99,13 @@ pub fn find(roster: Roster, party: [MemberId], span: Span) -> List<Blocker> {
   }
 
   found
+}
+
+spec fn is_checked(cause: Cause, members: [MemberId]) -> Bool {
+  match cause {
+    :short_of(_) => true
+    :already_away(member) | :over_balance(member) => members.has(member)
+  }
 }
 
 fn days_where(span: Span, is_blocked: pure fn(Day) -> Bool) -> List<Day> {
