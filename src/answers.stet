@@ -12,31 +12,7 @@ pub data BlockedChoice { span: Span, blockers: List<Blocker> }
 
 // Picks the first of the request's choices that fits in full, or failing that, a shorter break.
 pub fn answer(roster: Roster, request: Request) -> Answer {
-  claim if result.leave is some(span) {
-    roster.allows(request.party, span.start, span.end)
-      and if result.blocked.size < request.choices.size {
-        span == request.choices[result.blocked.size]
-      } else {
-        accepts_shorter(request, span.start, span.end)
-      }
-  } else {
-    result.blocked.size == request.choices.size
-  }
-
-  // If no choice fits in full, the answer is the longest acceptable break that does fit.
-  claim if result.blocked.size == request.choices.size {
-    every start: Int, end: Int {
-      if accepts_shorter(request, start, end) and roster.allows(request.party, start, end) {
-        days_in(result.leave) >= end - start
-      }
-    }
-  }
-
-  // A choice is passed over only if it doesn't fit, and then just the blocked days are named.
-  claim result.blocked.size <= request.choices.size
-  claim every at, blocked in result.blocked {
-    blocked.span == request.choices[at] and blocked.is_justified(roster, request)
-  }
+  claim result.is_right(roster, request)
 
   var blocked = List<BlockedChoice>()
   for span in request.choices {
@@ -46,6 +22,45 @@ pub fn answer(roster: Roster, request: Request) -> Answer {
   }
 
   Answer { leave: shorter_break(roster, request), blocked }
+}
+
+pub spec fn Answer.is_right(self, roster: Roster, request: Request) -> Bool {
+  opaque
+  @grants_what_fits(roster, request)
+    and @is_longest_break(roster, request)
+    and @explains_each_choice(roster, request)
+}
+
+// A grant is the first choice that wasn't passed over, or a shorter break if all of them were.
+spec fn Answer.grants_what_fits(self, roster: Roster, request: Request) -> Bool {
+  if @leave is some(span) {
+    roster.allows(request.party, span.start, span.end)
+      and if @blocked.size < request.choices.size {
+        span == request.choices[@blocked.size]
+      } else {
+        accepts_shorter(request, span.start, span.end)
+      }
+  } else {
+    @blocked.size == request.choices.size
+  }
+}
+
+// If no choice fits in full, the answer is the longest acceptable break that does fit.
+spec fn Answer.is_longest_break(self, roster: Roster, request: Request) -> Bool {
+  if @blocked.size == request.choices.size {
+    every start: Int, end: Int {
+      if accepts_shorter(request, start, end) and roster.allows(request.party, start, end) {
+        days_in(@leave) >= end - start
+      }
+    }
+  }
+}
+
+// A choice is passed over only if it doesn't fit, and then just the blocked days are named.
+spec fn Answer.explains_each_choice(self, roster: Roster, request: Request) -> Bool {
+  @blocked.size <= request.choices.size and every at, blocked in @blocked {
+    blocked.span == request.choices[at] and blocked.is_justified(roster, request)
+  }
 }
 
 spec fn BlockedChoice.is_justified(self, roster: Roster, request: Request) -> Bool {

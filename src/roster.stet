@@ -1,6 +1,6 @@
 // Who is away when. Leave can only be added through `book`, so the rules about cover and balances
 // hold whatever order the requests are taken in.
-import ./team { Day, MemberId, Skill, Span, Team }
+import ./team { Day, MemberId, Request, Skill, Span, Team }
 
 pub type Roster {
   pub readonly team: Team,
@@ -60,6 +60,14 @@ pub spec fn Roster.keeps_cover(self, skill: Skill, party: [MemberId], day: Int) 
     ) >= skill.minimums[day]
 }
 
+pub spec fn Roster.is_no_roomier_than(self, other: Roster) -> Bool {
+  every request: Request, span: Span {
+    if @allows(request.party, span.start, span.end) {
+      other.allows(request.party, span.start, span.end)
+    }
+  }
+}
+
 pub fn Roster.new(take team: Team) -> Roster {
   claim result.team == old team
   claim every spans in result.leave { spans.is_empty() }
@@ -116,6 +124,9 @@ pub fn Roster.book(edit self, party: [MemberId], span: Span) {
     @leave[member] == if party.has(member) { before + [span] } else { before }
   }
 
+  // It never makes room for anything that didn't fit before.
+  claim @is_no_roomier_than(old self)
+
   spec before = self
   for member, edit spans in @leave {
     if party.has(member) { spans.push(span) }
@@ -123,6 +134,43 @@ pub fn Roster.book(edit self, party: [MemberId], span: Span) {
 
   prove every member, spans in @leave { never_overlap(spans) } by {
     if party.has(member) { stays_apart(before, party, span, member) }
+  }
+
+  prove every request: Request, wanted: Span {
+    if @allows(request.party, wanted.start, wanted.end) {
+      before.allows(request.party, wanted.start, wanted.end)
+    }
+  } by {
+    fitted_before(before, self, party, span, request.party, wanted)
+  }
+}
+
+proof fn fitted_before(
+  before: Roster,
+  after: Roster,
+  booked: [MemberId],
+  span: Span,
+  party: [MemberId],
+  wanted: Span,
+) {
+  require after.team == before.team
+  require every member, spans in before.leave {
+    after.leave[member] == if booked.has(member) { spans + [span] } else { spans }
+  }
+
+  require after.allows(party, wanted.start, wanted.end)
+  claim before.allows(party, wanted.start, wanted.end)
+
+  prove every member in party { before.can_pay(member, wanted.end - wanted.start) }
+  prove every day in wanted.start..wanted.end { before.can_spare(party, day) } by {
+    prove after.can_spare(party, day)
+    prove every member: MemberId {
+      if is_on_leave(before.leave, member, day) { is_on_leave(after.leave, member, day) }
+    }
+
+    prove every skill in before.team.skills { before.keeps_cover(skill, party, day) } by {
+      prove after.keeps_cover(skill, party, day)
+    }
   }
 }
 

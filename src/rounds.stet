@@ -13,14 +13,37 @@ pub type Settlement {
 }
   // Each person's leave is just what their requests were granted, so linked people have the same
   // days, and a refusal gives nothing to any of them.
-  claim every member, spans in @roster.leave {
-    spans == @decisions.flat_map(decision => decision.leave_for(member))
-  }
+  claim has_just(@roster, @decisions)
 
   // Nobody is granted two requests in one round.
   claim every i in 0..@decisions.size {
     every j in 0..i { not serve_someone_twice(@decisions[i], @decisions[j]) }
   }
+
+  // Each answer is the right one, given just the leave that was granted before it.
+  claim every at, decision in @decisions { decision.follows_from(@decisions[..at], @roster.team) }
+
+  // Nobody who was refused can point at the finished calendar, and show that their dates would fit.
+  claim every decision in @decisions {
+    if decision.answer.leave is none { has_no_room_for(@roster, decision.request) }
+  }
+
+spec fn has_no_room_for(roster: Roster, request: Request) -> Bool {
+  every choice in request.choices { not roster.allows(request.party, choice.start, choice.end) }
+}
+
+spec fn Decision.follows_from(self, earlier: [Decision], team: Team) -> Bool {
+  opaque
+  any before: Roster {
+    before.team == team and has_just(before, earlier) and @answer.is_right(before, @request)
+  }
+}
+
+spec fn has_just(roster: Roster, decisions: [Decision]) -> Bool {
+  every member, spans in roster.leave {
+    spans == decisions.flat_map(decision => decision.leave_for(member))
+  }
+}
 
 spec fn Decision.leave_for(self, member: Int) -> [Span] {
   if @answer.leave is some(span) and @serves(member) { [span] } else { [] }
@@ -102,6 +125,7 @@ fn Settlement.decide(edit self, round: Int, request: Request) -> Bool {
     and result == (last.answer.leave is not none)
 
   answer = answers.answer(@roster, request)
+  prove Decision { round, request, answer }.follows_from(@decisions, @roster.team)
   if answer.leave is some(span) { @roster.book(request.party, span) }
   @decisions.push(Decision { round, request, answer })
   answer.leave is not none
