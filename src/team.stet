@@ -37,6 +37,14 @@ pub type Team {
   pub readonly requests: List<Request>,  // by rank, and then as the plan lists them
 }
   claim every skill in @skills { skill.can_be_covered(@days.size) }
+  claim every member in @members { member.has_history_before(@year) }
+
+// Says that `wait_starts` has only earlier years, latest first. The first Year is 0.
+spec fn Member.has_history_before(self, year: Int) -> Bool {
+  every i, start in @wait_starts {
+    -1 <= start < year and every j in 0..i { start < @wait_starts[j] }
+  }
+}
 
 // Says that with nobody away, the skill has its cover on every day.
 spec fn Skill.can_be_covered(self, day_count: Int) -> Bool {
@@ -70,6 +78,10 @@ pub fn PlanError.message(self) -> Text {
 }
 
 pub fn Team.new(plan: Plan) -> Team {
+  claim if succeeds {
+    result.year == plan.period.from.year and result.has_people_of(plan)
+  }
+
   ids = member_ids(plan)
   days = working_days(plan)
   peak_weeks = plan.peak_weeks.map(dates => span_of(dates, plan.period, days))
@@ -85,6 +97,25 @@ pub fn Team.new(plan: Plan) -> Team {
   requests.sort_by(request => request.rank)
 
   Team { year: plan.period.from.year, days, peak_weeks, members, skills, requests }
+}
+
+spec fn Team.has_people_of(self, plan: Plan) -> Bool {
+  @members.size == plan.people.size
+    and every id, person in plan.people { @members[id].stands_for(person, plan.period.from.year) }
+}
+
+spec fn Member.stands_for(self, person: Person, plan_year: Int) -> Bool {
+  @name == person.name and @balance == person.balance and every year: Int {
+    @wait_starts.has(year) == began_waiting_after(person, year, plan_year)
+  }
+}
+
+// A wait begins with a peak week, or in the year before joining. Whoever joins after the plan's
+// year counts as joining in it.
+spec fn began_waiting_after(person: Person, year: Int, plan_year: Int) -> Bool {
+  (any had in person.peak_years { had == year })
+    or (person.joined is some(joined)
+      and year + 1 == if joined > plan_year { plan_year } else { joined })
 }
 
 fn working_days(plan: Plan) -> List<Date> {
@@ -106,6 +137,13 @@ fn member_ids(plan: Plan) -> Map<Text, MemberId> {
 }
 
 fn member_of(person: Person, period: Dates) -> Member {
+  claim fails
+    == (person.peak_years.any(year => year >= period.from.year)
+      or (person.joined is some(joined) and joined > period.to.year))
+  claim if succeeds {
+    result.stands_for(person, period.from.year) and result.has_history_before(period.from.year)
+  }
+
   var years = List<Int>()
   for year in person.peak_years {
     if year >= period.from.year { fail PlanError.peak_year_not_past(person.name, year) }
