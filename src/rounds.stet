@@ -62,6 +62,7 @@ spec fn times_decided(decisions: [Decision], request: Request) -> Int {
 }
 
 pub fn settle(team: Team) -> Settlement {
+  claim terminates
   claim result.roster.team == team
 
   // Every request is decided, just once.
@@ -72,8 +73,10 @@ pub fn settle(team: Team) -> Settlement {
   var settlement = Settlement { roster: Roster(team), decisions: [] }
   var open = copy team.requests, round = 0
 
-  // This ends, because the first open request is always ready when a round begins.
   while not open.is_empty() {
+    decreases open.size
+    invariant every request in open { request.names_only(team.members.size) }
+
     round += 1
     settlement.play_round(round, edit open)
   }
@@ -84,6 +87,11 @@ pub fn settle(team: Team) -> Settlement {
 // A refusal doesn't use up a turn, so its people go on to their next requests in the same round.
 fn Settlement.play_round(edit self, round: Int, edit open: List<Request>) {
   proved require every decision in @decisions { decision.round < round }
+  proved require every request in open { request.names_only(@roster.team.members.size) }
+  claim every request in open { request.names_only(@roster.team.members.size) }
+
+  // Each round decides something, because the first open request is ready when it begins.
+  claim open.is_empty() or open.size < (old open).size
   claim every decision in @decisions { decision.round <= round }
   claim @roster.team == old @roster.team
   claim every request: Request {
@@ -94,6 +102,10 @@ fn Settlement.play_round(edit self, round: Int, edit open: List<Request>) {
   waits = rotation.waits(@roster)
   var served = List.filled(@roster.team.members.size, false)
   while turns.next(open, served, waits) is some(at) {
+    decreases open.size
+    invariant open.size <= (old open).size
+    invariant open.size < (old open).size or open.is_empty() or turns.is_ready(open, served, 0)
+    invariant every request in open { request.names_only(@roster.team.members.size) }
     invariant every request: Request {
       times_decided(@decisions, request) + open.count_of(request)
         == times_decided(old @decisions, request) + (old open).count_of(request)

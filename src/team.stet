@@ -38,6 +38,11 @@ pub type Team {
 }
   claim every skill in @skills { skill.can_be_covered(@days.size) }
   claim every member in @members { member.has_history_before(@year) }
+  claim every request in @requests { request.names_only(@members.size) }
+
+pub spec fn Request.names_only(self, member_count: Int) -> Bool {
+  every member in @party { member < member_count }
+}
 
 // Says that `wait_starts` has only earlier years, latest first. The first Year is 0.
 spec fn Member.has_history_before(self, year: Int) -> Bool {
@@ -126,6 +131,10 @@ fn working_days(plan: Plan) -> List<Date> {
 
 // Returns each member's id, by the `name_key` of their name.
 fn member_ids(plan: Plan) -> Map<Text, MemberId> {
+  claim if succeeds {
+    every _, id in result { id < plan.people.size }
+  }
+
   var ids = Map<Text, MemberId>()
   for id, person in plan.people {
     key = unicode.name_key(person.name)
@@ -203,6 +212,12 @@ fn holders_of(plan: Plan, skill: Str) -> List<MemberId> {
 }
 
 fn party_of(names: [Text], ids: Map<Text, MemberId>) -> List<MemberId> {
+  claim if succeeds {
+    every member in result {
+      any _, id in ids { id == member }
+    }
+  }
+
   var party = List<MemberId>()
   for name in names {
     id = ids.get(unicode.name_key(name)) else fail PlanError.unknown_person(name)
