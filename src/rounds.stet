@@ -1,5 +1,8 @@
 // The library's entry point, which settles all of a team's requests.
+part proofs/turn_order
+
 import ./answers { Answer }
+import ./fairness { comes_in_turn, histories }
 import ./roster { Roster }
 import ./rotation
 import ./team { MemberId, Request, Span, Team }
@@ -28,6 +31,11 @@ pub type Settlement {
     if decision.answer.leave is none { has_no_room_for(@roster, decision.request) }
   }
 
+  // Within a round, whoever has waited longest for a peak week chooses first.
+  claim every at, decision in @decisions {
+    comes_in_turn(decision.request, decision.round, @decisions[..at], @roster.team)
+  }
+
 spec fn has_no_room_for(roster: Roster, request: Request) -> Bool {
   every choice in request.choices { not roster.allows(request.party, choice.start, choice.end) }
 }
@@ -49,7 +57,7 @@ spec fn Decision.leave_for(self, member: Int) -> [Span] {
   if @answer.leave is some(span) and @serves(member) { [span] } else { [] }
 }
 
-spec fn Decision.serves(self, member: Int) -> Bool {
+pub spec fn Decision.serves(self, member: Int) -> Bool {
   @answer.leave is not none and any named in @request.party { named == member }
 }
 
@@ -76,6 +84,7 @@ pub fn settle(team: Team) -> Settlement {
   while not open.is_empty() {
     decreases open.size
     invariant every request in open { request.names_only(team.members.size) }
+    invariant none_was_passed_over(open, round + 1, settlement.decisions, team)
 
     round += 1
     settlement.play_round(round, edit open)
@@ -88,7 +97,9 @@ pub fn settle(team: Team) -> Settlement {
 fn Settlement.play_round(edit self, round: Int, edit open: List<Request>) {
   proved require every decision in @decisions { decision.round < round }
   proved require every request in open { request.names_only(@roster.team.members.size) }
+  proved require none_was_passed_over(open, round, @decisions, @roster.team)
   claim every request in open { request.names_only(@roster.team.members.size) }
+  claim none_was_passed_over(open, round + 1, @decisions, @roster.team)
 
   // Each round decides something, because the first open request is ready when it begins.
   claim open.is_empty() or open.size < (old open).size
@@ -100,6 +111,7 @@ fn Settlement.play_round(edit self, round: Int, edit open: List<Request>) {
   }
 
   waits = rotation.waits(@roster)
+  proof waits_follow_histories(waits, @roster, @decisions, round)
   var served = List.filled(@roster.team.members.size, false)
   while turns.next(open, served, waits) is some(at) {
     decreases open.size
@@ -112,23 +124,47 @@ fn Settlement.play_round(edit self, round: Int, edit open: List<Request>) {
     }
 
     invariant every member, is_served in served {
-      is_served or not was_served(@decisions, round, member)
+      is_served == was_served(@decisions, round, member)
     }
 
+    invariant histories(@roster.team, @decisions, round)
+      == histories(@roster.team, old @decisions, round)
+    invariant none_was_passed_over(open, round, @decisions, @roster.team)
+
+    spec was_open = open
+    spec earlier = @decisions
+    proof ready_comes_in_turn(open, served, at, round, earlier, @roster.team)
     request = open.remove(at)
-    if @decide(round, request) {
-      for member in request.party { served[member] = true }
-    }
+    if @decide(round, request) { mark_served(edit served, request.party) }
+
+    proof serves_just_its_own(earlier, @decisions[earlier.size])
+    proof turn_passes_none_over(
+      was_open,
+      at,
+      waits,
+      earlier,
+      @decisions[earlier.size],
+      @roster.team,
+    )
   }
+
+  proof round_passes_none_over(open, served, round, @decisions, @roster.team)
 }
 
-spec fn was_served(decisions: [Decision], round: Int, member: Int) -> Bool {
+fn mark_served(edit served: [Bool], party: [MemberId]) {
+  claim every member, was in old served { served[member] == (was or party.has(member)) }
+
+  for member in party { served[member] = true }
+}
+
+pub spec fn was_served(decisions: [Decision], round: Int, member: Int) -> Bool {
   any decision in decisions { decision.round == round and decision.serves(member) }
 }
 
 // Returns true if the request was granted.
 fn Settlement.decide(edit self, round: Int, request: Request) -> Bool {
   proved require every member in request.party { not was_served(@decisions, round, member) }
+  proved require comes_in_turn(request, round, @decisions, @roster.team)
   claim @roster.team == old @roster.team
   claim @decisions.last() is some(last)
     and @decisions == old @decisions + [last]

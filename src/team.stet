@@ -1,6 +1,6 @@
 // A plan that has been checked, with its names and dates turned into positions in lists. Only
 // working days are numbered, so the rules never have to think about weekends or holidays.
-import time { Date }
+import time { Date, Year }
 import unicode
 import ./plan { Count, Dates, Person, Plan, Positive, Weekday }
 
@@ -29,7 +29,7 @@ pub data Request {
 }
 
 pub type Team {
-  pub readonly year: Int,  // the year in which the period starts
+  pub readonly year: Year,  // the year in which the period starts
   pub readonly days: List<Date>,
   pub readonly peak_weeks: List<Span>,
   pub readonly members: List<Member>,

@@ -30,7 +30,7 @@ spec fn is_free(open: [Request], served: [Bool], at: Int, member: MemberId) -> B
   served.get(member) == false and every earlier in open[..at] { not earlier.party.has(member) }
 }
 
-spec fn jumps_ahead(party: [MemberId], others: [MemberId], waits: [Wait]) -> Bool {
+pub spec fn jumps_ahead(party: [MemberId], others: [MemberId], waits: [Wait]) -> Bool {
   any member in party {
     every other in others { has_waited_longer(waits, other, member) }
   }
