@@ -1,6 +1,6 @@
 // Says what a fair order of decisions is. It has no code, and speaks only of a team's history and
 // of the decisions, so it doesn't depend on how the rounds work out whose turn it is.
-import ./rounds { Decision, was_served }
+import ./rounds { Decision, Settlement, was_served }
 import ./team { MemberId, Request, Span, Team }
 
 // Says that deciding `request` in `round`, after the `earlier` decisions, wrongs none of its
@@ -58,4 +58,44 @@ pub spec fn won_peak_before(round: Int, member: Int, decisions: [Decision], team
 
 pub spec fn has_peak_day(span: Span, team: Team) -> Bool {
   any week in team.peak_weeks { max(span.start, week.start) < min(span.end, week.end) }
+}
+
+// The harm that the order is there to prevent. Someone who has no linked request never has to
+// choose after a colleague who has waited less, whoever that colleague is linked to.
+pub proof fn nobody_loses_their_place(
+  settlement: Settlement,
+  member: MemberId,
+  first: Size,
+  second: Size,
+) {
+  spec decisions = settlement.decisions
+
+  require first < second < decisions.size, decisions[first].round == decisions[second].round
+  require decisions[second].request.party.has(member)
+  require every decision in decisions {
+    if decision.request.party.has(member) { decision.request.party == [member] }
+  }
+
+  claim every colleague in decisions[first].request.party {
+    not has_waited_longer(
+      histories(settlement.roster.team, decisions, decisions[first].round),
+      member,
+      colleague,
+    )
+  }
+
+  decreases second
+
+  // If they had a decision in between, the same holds for that one. If not, they were ready.
+  team = settlement.roster.team
+  round = decisions[first].round
+  earlier = decisions[..second]
+  if earlier.find_last_where(decision => decision.request.party.has(member)) is some(at)
+      and at >= first {
+    if at > first { nobody_loses_their_place(settlement, member, first, at) }
+  } else {
+    prove could_have_gone_at(first, decisions[second].request, earlier)
+    prove comes_in_turn(decisions[second].request, round, earlier, team)
+    prove histories(team, decisions, round) == histories(team, earlier, round)
+  }
 }

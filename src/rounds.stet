@@ -23,6 +23,14 @@ pub type Settlement {
     every j in 0..i { not serve_someone_twice(@decisions[i], @decisions[j]) }
   }
 
+  // The rounds are in order, and a grant ends the round for its people.
+  claim every i, decision in @decisions {
+    (every j in 0..i { @decisions[j].round <= decision.round })
+      and every member in decision.request.party {
+        not was_served(@decisions[..i], decision.round, member)
+      }
+  }
+
   // Each answer is the right one, given just the leave that was granted before it.
   claim every at, decision in @decisions { decision.follows_from(@decisions[..at], @roster.team) }
 
@@ -164,6 +172,7 @@ pub spec fn was_served(decisions: [Decision], round: Int, member: Int) -> Bool {
 // Returns true if the request was granted.
 fn Settlement.decide(edit self, round: Int, request: Request) -> Bool {
   proved require every member in request.party { not was_served(@decisions, round, member) }
+  proved require every decision in @decisions { decision.round <= round }
   proved require comes_in_turn(request, round, @decisions, @roster.team)
   claim @roster.team == old @roster.team
   claim @decisions.last() is some(last)
