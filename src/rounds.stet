@@ -77,6 +77,19 @@ spec fn times_decided(decisions: [Decision], request: Request) -> Int {
   decisions.count(decision => decision.request == request)
 }
 
+// For each person, what's been decided and then what's still open make up `all`, in its order.
+spec fn keeps_order(decisions: [Decision], open: [Request], all: [Request]) -> Bool {
+  opaque
+  every member: MemberId {
+    requests_by(member, decisions.map(decision => decision.request)) + requests_by(member, open)
+      == requests_by(member, all)
+  }
+}
+
+spec fn requests_by(member: MemberId, requests: [Request]) -> [Request] {
+  requests.filter(request => request.party.has(member))
+}
+
 pub fn settle(team: Team) -> Settlement {
   claim terminates
   claim result.roster.team == team
@@ -86,12 +99,16 @@ pub fn settle(team: Team) -> Settlement {
     times_decided(result.decisions, request) == team.requests.count_of(request)
   }
 
+  // Each person's requests are decided in the team's order, which is by rank.
+  claim keeps_order(result.decisions, [], team.requests)
+
   var settlement = Settlement { roster: Roster(team), decisions: [] }
   var open = copy team.requests, round = 0
 
   while not open.is_empty() {
     decreases open.size
     invariant every request in open { request.names_only(team.members.size) }
+    invariant keeps_order(settlement.decisions, open, team.requests)
     invariant none_was_passed_over(open, round + 1, settlement.decisions, team)
 
     round += 1
@@ -106,6 +123,8 @@ fn Settlement.play_round(edit self, round: Int, edit open: List<Request>) {
   proved require every decision in @decisions { decision.round < round }
   proved require every request in open { request.names_only(@roster.team.members.size) }
   proved require none_was_passed_over(open, round, @decisions, @roster.team)
+  proved require keeps_order(@decisions, open, @roster.team.requests)
+  claim keeps_order(@decisions, open, @roster.team.requests)
   claim every request in open { request.names_only(@roster.team.members.size) }
   claim none_was_passed_over(open, round + 1, @decisions, @roster.team)
 
@@ -137,6 +156,7 @@ fn Settlement.play_round(edit self, round: Int, edit open: List<Request>) {
 
     invariant histories(@roster.team, @decisions, round)
       == histories(@roster.team, old @decisions, round)
+    invariant keeps_order(@decisions, open, @roster.team.requests)
     invariant none_was_passed_over(open, round, @decisions, @roster.team)
 
     spec was_open = open
@@ -145,6 +165,7 @@ fn Settlement.play_round(edit self, round: Int, edit open: List<Request>) {
     request = open.remove(at)
     if @decide(round, request) { mark_served(edit served, request.party) }
 
+    proof turn_keeps_order(was_open, at, earlier, @decisions[earlier.size], @roster.team.requests)
     proof serves_just_its_own(earlier, @decisions[earlier.size])
     proof turn_passes_none_over(
       was_open,

@@ -39,6 +39,7 @@ pub type Team {
   claim every skill in @skills { skill.can_be_covered(@days.size) }
   claim every member in @members { member.has_history_before(@year) }
   claim every request in @requests { request.names_only(@members.size) }
+  claim every i in 1..@requests.size { @requests[i - 1].rank <= @requests[i].rank }
 
 pub spec fn Request.names_only(self, member_count: Int) -> Bool {
   every member in @party { member < member_count }

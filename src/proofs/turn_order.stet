@@ -101,3 +101,23 @@ proof fn serves_just_its_own(decisions: [Decision], made: Decision) {
       == (was_served(decisions, made.round, member) or made.serves(member))
   }
 }
+
+proof fn turn_keeps_order(
+  open: [Request],
+  at: Int,
+  decisions: [Decision],
+  made: Decision,
+  all: [Request],
+) {
+  require is_next(open, at), made.request == open[at], keeps_order(decisions, open, all)
+  claim keeps_order(decisions + [made], open.without(at), all)
+
+  prove every member: MemberId {
+    requests_by(member, open)
+      == requests_by(member, [made.request]) + requests_by(member, open.without(at))
+  } by {
+    prove open == open[..at] + [made.request] + open[at + 1..]
+    prove open.without(at) == open[..at] + open[at + 1..]
+    prove if made.request.party.has(member) { requests_by(member, open[..at]).is_empty() }
+  }
+}
