@@ -50,7 +50,11 @@ pub Plan is Json
 // Rejects unknown fields, since a misspelled "cover" would otherwise leave every skill unguarded.
 pub fn Plan.parse(text: [u8]) -> Plan { json.decode_strict<Plan>(text) }
 
-pub fn Weekday.of(date: Date) -> Weekday { Weekday.all[date.weekday() - 1] }
+pub fn Weekday.of(date: Date) -> Weekday {
+  claim Int(result) + 1 == date.weekday()
+
+  Weekday.all[date.weekday() - 1]
+}
 
 pub fn Dates.has(self, date: Date) -> Bool { @from <= date <= @to }
 

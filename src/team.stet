@@ -1,8 +1,10 @@
 // A plan that has been checked, with its names and dates turned into positions in lists. Only
 // working days are numbered, so the rules never have to think about weekends or holidays.
+part team_specs
+
 import time { Date, Year }
 import unicode
-import ./plan { Count, Dates, Person, Plan, Positive, Weekday }
+import ./plan { Count, Cover, Dates, Person, Plan, Positive, Weekday }
 
 pub type Day = Size       // a position in Team.days
 pub type MemberId = Size  // a position in Team.members
@@ -88,6 +90,8 @@ pub fn Team.new(plan: Plan) -> Team {
     result.year == plan.period.from.year and result.has_people_of(plan)
   }
 
+  claim if succeeds { are_cover_of(result.skills, plan, result.days) }
+
   ids = member_ids(plan)
   days = working_days(plan)
   peak_weeks = plan.peak_weeks.map(dates => span_of(dates, plan.period, days))
@@ -103,25 +107,6 @@ pub fn Team.new(plan: Plan) -> Team {
   requests.sort_by(request => request.rank)
 
   Team { year: plan.period.from.year, days, peak_weeks, members, skills, requests }
-}
-
-spec fn Team.has_people_of(self, plan: Plan) -> Bool {
-  @members.size == plan.people.size
-    and every id, person in plan.people { @members[id].stands_for(person, plan.period.from.year) }
-}
-
-spec fn Member.stands_for(self, person: Person, plan_year: Int) -> Bool {
-  @name == person.name and @balance == person.balance and every year: Int {
-    @wait_starts.has(year) == began_waiting_after(person, year, plan_year)
-  }
-}
-
-// A wait begins with a peak week, or in the year before joining. Whoever joins after the plan's
-// year counts as joining in it.
-spec fn began_waiting_after(person: Person, year: Int, plan_year: Int) -> Bool {
-  (any had in person.peak_years { had == year })
-    or (person.joined is some(joined)
-      and year + 1 == if joined > plan_year { plan_year } else { joined })
 }
 
 fn working_days(plan: Plan) -> List<Date> {
@@ -176,33 +161,56 @@ fn covered_skills(plan: Plan, days: [Date]) -> List<Skill> {
     every skill in result { skill.can_be_covered(days.size) }
   }
 
+  claim if succeeds { are_cover_of(result, plan, days) }
+
   var skills = List<Skill>()
   for _, rules in plan.cover.group_by(rule => unicode.name_key(rule.skill)) {
     name = rules[0].skill
     holders = holders_of(plan, name)
-    var minimums = List<Count>.filled(days.size, 0)
-    for rule in rules {
-      invariant every minimum in minimums { minimum <= holders.size }
-
-      // Each of these is probably a typing mistake, which would leave a skill unguarded.
-      if rule.minimum > holders.size {
-        fail PlanError.too_few_holders(name, rule.minimum, holders.size)
-      }
-
-      if not days.any(date => rule.applies_on(date)) { fail PlanError.cover_never_applies(name) }
-
-      for day, date in days {
-        if rule.applies_on(date) { minimums[day] = max(minimums[day], rule.minimum) }
-      }
-    }
-
-    skills.push(Skill { name, holders, minimums })
+    skills.push(Skill { name, holders, minimums: minimums_of(name, rules, holders.size, days) })
   }
 
   skills
 }
 
+// Returns the highest of one skill's minimums, for each day.
+fn minimums_of(name: Str, rules: [Cover], holder_count: Size, days: [Date]) -> List<Count> {
+  claim if succeeds {
+    result.size == days.size and every minimum in result { minimum <= holder_count }
+  }
+
+  claim if succeeds {
+    every rule in rules { reach(result, rule, days) }
+  }
+
+  claim if succeeds {
+    every day, minimum in result {
+      minimum == 0 or any rule in rules { applies(rule, days[day]) and rule.minimum == minimum }
+    }
+  }
+
+  var minimums = List<Count>.filled(days.size, 0)
+  for rule in rules {
+    invariant every minimum in minimums { minimum <= holder_count }
+
+    // Each of these is probably a typing mistake, which would leave a skill unguarded.
+    if rule.minimum > holder_count {
+      fail PlanError.too_few_holders(name, rule.minimum, holder_count)
+    }
+
+    if not days.any(date => rule.applies_on(date)) { fail PlanError.cover_never_applies(name) }
+
+    for day, date in days {
+      if rule.applies_on(date) { minimums[day] = max(minimums[day], rule.minimum) }
+    }
+  }
+
+  minimums
+}
+
 fn holders_of(plan: Plan, skill: Str) -> List<MemberId> {
+  claim are_holders(result, skill, plan)
+
   key = unicode.name_key(skill)
   var holders = List<MemberId>()
   for id, person in plan.people {

@@ -1,0 +1,75 @@
+// Says what it means for a Team to match its plan. The other modules' claims are about a Team, and
+// these carry them back to the manager's own names and dates.
+part of team
+
+spec fn Team.has_people_of(self, plan: Plan) -> Bool {
+  @members.size == plan.people.size
+    and every id, person in plan.people { @members[id].stands_for(person, plan.period.from.year) }
+}
+
+spec fn Member.stands_for(self, person: Person, plan_year: Int) -> Bool {
+  @name == person.name and @balance == person.balance and every year: Int {
+    @wait_starts.has(year) == began_waiting_after(person, year, plan_year)
+  }
+}
+
+// A wait begins with a peak week, or in the year before joining. Whoever joins after the plan's
+// year counts as joining in it.
+spec fn began_waiting_after(person: Person, year: Int, plan_year: Int) -> Bool {
+  (any had in person.peak_years { had == year })
+    or (person.joined is some(joined)
+      and year + 1 == if joined > plan_year { plan_year } else { joined })
+}
+
+// Every minimum in the plan is kept, and no day needs more than one of them asks for.
+spec fn are_cover_of(skills: [Skill], plan: Plan, days: [Date]) -> Bool {
+  (every rule in plan.cover {
+    any skill in skills { skill.enforces(rule, days) }
+  }) and every skill in skills { skill.comes_from(plan, days) }
+}
+
+spec fn Skill.enforces(self, rule: Cover, days: [Date]) -> Bool {
+  is_same_name(@name, rule.skill) and reach(@minimums, rule, days)
+}
+
+spec fn reach(minimums: [Count], rule: Cover, days: [Date]) -> Bool {
+  minimums.size == days.size and every day, date in days {
+    if applies(rule, date) { minimums[day] >= rule.minimum }
+  }
+}
+
+spec fn Skill.comes_from(self, plan: Plan, days: [Date]) -> Bool {
+  are_holders(@holders, @name, plan) and are_asked_for(@minimums, @name, plan.cover, days)
+}
+
+spec fn are_asked_for(minimums: [Count], skill: Str, rules: [Cover], days: [Date]) -> Bool {
+  minimums.size == days.size and every day, minimum in minimums {
+    minimum == 0 or any rule in rules {
+      is_same_name(rule.skill, skill) and applies(rule, days[day]) and rule.minimum == minimum
+    }
+  }
+}
+
+// Everyone who has the skill is listed once, and nobody else is.
+spec fn are_holders(holders: [MemberId], skill: Str, plan: Plan) -> Bool {
+  (every i, id in holders {
+    id < plan.people.size and every j in 0..i { holders[j] < id }
+  }) and every id, person in plan.people { holders.has(id) == has_skill(person, skill) }
+}
+
+spec fn has_skill(person: Person, skill: Str) -> Bool {
+  any name in person.skills { is_same_name(name, skill) }
+}
+
+spec fn applies(rule: Cover, date: Date) -> Bool {
+  (if rule.dates is some(dates) { is_within(date, dates) })
+    and (if rule.weekdays is some(weekdays) { falls_on(date, weekdays) })
+}
+
+spec fn is_within(date: Date, dates: Dates) -> Bool { dates.from <= date and date <= dates.to }
+
+spec fn falls_on(date: Date, weekdays: [Weekday]) -> Bool {
+  any weekday in weekdays { Int(weekday) + 1 == date.weekday() }
+}
+
+spec fn is_same_name(a: Str, b: Str) -> Bool { unicode.name_key(a) == unicode.name_key(b) }
