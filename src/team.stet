@@ -90,17 +90,22 @@ pub fn Team.new(plan: Plan) -> Team {
     result.year == plan.period.from.year and result.has_people_of(plan)
   }
 
+  claim if succeeds { are_working_days(result.days, plan) }
+  claim if succeeds {
+    are_spans_of(result.peak_weeks, plan.peak_weeks, result.days)
+  }
+
   claim if succeeds { are_cover_of(result.skills, plan, result.days) }
 
   ids = member_ids(plan)
   days = working_days(plan)
-  peak_weeks = plan.peak_weeks.map(dates => span_of(dates, plan.period, days))
+  peak_weeks = spans_of(plan.peak_weeks, plan.period, days)
   members = plan.people.map(person => member_of(person, plan.period))
   skills = covered_skills(plan, days)
   var requests = plan.requests.map(request => Request {
     party: party_of(request.who, ids),
     rank: request.rank,
-    choices: ([request.dates] + request.fallbacks).map(dates => span_of(dates, plan.period, days)),
+    choices: spans_of([request.dates] + request.fallbacks, plan.period, days),
     shortest: request.shortest,
   })
 
@@ -110,6 +115,8 @@ pub fn Team.new(plan: Plan) -> Team {
 }
 
 fn working_days(plan: Plan) -> List<Date> {
+  claim are_working_days(result, plan)
+
   holidays = Set.of(plan.holidays)
   plan.period.from.through(plan.period.to)
     .filter(date => plan.workdays.has(Weekday.of(date)) and not holidays.has(date))
@@ -237,7 +244,17 @@ fn party_of(names: [Text], ids: Map<Text, MemberId>) -> List<MemberId> {
   party
 }
 
+fn spans_of(runs: [Dates], period: Dates, days: [Date]) -> List<Span> {
+  proved require are_in_order(days)
+  claim if succeeds { are_spans_of(result, runs, days) }
+
+  runs.map(dates => span_of(dates, period, days))
+}
+
 fn span_of(dates: Dates, period: Dates, days: [Date]) -> Span {
+  proved require are_in_order(days)
+  claim if succeeds { result.stands_for(dates, days) }
+
   // The plan says nothing about the cover that's needed outside its period.
   if not (period.has(dates.from) and period.has(dates.to)) { fail PlanError.outside_period(dates) }
 

@@ -21,6 +21,29 @@ spec fn began_waiting_after(person: Person, year: Int, plan_year: Int) -> Bool {
       and year + 1 == if joined > plan_year { plan_year } else { joined })
 }
 
+spec fn are_working_days(days: [Date], plan: Plan) -> Bool {
+  are_in_order(days) and every date: Date {
+    days.has(date)
+      == (is_within(date, plan.period)
+        and falls_on(date, plan.workdays)
+        and not plan.holidays.has(date))
+  }
+}
+
+spec fn are_in_order(days: [Date]) -> Bool {
+  every i in 0..days.size {
+    every j in 0..i { days[j] < days[i] }
+  }
+}
+
+spec fn are_spans_of(spans: [Span], runs: [Dates], days: [Date]) -> Bool {
+  spans.size == runs.size and every at, dates in runs { spans[at].stands_for(dates, days) }
+}
+
+spec fn Span.stands_for(self, dates: Dates, days: [Date]) -> Bool {
+  @end <= days.size and every day, date in days { (@start <= day < @end) == is_within(date, dates) }
+}
+
 // Every minimum in the plan is kept, and no day needs more than one of them asks for.
 spec fn are_cover_of(skills: [Skill], plan: Plan, days: [Date]) -> Bool {
   (every rule in plan.cover {
