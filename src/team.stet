@@ -6,6 +6,8 @@ import time { Date, Year }
 import unicode
 import ./plan { Count, Cover, Dates, Person, Plan, Positive, Weekday }
 
+type AskedFor = plan.Request
+
 pub type Day = Size       // a position in Team.days
 pub type MemberId = Size  // a position in Team.members
 
@@ -41,7 +43,7 @@ pub type Team {
   claim every skill in @skills { skill.can_be_covered(@days.size) }
   claim every member in @members { member.has_history_before(@year) }
   claim every request in @requests { request.names_only(@members.size) }
-  claim every i in 1..@requests.size { @requests[i - 1].rank <= @requests[i].rank }
+  claim are_ranked(@requests)
 
 pub spec fn Request.names_only(self, member_count: Int) -> Bool {
   every member in @party { member < member_count }
@@ -86,31 +88,22 @@ pub fn PlanError.message(self) -> Text {
 }
 
 pub fn Team.new(plan: Plan) -> Team {
-  claim if succeeds {
-    result.year == plan.period.from.year and result.has_people_of(plan)
-  }
-
+  claim if succeeds { result.year == plan.period.from.year }
+  claim if succeeds { result.has_people_of(plan) }
   claim if succeeds { are_working_days(result.days, plan) }
   claim if succeeds {
     are_spans_of(result.peak_weeks, plan.peak_weeks, result.days)
   }
 
   claim if succeeds { are_cover_of(result.skills, plan, result.days) }
+  claim if succeeds { are_requests_of(result.requests, plan, result.days) }
 
   ids = member_ids(plan)
   days = working_days(plan)
   peak_weeks = spans_of(plan.peak_weeks, plan.period, days)
   members = plan.people.map(person => member_of(person, plan.period))
   skills = covered_skills(plan, days)
-  var requests = plan.requests.map(request => Request {
-    party: party_of(request.who, ids),
-    rank: request.rank,
-    choices: spans_of([request.dates] + request.fallbacks, plan.period, days),
-    shortest: request.shortest,
-  })
-
-  requests.sort_by(request => request.rank)
-
+  requests = ranked_requests(plan, ids, days)
   Team { year: plan.period.from.year, days, peak_weeks, members, skills, requests }
 }
 
@@ -124,9 +117,7 @@ fn working_days(plan: Plan) -> List<Date> {
 
 // Returns each member's id, by the `name_key` of their name.
 fn member_ids(plan: Plan) -> Map<Text, MemberId> {
-  claim if succeeds {
-    every _, id in result { id < plan.people.size }
-  }
+  claim if succeeds { are_ids_of(result, plan) }
 
   var ids = Map<Text, MemberId>()
   for id, person in plan.people {
@@ -227,11 +218,40 @@ fn holders_of(plan: Plan, skill: Str) -> List<MemberId> {
   holders
 }
 
+fn ranked_requests(plan: Plan, ids: Map<Text, MemberId>, days: [Date]) -> List<Request> {
+  proved require are_in_order(days)
+  claim if succeeds and are_ids_of(ids, plan) {
+    are_requests_of(result, plan, days) and are_ranked(result)
+  }
+
+  claim if succeeds and are_ids_of(ids, plan) {
+    every request in result { request.names_only(plan.people.size) }
+  }
+
+  var requests = plan.requests.map(asked => request_of(asked, plan, ids, days))
+  prove if are_ids_of(ids, plan) { are_listed_in(requests, plan, days) }
+  requests.sort_by(request => request.rank)
+  requests
+}
+
+fn request_of(asked: AskedFor, plan: Plan, ids: Map<Text, MemberId>, days: [Date]) -> Request {
+  proved require are_in_order(days)
+  claim if succeeds and are_ids_of(ids, plan) {
+    result.stands_for(asked, plan, days) and result.names_only(plan.people.size)
+  }
+
+  Request {
+    party: party_of(asked.who, ids),
+    rank: asked.rank,
+    choices: spans_of([asked.dates] + asked.fallbacks, plan.period, days),
+    shortest: asked.shortest,
+  }
+}
+
 fn party_of(names: [Text], ids: Map<Text, MemberId>) -> List<MemberId> {
   claim if succeeds {
-    every member in result {
-      any _, id in ids { id == member }
-    }
+    result.size == names.size
+      and every at, name in names { ids.get(unicode.name_key(name)) == result[at] }
   }
 
   var party = List<MemberId>()

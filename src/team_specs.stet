@@ -44,6 +44,39 @@ spec fn Span.stands_for(self, dates: Dates, days: [Date]) -> Bool {
   @end <= days.size and every day, date in days { (@start <= day < @end) == is_within(date, dates) }
 }
 
+// The requests are the plan's, in some order.
+spec fn are_requests_of(requests: [Request], plan: Plan, days: [Date]) -> Bool {
+  any listed: List<Request> {
+    are_listed_in(listed, plan, days) and is_permutation(requests, listed)
+  }
+}
+
+spec fn are_listed_in(requests: [Request], plan: Plan, days: [Date]) -> Bool {
+  requests.size == plan.requests.size
+    and every at, asked in plan.requests { requests[at].stands_for(asked, plan, days) }
+}
+
+spec fn Request.stands_for(self, asked: AskedFor, plan: Plan, days: [Date]) -> Bool {
+  opaque
+  @rank == asked.rank
+    and @shortest == asked.shortest
+    and are_spans_of(@choices, [asked.dates] + asked.fallbacks, days)
+    and @party.size == asked.who.size
+    and every at, member in @party {
+      member < plan.people.size and is_same_name(plan.people[member].name, asked.who[at])
+    }
+}
+
+spec fn are_ranked(requests: [Request]) -> Bool {
+  every i in 1..requests.size { requests[i - 1].rank <= requests[i].rank }
+}
+
+spec fn are_ids_of(ids: Map<Text, MemberId>, plan: Plan) -> Bool {
+  every key, id in ids {
+    id < plan.people.size and key == unicode.name_key(plan.people[id].name)
+  }
+}
+
 // Every minimum in the plan is kept, and no day needs more than one of them asks for.
 spec fn are_cover_of(skills: [Skill], plan: Plan, days: [Date]) -> Bool {
   (every rule in plan.cover {
