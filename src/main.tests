@@ -34,6 +34,30 @@ test "a mistake in a plan is named, and nothing is settled" with scenarios {
   })
 }
 
+test "each way for a plan to disagree with itself has its own message" with scenarios {
+  with_tool(() => {
+    for (right, wrong, message) in [
+      (`"name": "Cy"`, `"name": " ann"`, "two people are named  ann"),
+      ("[2025]", "[2027]", "Cy's peak_years has 2027, which isn't an earlier year"),
+      (`"joined": 2025`, `"joined": 2028`, "Di joins after the period has ended"),
+      (
+        `"minimum": 2`,
+        `"minimum": 5`,
+        "nurse has a minimum of 5, but the team has 4 with that skill",
+      ),
+      (`["mon"]`, `["sun"]`, "a minimum for nurse applies to no working day of the period"),
+      (`["Bo", "Flo"]`, `["Bo", "BO"]`, "a request names BO twice"),
+      (
+        `23", "to": "2027-08-31`,
+        `28", "to": "2027-08-30`,
+        "2027-08-28 to 2027-08-30 has no working day",
+      ),
+    ] {
+      expect run_command("", input: clinic.replace(right, wrong)) == rejected(message)
+    }
+  })
+}
+
 test "a missing file, and help" with scenarios {
   with_tool(() => {
     expect run_command("x")

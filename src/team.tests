@@ -1,4 +1,5 @@
-import ./plan { Cover, Person }
+import ./plan { Cover, Name, Person }
+import ./random_plans { random_plan }
 import ./samples { ask, august, cover, dates, nurse, ward, winter }
 
 test "weekends and holidays aren't working days" {
@@ -82,4 +83,27 @@ test "a period that runs over New Year belongs to the year in which it starts" {
   expect in_winter(Person { ..ann, peak_years: [year] }) fails :peak_year_not_past("Ann", _)
   expect in_winter(Person { ..ann, joined: year }).members[0].wait_starts == [2026]
   expect in_winter(Person { ..ann, joined: 2029 }) fails :joins_after_period("Ann")
+}
+
+fn respelled(name: Name, at: Int) -> Name {
+  [name, name.upper_ascii(), " {name.lower_ascii()}\u{a0}"][at % 3]
+}
+
+test "the case of a name or a skill, and the spaces around it, change nothing" (seed: u64) {
+  plan = random_plan(seed)
+  var other = copy plan
+  for at, edit rule in other.cover { rule.skill = respelled(rule.skill, at) }
+  for at, edit person in other.people {
+    person.name = respelled(person.name, at)
+    person.skills = person.skills.map(skill => respelled(skill, at + 1))
+  }
+
+  for at, edit request in other.requests {
+    request.who = request.who.map(name => respelled(name, at))
+  }
+
+  (plain, mixed) = (Team(plan), Team(other))
+  expect mixed.requests == plain.requests
+  expect mixed.skills.map(skill => (skill.holders, skill.minimums))
+    == plain.skills.map(skill => (skill.holders, skill.minimums))
 }
