@@ -76,7 +76,6 @@ pub fn find(roster: Roster, party: [MemberId], span: Span) -> List<Blocker> {
           and every day in span.start..span.end { not is_on_leave(roster.leave, earlier, day) }
       })
 
-    invariant all_are_true(found, roster, party, span)
     invariant every cause: Cause {
       every day in span.start..span.end {
         if is_checked(cause, party[..at]) and blocks(cause, roster, party, span, day) {

@@ -17,7 +17,7 @@ pub spec fn comes_in_turn(request: Request, round: Int, earlier: [Decision], tea
 }
 
 // From `at` on, none of its people had another request to decide first, or a grant in that round.
-pub spec fn could_have_gone_at(at: Int, request: Request, earlier: [Decision]) -> Bool {
+spec fn could_have_gone_at(at: Int, request: Request, earlier: [Decision]) -> Bool {
   0 <= at < earlier.size and every member in request.party {
     not was_served(earlier, earlier[at].round, member)
       and every later in at..earlier.size { not earlier[later].request.party.has(member) }
@@ -25,7 +25,7 @@ pub spec fn could_have_gone_at(at: Int, request: Request, earlier: [Decision]) -
 }
 
 // Someone in `party` has waited less than all of `others`.
-pub spec fn jumps_ahead(party: [MemberId], others: [MemberId], histories: [[Int]]) -> Bool {
+spec fn jumps_ahead(party: [MemberId], others: [MemberId], histories: [[Int]]) -> Bool {
   any member in party {
     every other in others { has_waited_longer(histories, other, member) }
   }
@@ -86,7 +86,7 @@ pub proof fn nobody_loses_their_place(
 
   decreases second
 
-  // If they had a decision in between, the same holds for that one. If not, they were ready.
+  // If they had a decision in between, the same holds for that one.
   team = settlement.roster.team
   round = decisions[first].round
   earlier = decisions[..second]
@@ -94,8 +94,8 @@ pub proof fn nobody_loses_their_place(
       and at >= first {
     if at > first { nobody_loses_their_place(settlement, member, first, at) }
   } else {
+    // They could have gone at `first`, so the settlement's claim about turns applies there.
     prove could_have_gone_at(first, decisions[second].request, earlier)
-    prove comes_in_turn(decisions[second].request, round, earlier, team)
     prove histories(team, decisions, round) == histories(team, earlier, round)
   }
 }

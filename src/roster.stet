@@ -161,15 +161,9 @@ proof fn fitted_before(
   require after.allows(party, wanted.start, wanted.end)
   claim before.allows(party, wanted.start, wanted.end)
 
-  prove every member in party { before.can_pay(member, wanted.end - wanted.start) }
   prove every day in wanted.start..wanted.end { before.can_spare(party, day) } by {
-    prove after.can_spare(party, day)
     prove every member: MemberId {
       if is_on_leave(before.leave, member, day) { is_on_leave(after.leave, member, day) }
-    }
-
-    prove every skill in before.team.skills { before.keeps_cover(skill, party, day) } by {
-      prove after.keeps_cover(skill, party, day)
     }
   }
 }

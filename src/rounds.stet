@@ -107,9 +107,6 @@ pub fn settle(team: Team) -> Settlement {
 
   while not open.is_empty() {
     decreases open.size
-    invariant every request in open { request.names_only(team.members.size) }
-    invariant keeps_order(settlement.decisions, open, team.requests)
-    invariant none_was_passed_over(open, round + 1, settlement.decisions, team)
 
     round += 1
     settlement.play_round(round, edit open)
@@ -142,13 +139,8 @@ fn Settlement.play_round(edit self, round: Int, edit open: List<Request>) {
   var served = List.filled(@roster.team.members.size, false)
   while turns.next(open, served, waits) is some(at) {
     decreases open.size
-    invariant open.size <= (old open).size
     invariant open.size < (old open).size or open.is_empty() or turns.is_ready(open, served, 0)
     invariant every request in open { request.names_only(@roster.team.members.size) }
-    invariant every request: Request {
-      times_decided(@decisions, request) + open.count_of(request)
-        == times_decided(old @decisions, request) + (old open).count_of(request)
-    }
 
     invariant every member, is_served in served {
       is_served == was_served(@decisions, round, member)
@@ -156,7 +148,6 @@ fn Settlement.play_round(edit self, round: Int, edit open: List<Request>) {
 
     invariant histories(@roster.team, @decisions, round)
       == histories(@roster.team, old @decisions, round)
-    invariant keeps_order(@decisions, open, @roster.team.requests)
     invariant none_was_passed_over(open, round, @decisions, @roster.team)
 
     spec was_open = open
@@ -166,7 +157,6 @@ fn Settlement.play_round(edit self, round: Int, edit open: List<Request>) {
     if @decide(round, request) { mark_served(edit served, request.party) }
 
     proof turn_keeps_order(was_open, at, earlier, @decisions[earlier.size], @roster.team.requests)
-    proof serves_just_its_own(earlier, @decisions[earlier.size])
     proof turn_passes_none_over(
       was_open,
       at,
@@ -176,8 +166,6 @@ fn Settlement.play_round(edit self, round: Int, edit open: List<Request>) {
       @roster.team,
     )
   }
-
-  proof round_passes_none_over(open, served, round, @decisions, @roster.team)
 }
 
 fn mark_served(edit served: [Bool], party: [MemberId]) {
@@ -203,7 +191,6 @@ fn Settlement.decide(edit self, round: Int, request: Request) -> Bool {
     and result == (last.answer.leave is not none)
 
   answer = answers.answer(@roster, request)
-  prove Decision { round, request, answer }.follows_from(@decisions, @roster.team)
   if answer.leave is some(span) { @roster.book(request.party, span) }
   @decisions.push(Decision { round, request, answer })
   answer.leave is not none

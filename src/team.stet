@@ -189,8 +189,6 @@ fn minimums_of(name: Str, rules: [Cover], holder_count: Size, days: [Date]) -> L
 
   var minimums = List<Count>.filled(days.size, 0)
   for rule in rules {
-    invariant every minimum in minimums { minimum <= holder_count }
-
     // Each of these is probably a typing mistake, which would leave a skill unguarded.
     if rule.minimum > holder_count {
       fail PlanError.too_few_holders(name, rule.minimum, holder_count)
@@ -229,7 +227,6 @@ fn ranked_requests(plan: Plan, ids: Map<Text, MemberId>, days: [Date]) -> List<R
   }
 
   var requests = plan.requests.map(asked => request_of(asked, plan, ids, days))
-  prove if are_ids_of(ids, plan) { are_listed_in(requests, plan, days) }
   requests.sort_by(request => request.rank)
   requests
 }

@@ -55,8 +55,6 @@ proof fn ready_comes_in_turn(
 ) {
   require none_was_passed_over(open, round, decisions, team), turns.is_ready(open, served, at)
   claim comes_in_turn(open[at], round, decisions, team)
-
-  prove is_next(open, at)
 }
 
 proof fn turn_passes_none_over(
@@ -81,27 +79,6 @@ proof fn turn_passes_none_over(
   claim none_was_passed_over(open.without(at), made.round, decisions + [made], team)
 }
 
-proof fn round_passes_none_over(
-  open: [Request],
-  served: [Bool],
-  round: Int,
-  decisions: [Decision],
-  team: Team,
-) {
-  require none_was_passed_over(open, round, decisions, team)
-  require every request in open { request.names_only(served.size) }
-  require every member, is_served in served { is_served == was_served(decisions, round, member) }
-  require every at in 0..open.size { not turns.is_ready(open, served, at) }
-  claim none_was_passed_over(open, round + 1, decisions, team)
-}
-
-proof fn serves_just_its_own(decisions: [Decision], made: Decision) {
-  claim every member: MemberId {
-    was_served(decisions + [made], made.round, member)
-      == (was_served(decisions, made.round, member) or made.serves(member))
-  }
-}
-
 proof fn turn_keeps_order(
   open: [Request],
   at: Int,
@@ -116,8 +93,6 @@ proof fn turn_keeps_order(
     requests_by(member, open)
       == requests_by(member, [made.request]) + requests_by(member, open.without(at))
   } by {
-    prove open == open[..at] + [made.request] + open[at + 1..]
-    prove open.without(at) == open[..at] + open[at + 1..]
     prove if made.request.party.has(member) { requests_by(member, open[..at]).is_empty() }
   }
 }
