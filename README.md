@@ -57,21 +57,43 @@ pub fn settle_json(text: Str) -> Text {
 ```
 
 ## What's proved, and what's tested
-Proved, for every settlement that's returned:
+Proved of every plan that's accepted (src/team_specs.stet):
+- The rounds work from the plan's own working days, peak weeks, balances, skills, daily minimums and
+  requests. Each person's wait comes from their `peak_years` and the year that they `joined`.
+
+Proved of every settlement that's returned (src/roster.stet and src/rounds.stet):
 - Every working day has its minimum of every skill at work.
 - Nobody has more days than their balance, or has the same day twice.
 - Everyone's leave is exactly what their requests were granted, so linked people get the same days or
   none.
-- Every request is decided exactly once, and nobody is granted two in one round.
+- Every request is decided exactly once, and each person's are decided in order of rank. Nobody is
+  granted two in one round.
+- Given the leave that was granted before it, a request gets its first choice that fits, or else the
+  longest break that it accepts and that fits. It's refused only if there's neither, and then none of
+  its choices fits the finished calendar either.
+- For each choice that's passed over, the days that are named are the blocked ones, all of them, with
+  every cause.
+- Whoever has waited longest chooses first (src/fairness.stet). A request is ready once its people
+  have no better one left, and no grant in the round. It's then decided in that round, and no request
+  goes ahead of it that has someone who has waited fewer years than all of its people. A peak week from
+  an earlier round counts as this year's.
+- So within a round, someone who has no linked request never chooses after a colleague who has waited
+  fewer years. Someone who has one can, while they wait for their partner.
 
-Proved of each step:
-- A request gets its first choice that fits, or else the longest break that it accepts and that fits.
-  It's refused only if there's neither. Each choice that's passed over has at least one day named.
-- No request is taken ahead of one that's ready and whose people have all waited more years than one
-  of its own.
+It's also proved that the rounds can't go on forever.
 
-Only tested: turning a plan's names and dates into working days, minimums and ranked requests; working
-out the waits, and breaking ties; that the days named are exactly the blocked ones; that the rounds
-end; and the printed report. All but the report are compared with a separate, plain model on random
-plans. A year for 1,000 people with 5,000 requests takes about two seconds, and the time grows with the
+The proofs begin at the `Plan` record and end at the `Settlement`. They trust Stet's libraries for
+dates and for matching names, and they don't rule out a panic: indexes and sums are checked as the
+program runs.
+
+Only tested, against a separate, plain model on random plans, half of which run over New Year:
+- That a valid plan is accepted, and settled without a panic.
+- How ties are broken: between equal waits, between equal ranks, and between breaks of equal length.
+- The printed report. Its answers and blocked days, every cell of its calendar and its summary are read
+  back and compared with the model.
+
+Only tested on examples: reading the JSON, rejecting a plan that has a mistake, the report's layout,
+and the exit codes.
+
+A year for 1,000 people with 5,000 requests takes about two seconds, and the time grows with the
 square of the team's size.
