@@ -52,6 +52,17 @@ test "a refusal says if a shorter break was tried" {
     .contains("Ann, rank 1: refused, and no break of 3 days fits either\n")
 }
 
+test "a refusal doesn't blame a balance that could pay for the new days" {
+  requests = [ask(["Ann"], 2, 6), ask(["Ann"], 2, 13, rank: 2)]
+  expect report_on(ward([nurse("Ann", balance: 10)], 0, requests)).contains("""
+      Ann, rank 2: refused
+        2 Aug to 13 Aug was blocked:
+          Ann is already on leave on 2 Aug to 6 Aug
+
+
+    """)
+}
+
 test "a second fallback is called one, and each choice before it is explained" {
   request = plan.Request { ..ask(["Ann"], 2, 6), fallbacks: [dates(9, 12), dates(16, 18)] }
   expect report_on(ward([nurse("Ann", balance: 3)], 0, [request])).contains("""
