@@ -31,8 +31,15 @@ spec fn blocks(cause: Cause, roster: Roster, party: [MemberId], span: Span, day:
     :short_of(at) =>
       at < roster.team.skills.size and not roster.keeps_cover(roster.team.skills[at], party, day)
     :already_away(member) => party.has(member) and is_on_leave(roster.leave, member, day)
-    :over_balance(member) => party.has(member) and not roster.can_pay(member, day + 1 - span.start)
+    :over_balance(member) => party.has(member)
+      and not is_on_leave(roster.leave, member, day)
+      and not roster.can_pay(member, cost_of(roster, member, span.start, day + 1))
   }
+}
+
+// A day that someone already has off has been paid for.
+spec fn cost_of(roster: Roster, member: Int, start: Int, end: Int) -> Int {
+  range_list(start, end).count(day => not is_on_leave(roster.leave, member, day))
 }
 
 spec fn names(found: [Blocker], cause: Cause, day: Int) -> Bool {

@@ -1,3 +1,5 @@
+import ./random_plans { random_plan }
+import ./rounds
 import ./samples { nurse, ward }
 import ./team { Team }
 
@@ -21,4 +23,17 @@ test "a couple is blocked by either partner's balance" {
   roster = Roster(Team(ward([nurse("Ann"), nurse("Bo", balance: 0)], 0)))
   expect find(roster, [ann, bo], Span { start: 3, end: 5 })
     == [Blocker { cause: :over_balance(bo), days: [3, 4] }]
+}
+
+test "a balance is blamed for just as many days as it would be overdrawn by" (seed: u64) {
+  team = Team(random_plan(seed))
+  roster = rounds.settle(team).roster
+  all_days = List<Day>.filled_by(team.days.size, day => day)
+  for id, member in team.members {
+    for span in team.requests.flat_map(request => request.choices) {
+      days_off = all_days.count(day => span.has(day) or roster.is_away(id, day))
+      blamed = find(roster, [id], span).filter(blocker => blocker.cause is :over_balance(_))
+      expect blamed.sum(blocker => blocker.days.size) == max(days_off - member.balance, 0)
+    }
+  }
 }

@@ -109,7 +109,9 @@ fn Model.problems(self, request: Request, days: [Date]) -> List<Text> {
     for person in @plan.people.filter(person => request.who.has(person.name)) {
       leave = @leave_of(person.name)
       if leave.has(date) { problems.push("{date} away {person.name}") }
-      if leave.size + at + 1 > person.balance { problems.push("{date} balance {person.name}") }
+      if not leave.has(date) and Set.of(leave + days[..at + 1]).size > person.balance {
+        problems.push("{date} balance {person.name}")
+      }
     }
 
     for rule in @plan.cover {
