@@ -34,7 +34,8 @@
 - If a linked request is refused, a partner who was waiting for it goes next.
 - Among shorter breaks of equal length, the better choice wins, and then the earlier days. A break may
   be cut short to fit a balance. `shortest` doesn't apply to dates that fit in full.
-- If the balance is too small, the days named are the last ones, which it doesn't reach.
+- If the balance is too small, the days named are the last ones, which it doesn't reach. Days that
+  someone already has off don't count against it again.
 - Leave is shown from its first working day to its last. The calendar leaves out other days, months
   with no leave, and people with none in that month.
 - Names and skills match whatever their case, and whatever spaces are around them.

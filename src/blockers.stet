@@ -31,10 +31,13 @@ spec fn blocks(cause: Cause, roster: Roster, party: [MemberId], span: Span, day:
     :short_of(at) =>
       at < roster.team.skills.size and not roster.keeps_cover(roster.team.skills[at], party, day)
     :already_away(member) => party.has(member) and is_on_leave(roster.leave, member, day)
-    :over_balance(member) => party.has(member)
-      and not is_on_leave(roster.leave, member, day)
-      and not roster.can_pay(member, cost_of(roster, member, span.start, day + 1))
+    :over_balance(member) => party.has(member) and is_unpaid(roster, member, span, day)
   }
+}
+
+spec fn is_unpaid(roster: Roster, member: Int, span: Span, day: Int) -> Bool {
+  not is_on_leave(roster.leave, member, day)
+    and not roster.can_pay(member, cost_of(roster, member, span.start, day + 1))
 }
 
 // A day that someone already has off has been paid for.
@@ -96,9 +99,7 @@ pub fn find(roster: Roster, party: [MemberId], span: Span) -> List<Blocker> {
       found.push(Blocker { cause: :already_away(member), days: away })
     }
 
-    // The balance pays for the first days, so it's the last ones that are named.
-    days_left = roster.days_left(member)
-    unpaid = days_where(span, day => day - span.start >= days_left)
+    unpaid = unpaid_days(roster, member, span)
     if not unpaid.is_empty() {
       found.push(Blocker { cause: :over_balance(member), days: unpaid })
     }
@@ -112,6 +113,35 @@ spec fn is_checked(cause: Cause, members: [MemberId]) -> Bool {
     :short_of(_) => true
     :already_away(member) | :over_balance(member) => members.has(member)
   }
+}
+
+// The balance pays for the first of the days that they'd newly have off, so it's the last ones that
+// are named.
+fn unpaid_days(roster: Roster, member: MemberId, span: Span) -> List<Day> {
+  claim every day in result {
+    span.start <= day < span.end and is_unpaid(roster, member, span, day)
+  }
+
+  claim every day in span.start..span.end {
+    if is_unpaid(roster, member, span, day) { result.has(day) }
+  }
+
+  claim if every day in span.start..span.end { not is_on_leave(roster.leave, member, day) } {
+    result.is_empty() == roster.can_pay(member, span.length())
+  }
+
+  days_left = roster.days_left(member)
+  var unpaid = List<Day>(), cost = 0
+  for day in span.start..span.end {
+    invariant cost == cost_of(roster, member, span.start, day)
+    invariant unpaid.is_empty() == (cost <= days_left)
+
+    if roster.is_away(member, day) { continue }
+    cost += 1
+    if cost > days_left { unpaid.push(day) }
+  }
+
+  unpaid
 }
 
 fn days_where(span: Span, is_blocked: pure fn(Day) -> Bool) -> List<Day> {

@@ -14,7 +14,7 @@ test "each cause is listed with just the days that it blocks" {
   expect find(roster, [ann], Span { start: 0, end: 6 }) == [
     Blocker { cause: :short_of(0), days: [2, 3] },
     Blocker { cause: :already_away(ann), days: [0] },
-    Blocker { cause: :over_balance(ann), days: [4, 5] },
+    Blocker { cause: :over_balance(ann), days: [5] },
   ]
   expect find(roster, [ann], Span { start: 4, end: 8 }).is_empty()
 }

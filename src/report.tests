@@ -35,7 +35,6 @@ test "each kind of answer is reported, with the days that blocked it" {
         27 Aug was blocked:
           too little nurse cover on 27 Aug
           Bo is already on leave on 27 Aug
-          Bo has too little balance for 27 Aug
 
     Name  Waiting since  Days granted  Days left  Peak week in 2027
     Ann   the start                 3         17  yes
