@@ -2,7 +2,7 @@ import ./model { Model }
 import ./plan { Dates, Name, Person, Plan }
 import ./printed
 import ./random_plans { random_plan }
-import ./samples { ask, august, date, dates, nurse, ward }
+import ./samples { ask, august, cover, date, dates, nurse, ward, winter }
 
 fn report_on(plan: Plan) -> Text { report(rounds.settle(Team(plan))) }
 
@@ -101,6 +101,28 @@ test "a day in a later year is shown with its year" {
   request = plan.Request { who: ["Ann"], dates: period }
   expect report_on(Plan { ..ward([nurse("Ann", balance: 99)], 0, [request]), period })
     .contains("granted 31 Aug to 3 Jan 2028 (90 days)")
+}
+
+test "someone who joins after New Year is no cover in December" {
+  request = plan.Request {
+    who: ["Ann"],
+    dates: Dates { from: date(2027, 12, 30), to: date(2028, 1, 4) },
+    shortest: 1,
+  }
+
+  text = report_on(Plan {
+    period: winter(),
+    cover: [cover("nurse", 1)],
+    people: [nurse("Ann"), Person { ..nurse("Bo"), joined: 2028 }],
+    requests: [request],
+  })
+
+  expect text.contains("""
+      Ann, rank 1: granted a shorter break, 3 Jan 2028 to 4 Jan 2028 (2 days)
+        30 Dec to 4 Jan 2028 was blocked:
+          too little nurse cover on 30 Dec to 31 Dec
+
+    """)
 }
 
 test "a name can't forge a line or control the terminal" {

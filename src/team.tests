@@ -1,6 +1,6 @@
-import ./plan { Cover, Name, Person }
+import ./plan { Cover, Dates, Name, Person }
 import ./random_plans { random_plan }
-import ./samples { ask, august, cover, dates, nurse, ward, winter }
+import ./samples { ask, august, cover, date, dates, nurse, ward, winter }
 
 test "weekends and holidays aren't working days" {
   plan = Plan { ..ward([nurse("Ann")], 0), period: dates(5, 10), holidays: [august(9)] }
@@ -83,6 +83,22 @@ test "a period that runs over New Year belongs to the year in which it starts" {
   expect in_winter(Person { ..ann, peak_years: [year] }) fails :peak_year_not_past("Ann", _)
   expect in_winter(Person { ..ann, joined: year }).members[0].wait_starts == [2026]
   expect in_winter(Person { ..ann, joined: 2029 }) fails :joins_after_period("Ann")
+}
+
+test "before someone joins, no minimum can count on them and they can't ask for leave" {
+  december = Dates { from: date(2027, 12, 31), to: date(2027, 12, 31) }
+  january = Dates { from: date(2028, 1, 1), to: date(2028, 1, 3) }
+  base = Plan { period: winter(), people: [nurse("Ann"), Person { ..nurse("Bo"), joined: 2028 }] }
+  request = plan.Request { who: ["Ann", "Bo"], dates: january }
+  rule = Cover { ..cover("nurse", 2), dates: january }
+  expect Team(Plan { ..base, cover: [rule], requests: [request] }).requests.size == 1
+
+  expect Team(Plan { ..base, cover: [cover("nurse", 2)] }) fails _
+  expect Team(Plan { ..base, requests: [plan.Request { ..request, dates: december }] }) fails _
+  expect Team(Plan {
+    ..base,
+    requests: [plan.Request { ..request, fallbacks: [december] }],
+  }) fails _
 }
 
 fn respelled(name: Name, at: Int) -> Name {
