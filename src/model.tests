@@ -138,6 +138,7 @@ pub fn Model.spare(self, skill: Str, date: Date, leaving: List<Text> = []) -> In
 
   present = @plan.people.count(person => {
     person.skills.any(name => name == skill)
+      and (person.joined else 0) <= date.year
       and not leaving.has(person.name)
       and not @leave_of(person.name).has(date)
   })

@@ -18,7 +18,9 @@ pub fn random_plan(seed: u64) -> Plan {
     holidays: [later(start, rng.below(period_length + 2) - 1)],
     peak_weeks: List.filled_by(rng.below(3), _ => random_dates(edit rng, start)),
     cover: List.filled_by(rng.below(5), _ => random_cover(edit rng, people, start)),
-    requests: List.filled_by(rng.below(14), _ => random_request(edit rng, people, start)),
+    requests: List
+      .filled_by(rng.below(14), _ => random_request(edit rng, people, start))
+      .filter_map(request => request),
     people,
   }
 }
@@ -54,24 +56,34 @@ fn random_dates(edit rng: Rng, start: Date) -> Dates {
 
 fn random_cover(edit rng: Rng, people: [Person], start: Date) -> Cover {
   skill = skills[rng.below(2)]
-  holders = people.count(person => person.skills.has(skill))
-  rule = cover(skill, rng.below(holders + 1))
+  var rule = cover(skill, 0)
   match rng.below(3) {
-    0 => Cover { ..rule, dates: random_dates(edit rng, start) }
-    1 => Cover { ..rule, weekdays: [Weekday.all[rng.below(5)], :sun] }
-    else => rule
+    0 => rule.dates = random_dates(edit rng, start)
+    1 => rule.weekdays = [Weekday.all[rng.below(5)], :sun]
+    else => {}
   }
+
+  holders = joined_by(rule.dates?.from else start, people).count(person => person.skills.has(skill))
+  Cover { ..rule, minimum: rng.below(holders + 1) }
 }
 
-fn random_request(edit rng: Rng, people: [Person], start: Date) -> Request {
-  var names = people.map(person => person.name)
+fn joined_by(day: Date, people: [Person]) -> List<Person> {
+  people.filter(person => (person.joined else 0) <= day.year)
+}
+
+// Returns none if it draws dates before anyone has joined.
+fn random_request(edit rng: Rng, people: [Person], start: Date) -> Request? {
+  choices = List.filled_by(1 + rng.below(3), _ => random_dates(edit rng, start))
+  earliest = choices.map(dates => dates.from).min() else panic("it has a choice")
+  var names = joined_by(earliest, people).map(person => person.name)
+  if names.is_empty() { return none }
   rng.shuffle(edit names)
   names.truncate([1, 1, 1, 2, 2, 3][rng.below(6)])
   Request {
     who: names,
     rank: 1 + rng.below(3),
-    dates: random_dates(edit rng, start),
-    fallbacks: List.filled_by(rng.below(3), _ => random_dates(edit rng, start)),
+    dates: choices[0],
+    fallbacks: copy choices[1..],
     shortest: if rng.below(2) == 0 { 1 + rng.below(4) } else { none },
   }
 }

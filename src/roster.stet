@@ -1,6 +1,6 @@
 // Who is away when. Leave can only be added through `book`, so the rules about cover and balances
 // hold whatever order the requests are taken in.
-import ./team { Day, MemberId, Request, Skill, Span, Team }
+import ./team { Day, Member, MemberId, Request, Skill, Span, Team, has_joined }
 
 pub type Roster {
   pub readonly team: Team,
@@ -9,7 +9,7 @@ pub type Roster {
   claim @leave.size == @team.members.size
 
   // Every working day has its cover for every skill.
-  claim every skill in @team.skills { is_covered(skill, @leave) }
+  claim every skill in @team.skills { is_covered(skill, @team.members, @leave) }
 
   // Nobody has more days of leave than their balance.
   claim every member, spans in @leave {
@@ -23,9 +23,13 @@ pub spec fn is_on_leave(leave: [List<Span>], member: Int, day: Int) -> Bool {
   0 <= member < leave.size and any span in leave[member] { span.start <= day < span.end }
 }
 
-spec fn is_covered(skill: Skill, leave: [List<Span>]) -> Bool {
+spec fn is_at_work(members: [Member], leave: [List<Span>], member: Int, day: Int) -> Bool {
+  has_joined(members, member, day) and not is_on_leave(leave, member, day)
+}
+
+spec fn is_covered(skill: Skill, members: [Member], leave: [List<Span>]) -> Bool {
   every day, minimum in skill.minimums {
-    skill.holders.count(holder => not is_on_leave(leave, holder, day)) >= minimum
+    skill.holders.count(holder => is_at_work(members, leave, holder, day)) >= minimum
   }
 }
 
@@ -56,7 +60,7 @@ pub spec fn Roster.can_spare(self, party: [MemberId], day: Int) -> Bool {
 pub spec fn Roster.keeps_cover(self, skill: Skill, party: [MemberId], day: Int) -> Bool {
   0 <= day < skill.minimums.size
     and skill.holders.count(
-      holder => not is_on_leave(@leave, holder, day) and not party.has(holder)
+      holder => is_at_work(@team.members, @leave, holder, day) and not party.has(holder)
     ) >= skill.minimums[day]
 }
 

@@ -18,8 +18,12 @@ pub fn Span.length(self) -> Int { @end - @start }
 pub fn Span.has(self, day: Int) -> Bool { @start <= day < @end }
 pub fn Span.overlaps(self, other: Span) -> Bool { @start < other.end and other.start < @end }
 
-// `wait_starts` has each earlier year after which they began to wait for a peak week, latest first.
-pub data Member { name: Text, balance: Count, wait_starts: List<Int> }
+pub data Member {
+  name: Text,
+  balance: Count,
+  first_day: Day,          // the first on which they're on the team
+  wait_starts: List<Int>,  // each earlier year after which they began to wait, latest first
+}
 
 // `minimums` says how many of the holders have to be at work, for each Day.
 pub data Skill { name: Text, holders: List<MemberId>, minimums: List<Count> }
@@ -40,10 +44,21 @@ pub type Team {
   pub readonly skills: List<Skill>,      // only those that have a minimum
   pub readonly requests: List<Request>,  // by rank, and then as the plan lists them
 }
-  claim every skill in @skills { skill.can_be_covered(@days.size) }
+  claim every skill in @skills { skill.can_be_covered(@members, @days.size) }
   claim every member in @members { member.has_history_before(@year) }
   claim every request in @requests { request.names_only(@members.size) }
+  claim every request in @requests { request.is_after_joining(@members) }
   claim are_ranked(@requests)
+
+pub spec fn has_joined(members: [Member], member: Int, day: Int) -> Bool {
+  0 <= member < members.size and members[member].first_day <= day
+}
+
+spec fn Request.is_after_joining(self, members: [Member]) -> Bool {
+  every member in @party {
+    every choice in @choices { has_joined(members, member, choice.start) }
+  }
+}
 
 pub spec fn Request.names_only(self, member_count: Int) -> Bool {
   every member in @party { member < member_count }
@@ -57,8 +72,10 @@ spec fn Member.has_history_before(self, year: Int) -> Bool {
 }
 
 // Says that with nobody away, the skill has its cover on every day.
-spec fn Skill.can_be_covered(self, day_count: Int) -> Bool {
-  @minimums.size == day_count and every minimum in @minimums { minimum <= @holders.size }
+spec fn Skill.can_be_covered(self, members: [Member], day_count: Int) -> Bool {
+  @minimums.size == day_count and every day, minimum in @minimums {
+    minimum <= @holders.count(holder => has_joined(members, holder, day))
+  }
 }
 
 pub type PlanError =
@@ -101,8 +118,8 @@ pub fn Team.new(plan: Plan) -> Team {
   ids = member_ids(plan)
   days = working_days(plan)
   peak_weeks = spans_of(plan.peak_weeks, plan.period, days)
-  members = plan.people.map(person => member_of(person, plan.period))
-  skills = covered_skills(plan, days)
+  members = plan.people.map(person => member_of(person, plan.period, days))
+  skills = covered_skills(plan, members, days)
   requests = ranked_requests(plan, ids, days)
   Team { year: plan.period.from.year, days, peak_weeks, members, skills, requests }
 }
@@ -129,12 +146,14 @@ fn member_ids(plan: Plan) -> Map<Text, MemberId> {
   ids
 }
 
-fn member_of(person: Person, period: Dates) -> Member {
+fn member_of(person: Person, period: Dates, days: [Date]) -> Member {
+  proved require are_in_order(days)
   claim fails
     == (person.peak_years.any(year => year >= period.from.year)
       or (person.joined is some(joined) and joined > period.to.year))
   claim if succeeds {
-    result.stands_for(person, period.from.year) and result.has_history_before(period.from.year)
+    result.stands_for(person, period.from.year, days)
+      and result.has_history_before(period.from.year)
   }
 
   var years = List<Int>()
@@ -151,12 +170,14 @@ fn member_of(person: Person, period: Dates) -> Member {
 
   years.sort_by(year => -year)
   years.dedup()
-  Member { name: person.name, balance: person.balance, wait_starts: years }
+
+  first_day = days.partition_point(date => person.joined is some(joined) and date.year < joined)
+  Member { name: person.name, balance: person.balance, first_day, wait_starts: years }
 }
 
-fn covered_skills(plan: Plan, days: [Date]) -> List<Skill> {
+fn covered_skills(plan: Plan, members: [Member], days: [Date]) -> List<Skill> {
   claim if succeeds {
-    every skill in result { skill.can_be_covered(days.size) }
+    every skill in result { skill.can_be_covered(members, days.size) }
   }
 
   claim if succeeds { are_cover_of(result, plan, days) }

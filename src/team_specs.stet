@@ -3,14 +3,22 @@
 part of team
 
 spec fn Team.has_people_of(self, plan: Plan) -> Bool {
-  @members.size == plan.people.size
-    and every id, person in plan.people { @members[id].stands_for(person, plan.period.from.year) }
+  @members.size == plan.people.size and every id, person in plan.people {
+    @members[id].stands_for(person, plan.period.from.year, @days)
+  }
 }
 
-spec fn Member.stands_for(self, person: Person, plan_year: Int) -> Bool {
-  @name == person.name and @balance == person.balance and every year: Int {
-    @wait_starts.has(year) == began_waiting_after(person, year, plan_year)
-  }
+spec fn Member.stands_for(self, person: Person, plan_year: Int, days: [Date]) -> Bool {
+  @name == person.name
+    and @balance == person.balance
+    and (every day, date in days { (@first_day <= day) == is_on_team(person, date) })
+    and every year: Int {
+      @wait_starts.has(year) == began_waiting_after(person, year, plan_year)
+    }
+}
+
+spec fn is_on_team(person: Person, date: Date) -> Bool {
+  if person.joined is some(joined) { joined <= date.year }
 }
 
 // A wait begins with a peak week, or in the year before joining. Whoever joins after the plan's
