@@ -27,7 +27,8 @@
   has waited as if they'd had a peak week in 2024.
 - Equal waits go by the peak week before that, and so on back, and then by the order of `people`.
 - A plan's year is the one in which its period starts. `peak_years` have to be earlier, and someone
-  who joins after that year counts as joining in it. `joined` only affects the order, and not cover.
+  who joins after that year waits as if they'd joined in it.
+- Someone counts as cover from 1 January of the year that they `joined`, and not before.
 - Requests of equal rank are taken as they're listed.
 - Nobody's request is decided before their better ones. So someone whose next request is linked sits
   out the round if a partner has already had a grant in it.
@@ -40,5 +41,6 @@
   with no leave, and people with none in that month.
 - Names and skills match whatever their case, and whatever spaces are around them.
 - A plan is rejected whole if it has an unknown field or person, two people of one name, a request that
-  names someone twice, someone who joins after the period, dates with no working day, or a minimum that
-  applies to no working day or that the whole team couldn't meet. Holidays outside the period are ignored.
+  names someone twice, someone who joins after the period or asks for leave before joining, dates with
+  no working day, or a minimum that applies to no working day or that those who have joined couldn't
+  meet. Holidays outside the period are ignored.

@@ -60,9 +60,11 @@ pub fn settle_json(text: Str) -> Text {
 Proved of every plan that's accepted (src/team_specs.stet):
 - The rounds work from the plan's own working days, peak weeks, balances, skills, daily minimums and
   requests. Each person's wait comes from their `peak_years` and the year that they `joined`.
+- Nobody has a request for a day before that year.
 
 Proved of every settlement that's returned (src/roster.stet and src/rounds.stet):
-- Every working day has its minimum of every skill at work.
+- Every working day has its minimum of every skill at work, counting only those who have joined by
+  its year.
 - Nobody has more days than their balance, or has the same day twice.
 - Everyone's leave is exactly what their requests were granted, so linked people get the same days or
   none.

@@ -58,6 +58,21 @@ test "each way for a plan to disagree with itself has its own message" with scen
   })
 }
 
+test "a plan that needs someone before they join says when" with scenarios {
+  with_tool(() => {
+    winter = clinic
+      .replace("2027-07-01", "2026-12-31")
+      .replace("2026, 2024", "2024")
+      .replace("[2026]", "[2025]")
+      .replace(`"joined": 2025`, `"joined": 2027`)
+    expect run_command("", input: winter.replace("2027-08-09", "2026-12-31"))
+      == rejected("Di asks for leave on 2026-12-31, before joining")
+    expect run_command("", input: winter.replace(`"minimum": 1`, `"minimum": 3`)) == rejected(
+      "reception can't have its minimum on 2026-12-31, since too few with that skill have joined by then"
+    )
+  })
+}
+
 test "a missing file, and help" with scenarios {
   with_tool(() => {
     expect run_command("x")

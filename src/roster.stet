@@ -94,7 +94,9 @@ pub fn Roster.days_left(self, member: MemberId) -> Int {
 
 // Counts the people with this skill who'd be at work on `day`, if `party` were away too.
 pub fn Roster.at_work(self, skill: Skill, day: Day, party: [MemberId] = []) -> Size {
-  skill.holders.count(holder => not @is_away(holder, day) and not party.has(holder))
+  skill.holders.count(holder => {
+    @team.members[holder].first_day <= day and not @is_away(holder, day) and not party.has(holder)
+  })
 }
 
 // The party is counted as a whole, since a day may be able to spare either of them but not both.

@@ -83,9 +83,11 @@ pub type PlanError =
   | peak_year_not_past(name: Text, year: Int)
   | joins_after_period(name: Text)
   | too_few_holders(skill: Text, minimum: Int, holders: Int)
+  | holders_join_too_late(skill: Text, date: Date)
   | cover_never_applies(skill: Text)
   | unknown_person(name: Text)
   | linked_to_self(name: Text)
+  | leave_before_joining(name: Text, date: Date)
   | outside_period(Dates)
   | no_working_day(Dates)
 
@@ -96,9 +98,12 @@ pub fn PlanError.message(self) -> Text {
     :joins_after_period(name) => "{name} joins after the period has ended"
     :too_few_holders(skill, minimum, holders) =>
       "{skill} has a minimum of {minimum}, but the team has {holders} with that skill"
+    :holders_join_too_late(skill, date) =>
+      "{skill} can't have its minimum on {date}, since too few with that skill have joined by then"
     :cover_never_applies(skill) => "a minimum for {skill} applies to no working day of the period"
     :unknown_person(name) => "a request names {name}, who isn't on the team"
     :linked_to_self(name) => "a request names {name} twice"
+    :leave_before_joining(name, date) => "{name} asks for leave on {date}, before joining"
     :outside_period(dates) => "{dates.from} to {dates.to} isn't within the period"
     :no_working_day(dates) => "{dates.from} to {dates.to} has no working day"
   }
@@ -119,8 +124,10 @@ pub fn Team.new(plan: Plan) -> Team {
   days = working_days(plan)
   peak_weeks = spans_of(plan.peak_weeks, plan.period, days)
   members = plan.people.map(person => member_of(person, plan.period, days))
-  skills = covered_skills(plan, members, days)
+  skills = covered_skills(plan, days)
   requests = ranked_requests(plan, ids, days)
+  for skill in skills { check_holders_have_joined(skill, members, days) }
+  for request in requests { check_party_has_joined(request, members, days) }
   Team { year: plan.period.from.year, days, peak_weeks, members, skills, requests }
 }
 
@@ -157,7 +164,9 @@ fn member_of(person: Person, period: Dates, days: [Date]) -> Member {
   }
 
   var years = List<Int>()
-  for year in person.peak_years {
+  for at, year in person.peak_years {
+    invariant years.size == at and every i in 0..at { years[i] == person.peak_years[i] }
+
     if year >= period.from.year { fail PlanError.peak_year_not_past(person.name, year) }
     years.push(year)
   }
@@ -168,16 +177,36 @@ fn member_of(person: Person, period: Dates, days: [Date]) -> Member {
     years.push(min(joined, period.from.year) - 1)
   }
 
-  years.sort_by(year => -year)
-  years.dedup()
+  prove every year: Int {
+    years.has(year) == began_waiting_after(person, year, period.from.year)
+  }
 
-  first_day = days.partition_point(date => person.joined is some(joined) and date.year < joined)
+  years.sort_by(year => -year)
+  prove every year: Int {
+    years.has(year) == began_waiting_after(person, year, period.from.year)
+  }
+
+  years.dedup()
+  prove every year: Int {
+    years.has(year) == began_waiting_after(person, year, period.from.year)
+  }
+
+  first_day = first_day_of(person, days)
   Member { name: person.name, balance: person.balance, first_day, wait_starts: years }
 }
 
-fn covered_skills(plan: Plan, members: [Member], days: [Date]) -> List<Skill> {
+// A plan only says in which year someone joined, so they count from the start of it.
+fn first_day_of(person: Person, days: [Date]) -> Day {
+  proved require are_in_order(days)
+  claim is_first_day(result, person, days)
+
+  joined = person.joined else return 0
+  days.partition_point(date => date.year < joined)
+}
+
+fn covered_skills(plan: Plan, days: [Date]) -> List<Skill> {
   claim if succeeds {
-    every skill in result { skill.can_be_covered(members, days.size) }
+    every skill in result { skill.minimums.size == days.size }
   }
 
   claim if succeeds { are_cover_of(result, plan, days) }
@@ -225,6 +254,18 @@ fn minimums_of(name: Str, rules: [Cover], holder_count: Size, days: [Date]) -> L
   minimums
 }
 
+fn check_holders_have_joined(skill: Skill, members: [Member], days: [Date]) {
+  claim succeeds == every day, minimum in skill.minimums {
+    minimum <= skill.holders.count(holder => has_joined(members, holder, day))
+  }
+
+  for day, minimum in skill.minimums {
+    if skill.holders.count(holder => members[holder].first_day <= day) < minimum {
+      fail PlanError.holders_join_too_late(skill.name, days[day])
+    }
+  }
+}
+
 fn holders_of(plan: Plan, skill: Str) -> List<MemberId> {
   claim are_holders(result, skill, plan)
 
@@ -263,6 +304,18 @@ fn request_of(asked: AskedFor, plan: Plan, ids: Map<Text, MemberId>, days: [Date
     rank: asked.rank,
     choices: spans_of([asked.dates] + asked.fallbacks, plan.period, days),
     shortest: asked.shortest,
+  }
+}
+
+fn check_party_has_joined(request: Request, members: [Member], days: [Date]) {
+  claim succeeds == request.is_after_joining(members)
+
+  for member in request.party {
+    for choice in request.choices {
+      if choice.start < members[member].first_day {
+        fail PlanError.leave_before_joining(members[member].name, days[choice.start])
+      }
+    }
   }
 }
 

@@ -93,12 +93,16 @@ test "before someone joins, no minimum can count on them and they can't ask for 
   rule = Cover { ..cover("nurse", 2), dates: january }
   expect Team(Plan { ..base, cover: [rule], requests: [request] }).requests.size == 1
 
-  expect Team(Plan { ..base, cover: [cover("nurse", 2)] }) fails _
-  expect Team(Plan { ..base, requests: [plan.Request { ..request, dates: december }] }) fails _
+  expect Team(Plan { ..base, cover: [cover("nurse", 2)] }) fails :holders_join_too_late("nurse", _)
+  expect Team(Plan {
+    ..base,
+    requests: [plan.Request { ..request, dates: december }],
+  }) fails :leave_before_joining("Bo", _)
+
   expect Team(Plan {
     ..base,
     requests: [plan.Request { ..request, fallbacks: [december] }],
-  }) fails _
+  }) fails :leave_before_joining("Bo", _)
 }
 
 fn respelled(name: Name, at: Int) -> Name {

@@ -11,14 +11,17 @@ spec fn Team.has_people_of(self, plan: Plan) -> Bool {
 spec fn Member.stands_for(self, person: Person, plan_year: Int, days: [Date]) -> Bool {
   @name == person.name
     and @balance == person.balance
-    and (every day, date in days { (@first_day <= day) == is_on_team(person, date) })
+    and is_first_day(@first_day, person, days)
     and every year: Int {
       @wait_starts.has(year) == began_waiting_after(person, year, plan_year)
     }
 }
 
-spec fn is_on_team(person: Person, date: Date) -> Bool {
-  if person.joined is some(joined) { joined <= date.year }
+spec fn is_first_day(first: Int, person: Person, days: [Date]) -> Bool {
+  opaque
+  every day, date in days {
+    (day < first) == (person.joined is some(joined) and date.year < joined)
+  }
 }
 
 // A wait begins with a peak week, or in the year before joining. Whoever joins after the plan's
