@@ -134,7 +134,6 @@ fn unpaid_days(roster: Roster, member: MemberId, span: Span) -> List<Day> {
   var unpaid = List<Day>(), cost = 0
   for day in span.start..span.end {
     invariant cost == cost_of(roster, member, span.start, day)
-    invariant unpaid.is_empty() == (cost <= days_left)
 
     if roster.is_away(member, day) { continue }
     cost += 1

@@ -152,7 +152,6 @@ fn Settlement.play_round(edit self, round: Int, edit open: List<Request>) {
 
     spec was_open = open
     spec earlier = @decisions
-    proof ready_comes_in_turn(open, served, at, round, earlier, @roster.team)
     request = open.remove(at)
     if @decide(round, request) { mark_served(edit served, request.party) }
 

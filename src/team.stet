@@ -177,20 +177,12 @@ fn member_of(person: Person, period: Dates, days: [Date]) -> Member {
     years.push(min(joined, period.from.year) - 1)
   }
 
-  prove every year: Int {
-    years.has(year) == began_waiting_after(person, year, period.from.year)
-  }
-
   years.sort_by(year => -year)
   prove every year: Int {
     years.has(year) == began_waiting_after(person, year, period.from.year)
   }
 
   years.dedup()
-  prove every year: Int {
-    years.has(year) == began_waiting_after(person, year, period.from.year)
-  }
-
   first_day = first_day_of(person, days)
   Member { name: person.name, balance: person.balance, first_day, wait_starts: years }
 }

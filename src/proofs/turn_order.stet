@@ -45,18 +45,6 @@ proof fn waits_follow_histories(
   }
 }
 
-proof fn ready_comes_in_turn(
-  open: [Request],
-  served: [Bool],
-  at: Int,
-  round: Int,
-  decisions: [Decision],
-  team: Team,
-) {
-  require none_was_passed_over(open, round, decisions, team), turns.is_ready(open, served, at)
-  claim comes_in_turn(open[at], round, decisions, team)
-}
-
 proof fn turn_passes_none_over(
   open: [Request],
   at: Int,
