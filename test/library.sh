@@ -1,0 +1,44 @@
+#!/bin/sh
+# Adds the library to another project, and uses it there as README.md says. It runs in an empty folder.
+set -eu
+project=$(cd "$(dirname "$0")/.." && pwd)
+
+stet new user tool empty
+cd user
+stet add "$project" team/vacation_rounds
+cp "$project/examples/clinic.json" src/
+
+cat > src/main.stet <<'END'
+import team/vacation_rounds { Person, Plan, PlanError, Request, Team }
+
+const clinic: Str = embed "clinic.json"
+
+fn main() {
+  plan = Plan.parse(clinic)
+  settlement = vacation_rounds.settle(Team(plan))
+  Console.print(vacation_rounds.report(settlement).trim_end())
+
+  team = settlement.roster.team
+  winners = vacation_rounds.peak_winners(settlement).map(member => team.members[member].name)
+  Console.print(winners.join(" "))
+
+  refusals = settlement.decisions.filter(decision => decision.answer.leave is none)
+  blocker = refusals[0].answer.blocked[0].blockers[0]
+  if blocker.cause is :short_of(skill) {
+    Console.print("{team.skills[skill].name} {team.days[blocker.days[0]]}")
+  }
+
+  _ = Team(Plan {
+    period: plan.period,
+    people: [Person { name: "Ann", balance: 5 }],
+    requests: [Request { who: ["Bo"], dates: plan.period }],
+  }) catch PlanError(e) { Console.print(e.message()) }
+}
+END
+
+stet run src/main.stet > out
+cat "$project/examples/clinic.txt" - <<'END' | diff - out
+Bo Cy Di Flo
+reception 2027-08-09
+a request names Bo, who isn't on the team
+END
