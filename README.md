@@ -41,18 +41,16 @@ The report ends by saying who got a peak week. Add the year to their `peak_years
 [NOTES.md](NOTES.md) has the finer points.
 
 ## The library
-All of src/ but main.stet is the library, which does no input or output. From a module in src/:
+The library does no input or output, and [vacation_rounds.stet](vacation_rounds.stet) lists what it
+offers. Add it to another project with `stet add THIS_FOLDER team/vacation_rounds`, and then write:
 
 ```stet
-import ./plan { Plan }
-import ./report
-import ./rounds
-import ./team { Team }
+import team/vacation_rounds { Plan, Team }
 
 pub fn settle_json(text: Str) -> Text {
   team = Team(Plan.parse(text))  // A Plan can also be built as a record. Team checks it.
-  settlement = rounds.settle(team)  // This has the `decisions`, and everyone's leave in `roster`.
-  report.report(settlement)
+  settlement = vacation_rounds.settle(team)  // This has the `decisions`, and the leave in `roster`.
+  vacation_rounds.report(settlement)
 }
 ```
 

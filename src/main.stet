@@ -2,10 +2,7 @@
 import cli
 import io
 import system
-import ./plan { Plan }
-import ./report
-import ./rounds
-import ./team { Team }
+import ../vacation_rounds { Plan, Team, report, settle }
 
 // Settles a team's vacation requests in rounds, and prints the outcome.
 data Options {
@@ -44,5 +41,5 @@ fn main() -> u8 {
   plan = Plan.parse(input) catch e { return stop(bad_plan, "{e}") }
   team = Team(plan) catch e { return stop(bad_plan, e.message()) }
 
-  print(report.report(rounds.settle(team)))
+  print(report(settle(team)))
 }

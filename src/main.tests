@@ -118,6 +118,6 @@ test "a damaged plan is settled or rejected, and never hangs or panics" (
   if new_byte is some(byte) { input[index] = byte } else { input.truncate(index) }
   _ = tasks.isolated(limits: tasks.Limits { cpu: :total(10s), memory: 1 << 29 }, () => {
     team = Team(Plan.parse(input)) catch _ { return 0 }
-    report.report(rounds.settle(team)).size
+    report(settle(team)).size
   })
 }

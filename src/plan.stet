@@ -48,7 +48,7 @@ pub type Names = List<Name> where it.size > 0, "needs at least one name"
 pub Plan is Json
 
 // Rejects unknown fields, since a misspelled "cover" would otherwise leave every skill unguarded.
-pub fn Plan.parse(text: [u8]) -> Plan { json.decode_strict<Plan>(text) }
+pub fn Plan.parse(text: [u8]) -> Plan fails json.Error { json.decode_strict<Plan>(text) }
 
 pub fn Weekday.of(date: Date) -> Weekday {
   claim Int(result) + 1 == date.weekday()

@@ -72,7 +72,7 @@ pub spec fn Roster.is_no_roomier_than(self, other: Roster) -> Bool {
   }
 }
 
-pub fn Roster.new(take team: Team) -> Roster {
+internal fn Roster.new(take team: Team) -> Roster {
   claim result.team == old team
   claim every spans in result.leave { spans.is_empty() }
 
@@ -93,35 +93,35 @@ pub fn Roster.days_left(self, member: MemberId) -> Int {
 }
 
 // Counts the people with this skill who'd be at work on `day`, if `party` were away too.
-pub fn Roster.at_work(self, skill: Skill, day: Day, party: [MemberId] = []) -> Size {
+internal fn Roster.at_work(self, skill: Skill, day: Day, party: [MemberId] = []) -> Size {
   skill.holders.count(holder => {
     @team.members[holder].first_day <= day and not @is_away(holder, day) and not party.has(holder)
   })
 }
 
 // The party is counted as a whole, since a day may be able to spare either of them but not both.
-pub fn Roster.would_be_short(self, skill: Skill, day: Day, party: [MemberId]) -> Bool {
+internal fn Roster.would_be_short(self, skill: Skill, day: Day, party: [MemberId]) -> Bool {
   claim result == not @keeps_cover(skill, party, day)
 
   @at_work(skill, day, party) < skill.minimums[day]
 }
 
 // Says whether all of `party` could have this day off, if their balances allowed it.
-pub fn Roster.is_open(self, party: [MemberId], day: Day) -> Bool {
+internal fn Roster.is_open(self, party: [MemberId], day: Day) -> Bool {
   claim result == @can_spare(party, day)
 
   party.all(member => not @is_away(member, day))
     and @team.skills.all(skill => not @would_be_short(skill, day, party))
 }
 
-pub fn Roster.fits(self, party: [MemberId], span: Span) -> Bool {
+internal fn Roster.fits(self, party: [MemberId], span: Span) -> Bool {
   claim result == @allows(party, span.start, span.end)
 
   party.all(member => span.length() <= @days_left(member))
     and every day in span.start..span.end { @is_open(party, day) }
 }
 
-pub fn Roster.book(edit self, party: [MemberId], span: Span) {
+internal fn Roster.book(edit self, party: [MemberId], span: Span) {
   proved require @allows(party, span.start, span.end)
   claim @team == old @team
 

@@ -109,7 +109,7 @@ pub fn PlanError.message(self) -> Text {
   }
 }
 
-pub fn Team.new(plan: Plan) -> Team {
+pub fn Team.new(plan: Plan) -> Team fails PlanError {
   claim if succeeds { result.year == plan.period.from.year }
   claim if succeeds { result.has_people_of(plan) }
   claim if succeeds { are_working_days(result.days, plan) }

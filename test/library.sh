@@ -1,5 +1,5 @@
 #!/bin/sh
-# Adds the library to another project, and uses it there as README.md says. It runs in an empty folder.
+# Adds the library to a new project in the current folder, and uses it there as README.md says.
 set -eu
 project=$(cd "$(dirname "$0")/.." && pwd)
 
