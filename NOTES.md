@@ -1,6 +1,22 @@
 # Notes
 
 ## Open questions
+- **Should someone sit out a round while their partner is busy?** Here they do. If Ann's best request
+  is linked to Bo, and Bo is first granted one of his own, Ann doesn't choose in that round, even if
+  she has waited longest. Colleagues who had a peak week last year can then take all of them. She could
+  instead go on to her next request, but it would use up balance ahead of her better one.
+- **Should people have start and end dates?** Here `joined` is only a year. Someone who starts in
+  September counts as cover in August, and so does someone who left in July, so a day can be short
+  with no warning. To allow for that, raise the minimum on the dates when they aren't there.
+- **Should a minimum for a day off be rejected?** Here it's only rejected if it has no working day at
+  all. A minimum for `["wed", "sat"]` doesn't guard Saturdays unless `workdays` has them.
+- **May a request overlap someone's own leave?** Here it can't be granted in full. Someone who has one
+  week, and then asks for the fortnight around it, is refused unless they gave a `shortest`. They could
+  instead get the other week, and pay for just that.
+- **Where does a newcomer go?** Someone who joins this year ties with last year's winners, and beats
+  any of them who has an earlier year on record. They could instead go last.
+- **Can a year have two plans?** Here `peak_years` can't have the plan's own year, so a peak week from
+  a summer plan can't be held against anyone in that year's Christmas plan.
 - **Whose turn does a couple use?** They can't go at both partners' places in the order. They go at
   the later one, so that nobody gets ahead of a colleague by linking to someone who has waited
   longer. The partner who has waited longer gives up their place for that request.
@@ -18,7 +34,8 @@
 2. Nobody is granted more days than their balance, or is charged for the same day twice.
 3. People who asked for leave together get the same days, or are all refused.
 4. Nobody is granted two requests in one round.
-5. Within a round, whoever has waited longest for a peak week chooses first.
+5. Within a round, whoever has waited longest for a peak week chooses first, unless a linked request of
+   their own makes them wait for a partner.
 6. Every request gets one answer, and is refused only if none of the dates that it accepts fit.
 7. A refusal names the days that blocked it.
 

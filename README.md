@@ -15,6 +15,7 @@ That prints [examples/clinic.txt](examples/clinic.txt), which has lines like the
 
 With no file, it reads standard input. It exits with 0 once the plan is settled, even with refusals,
 1 for a mistake in the plan, 2 for a wrong option or a file that can't be read, and 3 if output is lost.
+If a pipe's reader goes away, as `head` does, it ends with 141.
 
 ## The plan
 A plan is JSON, as in [examples/clinic.json](examples/clinic.json). A run of dates is written
@@ -37,7 +38,7 @@ A plan is JSON, as in [examples/clinic.json](examples/clinic.json). A run of dat
 3. If it's refused, they go on to their next request. Once one is granted, their round is over.
 4. A linked request goes at the turn of the last of its people, and is that round's grant for each.
 
-The report ends by saying who got a peak week. Add the year to their `peak_years` in the next plan.
+The report ends by saying who got a peak week. Add the year to their `peak_years` in next year's plan.
 [NOTES.md](NOTES.md) has the finer points.
 
 ## The library
@@ -93,7 +94,7 @@ Only tested, against a separate, plain model on random plans, half of which run 
   back and compared with the model.
 
 Only tested on examples: reading the JSON, rejecting a plan that has a mistake, the report's layout,
-and the exit codes.
+the exit codes, and using the library from another project.
 
 A year for 1,000 people with 5,000 requests takes about two seconds, and the time grows with the
 square of the team's size.
