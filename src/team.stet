@@ -198,7 +198,10 @@ fn first_day_of(person: Person, days: [Date]) -> Day {
 
 fn covered_skills(plan: Plan, days: [Date]) -> List<Skill> {
   claim if succeeds {
-    every skill in result { skill.minimums.size == days.size }
+    every skill in result {
+      skill.minimums.size == days.size
+        and every minimum in skill.minimums { minimum <= skill.holders.size }
+    }
   }
 
   claim if succeeds { are_cover_of(result, plan, days) }
