@@ -58,6 +58,44 @@ test "each way for a plan to disagree with itself has its own message" with scen
   })
 }
 
+// Needs a nurse on Wednesday and Saturday, and its one nurse asks for Thursday to Saturday.
+fn saturday_plan(more_fields: Str) -> Text {
+  `{"period": {"from": "2027-08-02", "to": "2027-08-08"},`
+    + more_fields
+    + `"cover": [{"skill": "nurse", "minimum": 1, "weekdays": ["wed", "sat"]}],`
+    + `"people": [{"name": "Ann", "skills": ["nurse"], "balance": 5}],`
+    + `"requests": [{"who": ["Ann"], "dates": {"from": "2027-08-05", "to": "2027-08-07"}}]}`
+}
+
+test "a minimum for a day that isn't a workday is rejected" with scenarios {
+  with_tool(() => {
+    expect run_command("", input: saturday_plan(""))
+      == rejected("a minimum for nurse names sat, which isn't one of the workdays")
+  })
+}
+
+test "a minimum for a workday is kept, even if a holiday takes its other day" with scenarios {
+  plan = saturday_plan(
+    `"workdays": ["mon", "tue", "wed", "thu", "fri", "sat"], "holidays": ["2027-08-04"],`
+  )
+
+  expected = """
+    No leave was granted.
+
+    Round 1
+      Ann, rank 1: refused
+        5 Aug to 7 Aug was blocked:
+          too little nurse cover on 7 Aug
+
+    Name  Waiting since  Days granted  Days left  Peak week in 2027
+    Ann   the start                 0          5  no
+
+    """
+  with_tool(() => {
+    expect run_command("", input: plan) == CommandResult { stdout: expected }
+  })
+}
+
 test "a plan that needs someone before they join says when" with scenarios {
   with_tool(() => {
     winter = clinic
