@@ -118,6 +118,7 @@ pub fn Team.new(plan: Plan) -> Team fails PlanError {
   }
 
   claim if succeeds { are_cover_of(result.skills, plan, result.days) }
+  claim if succeeds { have_every_named_day(result.days, plan) }
   claim if succeeds { are_requests_of(result.requests, plan, result.days) }
 
   ids = member_ids(plan)

@@ -95,6 +95,18 @@ spec fn are_cover_of(skills: [Skill], plan: Plan, days: [Date]) -> Bool {
   }) and every skill in skills { skill.comes_from(plan, days) }
 }
 
+// Only working days are guarded. So each date of the period that a minimum asks for by its weekday
+// has to be one, unless it's a holiday.
+spec fn have_every_named_day(days: [Date], plan: Plan) -> Bool {
+  every rule in plan.cover {
+    every date: Date {
+      if rule.weekdays is not none and applies(rule, date) and is_within(date, plan.period) {
+        days.has(date) or plan.holidays.has(date)
+      }
+    }
+  }
+}
+
 spec fn Skill.enforces(self, rule: Cover, days: [Date]) -> Bool {
   is_same_name(@name, rule.skill) and reach(@minimums, rule, days)
 }
