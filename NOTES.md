@@ -8,8 +8,6 @@
 - **Should people have start and end dates?** Here `joined` is only a year. Someone who starts in
   September counts as cover in August, and so does someone who left in July, so a day can be short
   with no warning. To allow for that, raise the minimum on the dates when they aren't there.
-- **Should a minimum for a day off be rejected?** Here it's only rejected if it has no working day at
-  all. A minimum for `["wed", "sat"]` doesn't guard Saturdays unless `workdays` has them.
 - **May a request overlap someone's own leave?** Here it can't be granted in full. Someone who has one
   week, and then asks for the fortnight around it, is refused unless they gave a `shortest`. They could
   instead get the other week, and pay for just that.
@@ -61,3 +59,6 @@
   names someone twice, someone who joins after the period or asks for leave before joining, dates with
   no working day, or a minimum that applies to no working day or that those who have joined couldn't
   meet. Holidays outside the period are ignored.
+- A minimum whose `weekdays` has a day that isn't in `workdays` is reported before any other mistake in
+  a plan that could be read, even if it's 0. The message has the first such minimum and day, as they're
+  listed. A holiday isn't such a day.

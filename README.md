@@ -26,7 +26,7 @@ A plan is JSON, as in [examples/clinic.json](examples/clinic.json). A run of dat
 | `period` | The dates that are being planned. Requests and peak weeks have to be within it. |
 | `workdays?`, `holidays?` | The team works `["mon", "tue", "wed", "thu", "fri"]` unless you list other days, and not on the dates in `holidays`. Only working days need cover or cost leave. |
 | `peak_weeks?` | The popular runs of dates. |
-| `cover?` | Each has a `skill`, and the `minimum` who have to be at work. `dates?` and `weekdays?` narrow it to some days. Where several apply, the highest counts. |
+| `cover?` | Each has a `skill`, and the `minimum` who have to be at work. `dates?` and `weekdays?` narrow it to some days, and a plan is rejected unless each of the `weekdays` is in `workdays`. Where several apply, the highest counts. |
 | `people` | Each has a `name`, a `balance` in whole working days, `skills?`, the earlier `peak_years?` in which they got a peak week, and the year that they `joined?`. |
 | `requests?` | Each has `who` it's for, its `dates`, a `rank?` (1 is best, and the default), `fallbacks?` in order, and the `shortest?` break that would do, in working days. Several names in `who` make it a linked request. |
 
@@ -60,6 +60,7 @@ Proved of every plan that's accepted (src/team_specs.stet):
 - The rounds work from the plan's own working days, peak weeks, balances, skills, daily minimums and
   requests. Each person's wait comes from their `peak_years` and the year that they `joined`.
 - Nobody has a request for a day before that year.
+- Each date of the period that a minimum asks for by its weekday is a working day, or else a holiday.
 
 Proved of every settlement that's returned (src/roster.stet and src/rounds.stet):
 - Every working day has its minimum of every skill at work, counting only those who have joined by

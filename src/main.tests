@@ -45,7 +45,8 @@ test "each way for a plan to disagree with itself has its own message" with scen
         `"minimum": 5`,
         "nurse has a minimum of 5, but the team has 4 with that skill",
       ),
-      (`["mon"]`, `["sun"]`, "a minimum for nurse applies to no working day of the period"),
+      (`["mon"]`, `["sun"]`, "a minimum for nurse names sun, which isn't one of the workdays"),
+      (`["mon"]`, "[]", "a minimum for nurse applies to no working day of the period"),
       (`["Bo", "Flo"]`, `["Bo", "BO"]`, "a request names BO twice"),
       (
         `23", "to": "2027-08-31`,

@@ -12,12 +12,13 @@ pub fn random_plan(seed: u64) -> Plan {
   start = random_start(edit rng)
   period = Dates { from: start, to: later(start, period_length - 1) }
   people = List.filled_by(1 + rng.below(6), at => random_person(edit rng, "P{at}", period))
+  workdays = Weekday.all.first_items(if rng.below(4) == 0 { 7 } else { 5 })
   Plan {
     period,
-    workdays: if rng.below(4) == 0 { copy Weekday.all } else { [:mon, :tue, :wed, :thu, :fri] },
+    workdays,
     holidays: [later(start, rng.below(period_length + 2) - 1)],
     peak_weeks: List.filled_by(rng.below(3), _ => random_dates(edit rng, start)),
-    cover: List.filled_by(rng.below(5), _ => random_cover(edit rng, people, start)),
+    cover: List.filled_by(rng.below(5), _ => random_cover(edit rng, people, workdays, start)),
     requests: List
       .filled_by(rng.below(14), _ => random_request(edit rng, people, start))
       .filter_map(request => request),
@@ -54,12 +55,12 @@ fn random_dates(edit rng: Rng, start: Date) -> Dates {
   Dates { from, to: later(from, length - 1) }
 }
 
-fn random_cover(edit rng: Rng, people: [Person], start: Date) -> Cover {
+fn random_cover(edit rng: Rng, people: [Person], workdays: [Weekday], start: Date) -> Cover {
   skill = skills[rng.below(2)]
   var rule = cover(skill, 0)
   match rng.below(3) {
     0 => rule.dates = random_dates(edit rng, start)
-    1 => rule.weekdays = [Weekday.all[rng.below(5)], :sun]
+    1 => rule.weekdays = List.filled_by(2, _ => workdays[rng.below(workdays.size)])
     else => {}
   }
 

@@ -85,6 +85,7 @@ pub type PlanError =
   | too_few_holders(skill: Text, minimum: Int, holders: Int)
   | holders_join_too_late(skill: Text, date: Date)
   | cover_never_applies(skill: Text)
+  | cover_on_day_off(skill: Text, weekday: Weekday)
   | unknown_person(name: Text)
   | linked_to_self(name: Text)
   | leave_before_joining(name: Text, date: Date)
@@ -101,6 +102,8 @@ pub fn PlanError.message(self) -> Text {
     :holders_join_too_late(skill, date) =>
       "{skill} can't have its minimum on {date}, since too few with that skill have joined by then"
     :cover_never_applies(skill) => "a minimum for {skill} applies to no working day of the period"
+    :cover_on_day_off(skill, weekday) =>
+      "a minimum for {skill} names {weekday.name}, which isn't one of the workdays"
     :unknown_person(name) => "a request names {name}, who isn't on the team"
     :linked_to_self(name) => "a request names {name} twice"
     :leave_before_joining(name, date) => "{name} asks for leave on {date}, before joining"
@@ -121,6 +124,7 @@ pub fn Team.new(plan: Plan) -> Team fails PlanError {
   claim if succeeds { have_every_named_day(result.days, plan) }
   claim if succeeds { are_requests_of(result.requests, plan, result.days) }
 
+  check_cover_is_on_workdays(plan)
   ids = member_ids(plan)
   days = working_days(plan)
   peak_weeks = spans_of(plan.peak_weeks, plan.period, days)
@@ -130,6 +134,22 @@ pub fn Team.new(plan: Plan) -> Team fails PlanError {
   for skill in skills { check_holders_have_joined(skill, members, days) }
   for request in requests { check_party_has_joined(request, members, days) }
   Team { year: plan.period.from.year, days, peak_weeks, members, skills, requests }
+}
+
+// Only working days are guarded, so a minimum for any other day would be dropped.
+fn check_cover_is_on_workdays(plan: Plan) {
+  claim succeeds == every rule in plan.cover {
+    if rule.weekdays is some(weekdays) {
+      every weekday in weekdays { plan.workdays.has(weekday) }
+    }
+  }
+
+  for rule in plan.cover {
+    weekdays = rule.weekdays else continue
+    for weekday in weekdays {
+      if not plan.workdays.has(weekday) { fail PlanError.cover_on_day_off(rule.skill, weekday) }
+    }
+  }
 }
 
 fn working_days(plan: Plan) -> List<Date> {

@@ -38,6 +38,19 @@ test "a minimum that can't be met, or that guards nothing, is rejected" {
   }) fails :cover_never_applies("nurse")
 }
 
+test "a minimum can only name workdays, and the first that isn't one is reported" {
+  rules: List<Cover> = [
+    Cover { ..cover("nurse", 1), weekdays: [:wed] },
+    Cover { ..cover("driver", 0), weekdays: [:wed, :sun, :sat] },
+    Cover { ..cover("nurse", 1), weekdays: [:mon] },
+  ]
+  plan = Plan { ..ward([nurse("Ann")], 0), cover: rules }
+  expect Team(plan) fails :cover_on_day_off("driver", :sun)
+  expect Team(Plan { ..plan, workdays: [:wed, :sun] }) fails :cover_on_day_off("driver", :sat)
+  expect Team(Plan { ..plan, workdays: [:wed, :sat, :sun] }) fails :cover_on_day_off("nurse", :mon)
+  expect Team(Plan { ..plan, workdays: [:mon, :wed, :sat, :sun] }).skills.size == 2
+}
+
 fn requests_of(requests: List<plan.Request>) -> List<Request> {
   Team(ward([nurse("Ann"), nurse("Bo")], 1, requests)).requests
 }
