@@ -1,6 +1,6 @@
 import time { Date, Year }
 import ./model { Outcome, Verdict }
-import ./plan { Name, Person, Plan }
+import ./plan { Count, Name, Person, Plan }
 import ./random_plans { random_plan }
 import ./samples { ask, dates, nurse, ward }
 
@@ -44,8 +44,14 @@ test "a couple succeeds or fails together, at the later partner's turn" {
 }
 
 test "a linked request waits for each partner's better ones, and is a grant for both" {
-  requests = [ask(["Bo"], 2, 6), ask(["Ann", "Bo"], 9, 13, rank: 2), ask(["Ann"], 16, 20, rank: 3)]
-  expect outline(ward(three_nurses(), 1, requests)) == ["1 Bo 2-6", "2 Ann+Bo 9-13", "3 Ann 16-20"]
+  requests = [
+    ask(["Bo"], 2, 6),
+    ask(["Ann", "Bo"], 9, 13, rank: 2),
+    ask(["Ann"], 16, 20, rank: 3),
+    ask(["Ann"], 23, 27, rank: 4),
+  ]
+  expect outline(ward(three_nurses(), 1, requests))
+    == ["1 Ann 16-20", "1 Bo 2-6", "2 Ann+Bo 9-13", "3 Ann 23-27"]
 }
 
 test "when a couple is refused, the partner who waited goes next" {
@@ -97,6 +103,87 @@ test "one day of a peak week sends someone to the back of the next round" {
     == ["1 Ann 2-6", "1 Bo 23-27", "2 Bo 9-13", "2 Ann refused"]
   expect outline(Plan { ..plan, peak_weeks: [dates(7, 13)] })
     == ["1 Ann 2-6", "1 Bo 23-27", "2 Ann 9-13", "2 Bo refused"]
+}
+
+// The order is Ann, Cy, Bo. Ann or Cy has to be at work, and Cy asks for the peak week.
+fn rivals(anns_balance: Count, requests: List<plan.Request>) -> Plan {
+  people: List<Person> = [
+    Person { ..nurse("Ann", anns_balance), peak_years: [2021] },
+    Person { name: "Bo", balance: 10, peak_years: [2026, 2025] },
+    Person { ..nurse("Cy", balance: 10), peak_years: [2026] },
+  ]
+  Plan { ..ward(people, 1, requests + [ask(["Cy"], 2, 6)]), peak_weeks: [dates(2, 6)] }
+}
+
+// Ann's week with Bo comes after his own request, and before her request for the peak week.
+fn busy_partner() -> List<plan.Request> {
+  [ask(["Bo"], 16, 17), ask(["Ann", "Bo"], 23, 27, rank: 2), ask(["Ann"], 2, 6, rank: 3)]
+}
+
+test "someone whose partner is busy keeps their turn, and goes on to a request of their own" {
+  expect outline(rivals(10, busy_partner()))
+    == ["1 Ann 2-6", "1 Cy refused", "1 Bo 16-17", "2 Ann+Bo 23-27"]
+}
+
+test "they wait if their balance can't pay for both, and don't skip to a cheaper request" {
+  expect outline(rivals(9, busy_partner() + [ask(["Ann"], 12, 12, rank: 4)]))
+    == ["1 Cy 2-6", "1 Bo 16-17", "2 Ann+Bo 23-27", "3 Ann refused", "3 Ann 12-12"]
+}
+
+test "they wait if even the fallbacks share a working day" {
+  var requests = busy_partner()
+  requests[1].fallbacks = [dates(9, 13)]
+  requests[2].fallbacks = [dates(13, 16)]
+  expect outline(rivals(20, requests))
+    == ["1 Cy 2-6", "1 Bo 16-17", "2 Ann+Bo 23-27", "3 Ann 13-16"]
+
+  // These only share a weekend.
+  requests[1].fallbacks = [dates(9, 15)]
+  requests[2].fallbacks = [dates(14, 16)]
+  expect outline(rivals(20, requests))[0] == "1 Ann 2-6"
+}
+
+test "going on has to leave the days and the longest choice of each better linked request" {
+  var requests = busy_partner()
+  requests.insert(2, plan.Request {
+    ..ask(["Ann", "Cy"], 9, 9, rank: 3),
+    fallbacks: [dates(9, 11)],
+  })
+
+  expect outline(rivals(13, requests))[0] == "1 Ann 2-6"
+  expect outline(rivals(12, requests))[0] == "1 Cy 2-6"
+
+  requests[2].dates = dates(6, 6)
+  expect outline(rivals(20, requests))[0] == "1 Cy 2-6"
+
+  // Of two equal ranks, the one that's listed later isn't better.
+  requests.swap(2, 3)
+  expect outline(rivals(10, requests))[0] == "1 Ann 2-6"
+}
+
+test "once someone has gone on and been granted, their partner goes on too" {
+  var requests = busy_partner() + [ask(["Bo"], 9, 10, rank: 3)]
+  requests[0].dates = dates(2, 20)
+  expect outline(rivals(10, requests))
+    == ["1 Ann 2-6", "1 Cy refused", "1 Bo refused", "1 Bo 9-10", "2 Ann+Bo 23-27"]
+}
+
+test "people wait for a linked request that's due, and go on next if their place has passed" {
+  requests = [
+    ask(["Ann", "Bo"], 2, 6),
+    ask(["Bo"], 16, 17, rank: 2),
+    ask(["Ann", "Bo"], 23, 27, rank: 3),
+    ask(["Ann"], 5, 6, rank: 4),
+    ask(["Ann"], 9, 10, rank: 5),
+  ]
+  expect outline(rivals(10, requests)) == [
+    "1 Cy 2-6",
+    "1 Ann+Bo refused",
+    "1 Ann refused",
+    "1 Ann 9-10",
+    "1 Bo 16-17",
+    "2 Ann+Bo 23-27",
+  ]
 }
 
 test "over the years, nobody gets the peak week twice more than a colleague" {
