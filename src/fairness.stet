@@ -3,25 +3,97 @@
 import ./rounds { Decision, Settlement, was_served }
 import ./team { MemberId, Request, Span, Team }
 
-// Says that deciding `request` in `round`, after the `earlier` decisions, wrongs none of its
-// people. Wherever it could have gone instead, that was in the same round, and nobody jumped the
-// queue.
+// Says that deciding `request` in `round`, after the `earlier` decisions, wrongs nobody. It's
+// ready, it doesn't jump the queue, and no round has ended while someone could still choose.
 pub spec fn comes_in_turn(request: Request, round: Int, earlier: [Decision], team: Team) -> Bool {
   opaque
-  every at, other in earlier {
-    if could_have_gone_at(at, request, earlier) {
-      other.round == round
-        and not jumps_ahead(other.request.party, request.party, histories(team, earlier, round))
+  now = standing(team, earlier, round)
+  (now.open.find(request) is some(chosen) and now.is_ready(chosen))
+    and (every at, other in now.open {
+      not (now.is_ready(at)
+        and jumps_ahead(request.party, other.party, histories(team, earlier, round)))
+    })
+    and if earlier.last() is some(last) and last.round < round {
+      standing(team, earlier, last.round).is_over()
     }
+}
+
+// How things stand partway through a round.
+pub spec data Standing {
+  open: List<Request>,   // the undecided requests, best first
+  served: List<Bool>,    // who has had a grant in this round
+  days_left: List<Int>,  // each member's remaining balance
+}
+
+pub spec fn standing(team: Team, decisions: [Decision], round: Int) -> Standing {
+  members = range_list(0, team.members.size)
+  Standing {
+    open: undecided(team.requests, decisions),
+    served: members.map(member => was_served(decisions, round, member)),
+    days_left: members.map(
+      member => team.members[member].balance - days_granted(member, decisions)
+    ),
   }
 }
 
-// From `at` on, none of its people had another request to decide first, or a grant in that round.
-spec fn could_have_gone_at(at: Int, request: Request, earlier: [Decision]) -> Bool {
-  0 <= at < earlier.size and every member in request.party {
-    not was_served(earlier, earlier[at].round, member)
-      and every later in at..earlier.size { not earlier[later].request.party.has(member) }
+pub spec fn undecided(requests: [Request], decisions: [Decision]) -> [Request] {
+  claim every request in result { requests.has(request) }
+
+  last = decisions.last() else return requests
+  open = undecided(requests, decisions[..decisions.size - 1])
+  if open.find(last.request) is some(at) { open.without(at) } else { open }
+}
+
+pub spec fn days_granted(member: Int, decisions: [Decision]) -> Int {
+  decisions.flat_map(decision => decision.leave_for(member)).sum(span => span.end - span.start)
+}
+
+pub spec fn Standing.is_over(self) -> Bool {
+  every at in 0..@open.size { not @is_ready(at) }
+}
+
+pub spec fn Standing.is_ready(self, at: Int) -> Bool { @is_due(at) or @may_go_on(at) }
+
+// It's the best request left for all of its people, and none of them has had a grant in the round.
+pub spec fn Standing.is_due(self, at: Int) -> Bool {
+  0 <= at < @open.size and every member in @open[at].party {
+    @served.get(member) == false and every better in @open[..at] { not better.party.has(member) }
   }
+}
+
+// It's an unlinked request, whose person can go past their better ones without spoiling any.
+pub spec fn Standing.may_go_on(self, at: Int) -> Bool {
+  0 <= at < @open.size
+    and @open[at].party is [member]
+    and @can_pass(member, at)
+    and @days_left.get(member) is some(days_left)
+    and not could_spoil(@open[at], @better_than(at, member), days_left)
+}
+
+// They've had no grant in the round, and their requests before `end` are all linked and not due.
+pub spec fn Standing.can_pass(self, member: MemberId, end: Int) -> Bool {
+  0 <= end <= @open.size and @served.get(member) == false and every at in 0..end {
+    if @open[at].party.has(member) { @open[at].party.size > 1 and not @is_due(at) }
+  }
+}
+
+pub spec fn Standing.better_than(self, at: Int, member: MemberId) -> [Request] {
+  if 0 <= at <= @open.size { @open[..at].filter(request => request.party.has(member)) } else { [] }
+}
+
+pub spec fn could_spoil(request: Request, better: [Request], days_left: Int) -> Bool {
+  (any other in better { share_a_day(request, other) })
+    or most_days(request) + better.sum(other => most_days(other)) > days_left
+}
+
+pub spec fn share_a_day(a: Request, b: Request) -> Bool {
+  any mine in a.choices {
+    any theirs in b.choices { max(mine.start, theirs.start) < min(mine.end, theirs.end) }
+  }
+}
+
+pub spec fn most_days(request: Request) -> Int {
+  request.choices.map(choice => choice.end - choice.start).max() else 0
 }
 
 // Someone in `party` has waited less than all of `others`.
@@ -72,8 +144,8 @@ pub proof fn nobody_loses_their_place(
 
   require first < second < decisions.size, decisions[first].round == decisions[second].round
   require decisions[second].request.party.has(member)
-  require every decision in decisions {
-    if decision.request.party.has(member) { decision.request.party == [member] }
+  require every request in settlement.roster.team.requests {
+    if request.party.has(member) { request.party == [member] }
   }
 
   claim every colleague in decisions[first].request.party {
@@ -84,18 +156,105 @@ pub proof fn nobody_loses_their_place(
     )
   }
 
-  decreases second
-
-  // If they had a decision in between, the same holds for that one.
   team = settlement.roster.team
   round = decisions[first].round
-  earlier = decisions[..second]
-  if earlier.find_last_where(decision => decision.request.party.has(member)) is some(at)
-      and at >= first {
-    if at > first { nobody_loses_their_place(settlement, member, first, at) }
-  } else {
-    // They could have gone at `first`, so the settlement's claim about turns applies there.
-    prove could_have_gone_at(first, decisions[second].request, earlier)
-    prove histories(team, decisions, round) == histories(team, earlier, round)
+  now = standing(team, decisions[..first], round)
+  prove comes_in_turn(decisions[second].request, round, decisions[..second], team)
+  prove undecided(team.requests, decisions[..second]).has(decisions[second].request)
+  was_undecided(team.requests, decisions, first, second)
+  prove now.open.has(decisions[second].request)
+  prove now.served.get(member) == false
+  prove histories(team, decisions, round) == histories(team, decisions[..first], round)
+  if now.open.find_where(request => request.party.has(member)) is some(own) {
+    prove now.open[own].party == [member]
+    prove now.is_due(own)
+    prove comes_in_turn(decisions[first].request, round, decisions[..first], team)
+    prove not jumps_ahead(
+      decisions[first].request.party,
+      [member],
+      histories(team, decisions, round),
+    )
   }
+}
+
+proof fn was_undecided(requests: [Request], decisions: [Decision], first: Int, second: Int) {
+  require 0 <= first <= second <= decisions.size
+  claim every request in undecided(requests, decisions[..second]) {
+    undecided(requests, decisions[..first]).has(request)
+  }
+
+  decreases second
+
+  if first < second { was_undecided(requests, decisions, first, second - 1) }
+}
+
+// Someone whose best unlinked request is at `own`, and who has had no grant in the round, only lets
+// a shorter wait go first for a better linked request that's due, or that going on could spoil.
+pub proof fn only_a_link_costs_a_place(
+  settlement: Settlement,
+  at: Int,
+  member: MemberId,
+  own: Int,
+) {
+  require 0 <= at < settlement.decisions.size
+
+  spec team = settlement.roster.team
+  spec decision = settlement.decisions[at]
+  spec earlier = settlement.decisions[..at]
+  spec now = standing(team, earlier, decision.round)
+
+  require now.open.find_where(request => request.party == [member]) == own
+  require member < team.members.size and not was_served(earlier, decision.round, member)
+  require any colleague in decision.request.party {
+    has_waited_longer(histories(team, earlier, decision.round), member, colleague)
+  }
+
+  claim any better in 0..own {
+    now.open[better].party.has(member)
+      and (now.is_due(better)
+        or could_spoil(now.open[own], now.better_than(own, member), now.days_left[member]))
+  }
+
+  prove comes_in_turn(decision.request, decision.round, earlier, team)
+  prove jumps_ahead(
+    decision.request.party,
+    now.open[own].party,
+    histories(team, earlier, decision.round),
+  )
+  prove not now.is_ready(own)
+}
+
+// The harm that going on mustn't do. Leave that's granted ahead of someone's better requests has no
+// day of theirs, and leaves the balance to pay for all of them, whichever dates each is to `get`.
+pub proof fn going_on_takes_nothing(
+  settlement: Settlement,
+  at: Int,
+  member: MemberId,
+  leave: Span,
+  own: Int,
+  get: [Span],
+) {
+  require 0 <= at < settlement.decisions.size
+
+  spec team = settlement.roster.team
+  spec decision = settlement.decisions[at]
+  spec now = standing(team, settlement.decisions[..at], decision.round)
+  spec better = now.better_than(own, member)
+
+  require decision.answer.leave == leave, decision.request.party.has(member)
+  require now.open.find(decision.request) == own, not better.is_empty()
+  require get.size == better.size and every i, span in get { better[i].choices.has(span) }
+
+  claim every span in get { span.end <= leave.start or leave.end <= span.start }
+  claim leave.end - leave.start + get.sum(span => span.end - span.start) <= now.days_left[member]
+
+  prove comes_in_turn(decision.request, decision.round, settlement.decisions[..at], team)
+  prove now.may_go_on(own) and decision.request.party == [member]
+  prove any choice in decision.request.choices {
+    choice.start <= leave.start and leave.end <= choice.end
+  }
+
+  prove leave.end - leave.start <= most_days(decision.request)
+  prove every i, span in get { span.end - span.start <= most_days(better[i]) }
+  prove get.sum(span => span.end - span.start) <= better.sum(other => most_days(other))
 }

@@ -31,14 +31,12 @@ pub fn settle(plan: Plan) -> Model {
   model
 }
 
-// Calls people in order, until everyone named in some request that can be decided has been called.
+// Calls people in order, until everyone named in some request that can be decided has been called,
+// or until someone can go on past their linked requests.
 fn Model.next_request(self, open: [Request], round: Int) -> Int? {
   var called = List<Text>()
   for person in @plan.people.sorted_by(person => @history(person)) {
-    has_grant = @outcomes.any(outcome => {
-      outcome.round == round and outcome.who.has(person.name) and not outcome.leave.is_empty()
-    })
-
+    has_grant = @has_grant(person.name, round)
     if not has_grant { called.push(person.name) }
 
     for at, request in open {
@@ -48,9 +46,42 @@ fn Model.next_request(self, open: [Request], round: Int) -> Int? {
 
       if is_next { return at }
     }
+
+    // If their best request is due, they wait for it. If it's their own, it was returned above.
+    theirs = open.filter(request => request.who.has(person.name))
+    if has_grant or theirs.is_empty() or @is_due(theirs[0], open, round) { continue }
+    own = theirs.find_where(request => request.who.size == 1) else continue
+    if not @could_spoil(person, theirs[own], theirs[..own]) { return open.find(theirs[own]) }
   }
 
   none
+}
+
+fn Model.has_grant(self, name: Str, round: Int) -> Bool {
+  @outcomes.any(outcome => {
+    outcome.round == round
+      and outcome.who.any(named => named == name)
+      and not outcome.leave.is_empty()
+  })
+}
+
+fn Model.is_due(self, request: Request, open: [Request], round: Int) -> Bool {
+  request.who.all(name => {
+    not @has_grant(name, round)
+      and open.find_where(other => other.who.has(name)) == open.find(request)
+  })
+}
+
+fn Model.could_spoil(self, person: Person, own: Request, better: [Request]) -> Bool {
+  wanted = better.flat_map(request => @choices(request).flat_map(days => days))
+  if @choices(own).any(days => days.any(date => wanted.has(date))) { return true }
+
+  cost = ([own] + better).sum(request => @choices(request).map(days => days.size).max() else 0)
+  @leave_of(person.name).size + cost > person.balance
+}
+
+fn Model.choices(self, request: Request) -> List<List<Date>> {
+  ([request.dates] + request.fallbacks).map(dates => @working_days(dates))
 }
 
 pub fn Model.history(self, person: Person) -> List<Int> {
@@ -74,7 +105,7 @@ fn Model.decide(self, request: Request, round: Int) -> Outcome {
     verdict: :refused(request.shortest),
   }
 
-  choices = ([request.dates] + request.fallbacks).map(dates => @working_days(dates))
+  choices = @choices(request)
   for at, days in choices {
     problems = @problems(request, days)
     if problems.is_empty() {

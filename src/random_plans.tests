@@ -26,6 +26,23 @@ pub fn random_plan(seed: u64) -> Plan {
   }
 }
 
+// The same, with more requests, fewer fallbacks and larger balances. People then often go on past a
+// linked request, which they do in only one random plan in a hundred.
+pub fn roomy_plan(seed: u64) -> Plan {
+  var plan = random_plan(seed), rng = random.new(~seed)
+  for edit person in plan.people { person.balance += rng.below(25) }
+  for _ in 0..12 {
+    request = random_request(edit rng, plan.people, plan.period.from) else continue
+    plan.requests.push(request)
+  }
+
+  for edit request in plan.requests {
+    if rng.below(4) > 0 { request.fallbacks.clear() }
+  }
+
+  plan
+}
+
 // Half of the periods run over New Year, and a quarter have a leap day.
 fn random_start(edit rng: Rng) -> Date {
   match rng.below(4) {

@@ -61,7 +61,7 @@ spec fn has_just(roster: Roster, decisions: [Decision]) -> Bool {
   }
 }
 
-spec fn Decision.leave_for(self, member: Int) -> [Span] {
+pub spec fn Decision.leave_for(self, member: Int) -> [Span] {
   if @answer.leave is some(span) and @serves(member) { [span] } else { [] }
 }
 

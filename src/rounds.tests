@@ -1,7 +1,7 @@
 import time { Date, Year }
 import ./model { Outcome, Verdict }
 import ./plan { Count, Name, Person, Plan }
-import ./random_plans { random_plan }
+import ./random_plans { random_plan, roomy_plan }
 import ./samples { ask, dates, nurse, ward }
 
 // Describes each decision by its round, its people, and its first and last days in August.
@@ -238,7 +238,7 @@ fn outcome_of(team: Team, decision: Decision) -> Outcome {
 }
 
 test "every answer, and every blocked day, matches the model's" (seed: u64) {
-  plan = random_plan(seed)
+  plan = if each(false, true) { roomy_plan(seed) } else { random_plan(seed) }
   team = Team(plan)
   expect settle(team).decisions.map(decision => outcome_of(team, decision))
     == model.settle(plan).outcomes
@@ -257,6 +257,26 @@ test "in the first round, only a link of their own puts someone behind a shorter
 
     for earlier in first_round[..at] {
       expect earlier.request.party.all(other => since[other] <= since[member])
+    }
+  }
+}
+
+test "a request that goes ahead of a better one leaves it its days and its balance" (seed: u64) {
+  team = Team(roomy_plan(seed))
+  decisions = settle(team).decisions
+  for at, ahead in decisions {
+    for later in decisions[at + 1..] {
+      member =
+        ahead.request.party.first_where(member => later.request.party.has(member)) else continue
+      if later.request.rank >= ahead.request.rank { continue }
+
+      expect ahead.request.party.size == 1 and later.request.party.size > 1
+      if ahead.answer.leave is some(leave) {
+        expect not later.request.choices.any(choice => choice.overlaps(leave))
+      }
+
+      blockers = later.answer.blocked.flat_map(choice => choice.blockers)
+      expect not blockers.any(blocker => blocker.cause == :over_balance(member))
     }
   }
 }
