@@ -1,10 +1,6 @@
 # Notes
 
 ## Open questions
-- **Should someone sit out a round while their partner is busy?** Here they do. If Ann's best request
-  is linked to Bo, and Bo is first granted one of his own, Ann doesn't choose in that round, even if
-  she has waited longest. Colleagues who had a peak week last year can then take all of them. She could
-  instead go on to her next request, but it would use up balance ahead of her better one.
 - **Should people have start and end dates?** Here `joined` is only a year. Someone who starts in
   September counts as cover in August, and so does someone who left in July, so a day can be short
   with no warning. To allow for that, raise the minimum on the dates when they aren't there.
@@ -32,10 +28,12 @@
 2. Nobody is granted more days than their balance, or is charged for the same day twice.
 3. People who asked for leave together get the same days, or are all refused.
 4. Nobody is granted two requests in one round.
-5. Within a round, whoever has waited longest for a peak week chooses first, unless a linked request of
-   their own makes them wait for a partner.
+5. Within a round, whoever has waited longest for a peak week chooses first. Someone with an unlinked
+   request left gives up their place only for a linked request that's due, or that going on could spoil.
 6. Every request gets one answer, and is refused only if none of the dates that it accepts fit.
 7. A refusal names the days that blocked it.
+8. A request that's decided ahead of a better one never takes a day, or any balance, that the better
+   one could need.
 
 ## Other rules
 - Someone with no `peak_years` and no `joined` has waited longest of all. Someone who joined in 2025
@@ -45,9 +43,10 @@
   who joins after that year waits as if they'd joined in it.
 - Someone counts as cover from 1 January of the year that they `joined`, and not before.
 - Requests of equal rank are taken as they're listed.
-- Nobody's request is decided before their better ones. So someone whose next request is linked sits
-  out the round if a partner has already had a grant in it.
-- If a linked request is refused, a partner who was waiting for it goes next.
+- Going on past a linked request is the only way for someone's request to be decided before a better
+  one. Whether it could spoil one goes by the dates as they were asked for, even those that can't fit.
+- Someone whose place has passed goes next once they can choose, as when a linked request that they
+  were waiting for is refused. Several such people go in the round's order.
 - Among shorter breaks of equal length, the better choice wins, and then the earlier days. A break may
   be cut short to fit a balance. `shortest` doesn't apply to dates that fit in full.
 - If the balance is too small, the days named are the last ones, which it doesn't reach. Days that

@@ -36,7 +36,13 @@ A plan is JSON, as in [examples/clinic.json](examples/clinic.json). A run of dat
 2. At their turn, a person gets their best remaining request's dates, or else its first fallback that
    fits. Failing those, if it has a `shortest`, they get the longest unbroken part of any of them.
 3. If it's refused, they go on to their next request. Once one is granted, their round is over.
-4. A linked request goes at the turn of the last of its people, and is that round's grant for each.
+4. A linked request is *due* while it's the best remaining request of all its people, and none of them
+   has had a grant in the round. They then wait for it. It goes at the turn of the last of them, and is
+   that round's grant for each.
+5. Someone whose best request is linked and isn't due keeps their place, and goes on to their best
+   unlinked one, unless that could spoil a better linked request of theirs that's undecided. It could if
+   any of their choices share a working day, or if the balance can't pay for its longest choice plus the
+   longest of each of those. Then they wait, and don't skip to a later request.
 
 The report ends by saying who got a peak week. Add the year to their `peak_years` in next year's plan.
 [NOTES.md](NOTES.md) has the finer points.
@@ -68,19 +74,23 @@ Proved of every settlement that's returned (src/roster.stet and src/rounds.stet)
 - Nobody has more days than their balance, or has the same day twice.
 - Everyone's leave is exactly what their requests were granted, so linked people get the same days or
   none.
-- Every request is decided exactly once, and each person's are decided in order of rank. Nobody is
-  granted two in one round.
+- Every request is decided exactly once, and each person's are decided in order of rank, except by
+  going on as in step 5. Nobody is granted two in one round.
+- Leave that's granted ahead of someone's better requests has no day of any of their choices, and
+  leaves that person the balance to pay for all of them.
 - Given the leave that was granted before it, a request gets its first choice that fits, or else the
   longest break that it accepts and that fits. It's refused only if there's neither, and then none of
   its choices fits the finished calendar either.
 - For each choice that's passed over, the days that are named are the blocked ones, all of them, with
   every cause.
 - Whoever has waited longest chooses first (src/fairness.stet). A request is ready once its people
-  have no better one left, and no grant in the round. It's then decided in that round, and no request
-  goes ahead of it that has someone who has waited fewer years than all of its people. A peak week from
-  an earlier round counts as this year's.
+  have no better one left and no grant in the round, or while its person can go on to it. Only a ready
+  request is decided, and no round ends while there is one. No request goes ahead of it that has someone
+  who has waited fewer years than all of its people. A peak week from an earlier round counts as this
+  year's.
 - So within a round, someone who has no linked request never chooses after a colleague who has waited
-  fewer years. Someone who has one can, while they wait for their partner.
+  fewer years. Someone with an unlinked request left only does for a better linked one that's due, or
+  that going on could spoil.
 
 It's also proved that the rounds can't go on forever.
 

@@ -2,7 +2,7 @@
 part proofs/turn_order
 
 import ./answers { Answer }
-import ./fairness { comes_in_turn, histories }
+import ./fairness { comes_in_turn, histories, standing, undecided }
 import ./roster { Roster }
 import ./rotation
 import ./team { MemberId, Request, Span, Team }
@@ -39,7 +39,9 @@ pub type Settlement {
     if decision.answer.leave is none { has_no_room_for(@roster, decision.request) }
   }
 
-  // Within a round, whoever has waited longest for a peak week chooses first.
+  // Within a round, whoever has waited longest for a peak week chooses first. Each person's
+  // requests go in order, except that they go on past linked ones that aren't due, if that can't
+  // spoil them.
   claim every at, decision in @decisions {
     comes_in_turn(decision.request, decision.round, @decisions[..at], @roster.team)
   }
@@ -77,19 +79,6 @@ spec fn times_decided(decisions: [Decision], request: Request) -> Int {
   decisions.count(decision => decision.request == request)
 }
 
-// For each person, what's been decided and then what's still open make up `all`, in its order.
-spec fn keeps_order(decisions: [Decision], open: [Request], all: [Request]) -> Bool {
-  opaque
-  every member: MemberId {
-    requests_by(member, decisions.map(decision => decision.request)) + requests_by(member, open)
-      == requests_by(member, all)
-  }
-}
-
-spec fn requests_by(member: MemberId, requests: [Request]) -> [Request] {
-  requests.filter(request => request.party.has(member))
-}
-
 pub fn settle(team: Team) -> Settlement {
   claim terminates
   claim result.roster.team == team
@@ -98,9 +87,6 @@ pub fn settle(team: Team) -> Settlement {
   claim every request: Request {
     times_decided(result.decisions, request) == team.requests.count_of(request)
   }
-
-  // Each person's requests are decided in the team's order, which is by rank.
-  claim keeps_order(result.decisions, [], team.requests)
 
   var settlement = Settlement { roster: Roster(team), decisions: [] }
   var open = copy team.requests, round = 0
@@ -119,14 +105,14 @@ pub fn settle(team: Team) -> Settlement {
 fn Settlement.play_round(edit self, round: Int, edit open: List<Request>) {
   proved require every decision in @decisions { decision.round < round }
   proved require every request in open { request.names_only(@roster.team.members.size) }
-  proved require none_was_passed_over(open, round, @decisions, @roster.team)
-  proved require keeps_order(@decisions, open, @roster.team.requests)
-  claim keeps_order(@decisions, open, @roster.team.requests)
+  proved require not open.is_empty() and open == undecided(@roster.team.requests, @decisions)
+  proved require @decisions.is_empty() or has_ended(@decisions, round - 1, @roster.team)
+  claim open == undecided(@roster.team.requests, @decisions)
   claim every request in open { request.names_only(@roster.team.members.size) }
-  claim none_was_passed_over(open, round + 1, @decisions, @roster.team)
+  claim has_ended(@decisions, round, @roster.team)
 
   // Each round decides something, because the first open request is ready when it begins.
-  claim open.is_empty() or open.size < (old open).size
+  claim open.size < (old open).size
   claim every decision in @decisions { decision.round <= round }
   claim @roster.team == old @roster.team
   claim every request: Request {
@@ -137,9 +123,15 @@ fn Settlement.play_round(edit self, round: Int, edit open: List<Request>) {
   waits = rotation.waits(@roster)
   proof waits_follow_histories(waits, @roster, @decisions, round)
   var served = List.filled(@roster.team.members.size, false)
-  while turns.next(open, served, waits) is some(at) {
+  while turns.next(open, served, @roster, waits) is some(at) {
     decreases open.size
-    invariant open.size < (old open).size or open.is_empty() or turns.is_ready(open, served, 0)
+    invariant open == undecided(@roster.team.requests, @decisions)
+    invariant if open.size < (old open).size {
+      @decisions.last() is some(last) and last.round == round
+    } else {
+      open == old open and @decisions == old @decisions and not served.has(true)
+    }
+
     invariant every request in open { request.names_only(@roster.team.members.size) }
 
     invariant every member, is_served in served {
@@ -148,23 +140,16 @@ fn Settlement.play_round(edit self, round: Int, edit open: List<Request>) {
 
     invariant histories(@roster.team, @decisions, round)
       == histories(@roster.team, old @decisions, round)
-    invariant none_was_passed_over(open, round, @decisions, @roster.team)
 
-    spec was_open = open
-    spec earlier = @decisions
+    proof standings_agree(open, served, @roster, @decisions, round)
+    proof ready_comes_first(turns.standing_of(open, served, @roster), at)
+    prove comes_in_turn(open[at], round, @decisions, @roster.team)
     request = open.remove(at)
     if @decide(round, request) { mark_served(edit served, request.party) }
-
-    proof turn_keeps_order(was_open, at, earlier, @decisions[earlier.size], @roster.team.requests)
-    proof turn_passes_none_over(
-      was_open,
-      at,
-      waits,
-      earlier,
-      @decisions[earlier.size],
-      @roster.team,
-    )
   }
+
+  proof standings_agree(open, served, @roster, @decisions, round)
+  prove open.size < (old open).size or turns.standing_of(open, served, @roster).is_due(0)
 }
 
 fn mark_served(edit served: [Bool], party: [MemberId]) {

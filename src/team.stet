@@ -60,8 +60,17 @@ spec fn Request.is_after_joining(self, members: [Member]) -> Bool {
   }
 }
 
+// Says that it names at least one member, nobody else, and nobody twice.
 pub spec fn Request.names_only(self, member_count: Int) -> Bool {
-  every member in @party { member < member_count }
+  not @party.is_empty()
+    and are_distinct(@party)
+    and every member in @party { member < member_count }
+}
+
+spec fn are_distinct(party: [MemberId]) -> Bool {
+  every i in 0..party.size {
+    every j in 0..i { party[j] != party[i] }
+  }
 }
 
 // Says that `wait_starts` has only earlier years, latest first. The first Year is 0.
@@ -340,6 +349,8 @@ fn party_of(names: [Text], ids: Map<Text, MemberId>) -> List<MemberId> {
     result.size == names.size
       and every at, name in names { ids.get(unicode.name_key(name)) == result[at] }
   }
+
+  claim if succeeds { are_distinct(result) }
 
   var party = List<MemberId>()
   for name in names {

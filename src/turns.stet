@@ -1,33 +1,33 @@
 // Decides whose request comes next within a round.
+import ./fairness { Standing }
+import ./roster { Roster }
 import ./rotation { Wait }
 import ./team { MemberId, Request }
 
 // Returns the position in `open` of the next request to decide, or none if the round is over.
 // `open` is in order of rank, and `served` says who has been granted something in this round.
-pub fn next(open: [Request], served: [Bool], waits: [Wait]) -> Size? {
-  claim if result is some(at) { is_ready(open, served, at) }
-  claim if result is none {
-    every at in 0..open.size { not is_ready(open, served, at) }
-  }
+pub fn next(open: [Request], served: [Bool], roster: Roster, waits: [Wait]) -> Size? {
+  spec now = standing_of(open, served, roster)
+
+  proved require every request in open { request.names_only(served.size) }
+  claim if result is some(at) { now.is_ready(at) } else { now.is_over() }
 
   // It never passes over a ready request whose people have all waited longer than one of its own.
   claim if result is some(chosen) {
     every at in 0..open.size {
-      not (is_ready(open, served, at) and jumps_ahead(open[chosen].party, open[at].party, waits))
+      not (now.is_ready(at) and jumps_ahead(open[chosen].party, open[at].party, waits))
     }
   }
 
-  ready_requests(open, served).min_by(at => turn_of(open[at].party, waits))
+  ready_requests(open, served, roster).min_by(at => turn_of(open[at].party, waits))
 }
 
-// A request is ready once it's the best one left for all of its people, unless one of them has
-// already had their grant for this round.
-pub spec fn is_ready(open: [Request], served: [Bool], at: Int) -> Bool {
-  0 <= at < open.size and every member in open[at].party { is_free(open, served, at, member) }
-}
+pub spec fn standing_of(open: [Request], served: [Bool], roster: Roster) -> Standing {
+  days_left = range_list(0, roster.leave.size).map(member => {
+    roster.team.members[member].balance - roster.leave[member].sum(span => span.end - span.start)
+  })
 
-spec fn is_free(open: [Request], served: [Bool], at: Int, member: MemberId) -> Bool {
-  served.get(member) == false and every earlier in open[..at] { not earlier.party.has(member) }
+  Standing { open, served, days_left }
 }
 
 pub spec fn jumps_ahead(party: [MemberId], others: [MemberId], waits: [Wait]) -> Bool {
@@ -40,23 +40,88 @@ spec fn has_waited_longer(waits: [Wait], a: MemberId, b: MemberId) -> Bool {
   a < waits.size and b < waits.size and waits[a].since < waits[b].since
 }
 
-fn ready_requests(open: [Request], served: [Bool]) -> List<Size> {
-  claim every at in result { is_ready(open, served, at) }
+// Finds each request that's due, and each that someone goes on to while their linked ones aren't.
+fn ready_requests(open: [Request], served: [Bool], roster: Roster) -> List<Size> {
+  spec now = standing_of(open, served, roster)
+
+  proved require every request in open { request.names_only(served.size) }
+  claim every at in result { now.is_ready(at) }
   claim every at in 0..open.size {
-    if is_ready(open, served, at) { result.has(at) }
+    if now.is_ready(at) { result.has(at) }
   }
 
-  var ready = List<Size>(), is_busy = copy served
+  // Each person goes down their requests, and stops at one that's due or unlinked. Until then,
+  // `passed` collects the linked ones that they've gone past.
+  var ready = List<Size>(), has_stopped = copy served
+  var passed = List.filled(served.size, List<read Request>())
   for at, request in open {
+    invariant every member in 0..served.size { has_stopped[member] != now.can_pass(member, at) }
+
     invariant every member in 0..served.size {
-      is_busy[member] != is_free(open, served, at, member)
+      has_stopped[member] or passed[member] == now.better_than(at, member)
     }
 
-    if request.party.all(member => not is_busy[member]) { ready.push(at) }
-    for member in request.party { is_busy[member] = true }
+    invariant every found in ready { now.is_ready(found) }
+    invariant every earlier in 0..at {
+      if now.is_ready(earlier) { ready.has(earlier) }
+    }
+
+    is_due = request.party.all(member => not has_stopped[member] and passed[member].is_empty())
+    prove is_due == now.is_due(at) by { due_when_none_is_passed(now, at) }
+    goes_on = request.party is [member]
+      and not has_stopped[member]
+      and spares(request, passed[member], roster.days_left(member))
+    prove goes_on == now.may_go_on(at)
+    if is_due or goes_on { ready.push(at) }
+
+    if is_due or request.party.size == 1 {
+      for member in request.party { has_stopped[member] = true }
+    } else {
+      note_passed(edit passed, request)
+    }
   }
 
   ready
+}
+
+fn note_passed(edit passed: [List<read Request>], request: Request) {
+  from request
+
+  proved require request.names_only(passed.size)
+  claim every member, before in old passed {
+    passed[member] == if request.party.has(member) { before + [request] } else { before }
+  }
+
+  for member in request.party { passed[member].push(request) }
+}
+
+proof fn due_when_none_is_passed(now: Standing, at: Int) {
+  require 0 <= at < now.open.size
+  claim now.is_due(at) == every member in now.open[at].party {
+    now.can_pass(member, at) and now.better_than(at, member).is_empty()
+  }
+}
+
+// Says whether, whatever `request` is granted, the `better` ones keep all the days and the balance
+// that they could need.
+fn spares(request: Request, better: [read Request], days_left: Int) -> Bool {
+  claim result == not fairness.could_spoil(request, better, days_left)
+
+  longest_choice(request) + better.sum(other => longest_choice(other)) <= days_left
+    and not better.any(other => overlap(request, other))
+}
+
+fn longest_choice(request: Request) -> Int {
+  claim result == fairness.most_days(request)
+
+  longest = request.choices.max_by(choice => choice.length()) else panic("a request has dates")
+  longest.length()
+}
+
+fn overlap(a: Request, b: Request) -> Bool {
+  claim result == fairness.share_a_day(a, b)
+
+  a.choices.any(mine => b.choices.any(theirs => mine.overlaps(theirs)))
 }
 
 // Linked people go at the turn of the last of them, so that a link is no way to jump the queue.

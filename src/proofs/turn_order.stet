@@ -1,23 +1,10 @@
 // The lemmas which show that the rounds keep the order that the fairness module describes.
 part of rounds
 
-// Any open request that's next for all of its people could be decided now, and would be in turn.
-spec fn none_was_passed_over(
-  open: [Request],
-  round: Int,
-  decisions: [Decision],
-  team: Team,
-) -> Bool {
-  opaque
-  every at, request in open {
-    if is_next(open, at) { comes_in_turn(request, round, decisions, team) }
-  }
-}
-
-spec fn is_next(open: [Request], at: Int) -> Bool {
-  0 <= at < open.size and every member in open[at].party {
-    every earlier in 0..at { not open[earlier].party.has(member) }
-  }
+spec fn has_ended(decisions: [Decision], round: Int, team: Team) -> Bool {
+  decisions.last() is some(last)
+    and last.round == round
+    and standing(team, decisions, round).is_over()
 }
 
 spec fn follow(waits: [rotation.Wait], years: [[Int]]) -> Bool {
@@ -45,42 +32,22 @@ proof fn waits_follow_histories(
   }
 }
 
-proof fn turn_passes_none_over(
+// What the rounds keep track of is just what follows from the decisions.
+proof fn standings_agree(
   open: [Request],
-  at: Int,
-  waits: [rotation.Wait],
+  served: [Bool],
+  roster: Roster,
   decisions: [Decision],
-  made: Decision,
-  team: Team,
+  round: Int,
 ) {
-  require 0 <= at < open.size, made.request == open[at]
-  require none_was_passed_over(open, made.round, decisions, team)
-  require follow(waits, histories(team, decisions, made.round))
-  require every other, request in open {
-    if is_next(open, other)
-        and every member in request.party { not was_served(decisions, made.round, member) } {
-      not turns.jumps_ahead(made.request.party, request.party, waits)
-    }
-  }
-
-  claim histories(team, decisions + [made], made.round) == histories(team, decisions, made.round)
-  claim none_was_passed_over(open.without(at), made.round, decisions + [made], team)
+  require open == undecided(roster.team.requests, decisions), has_just(roster, decisions)
+  require served.size == roster.team.members.size
+  require every member, is_served in served { is_served == was_served(decisions, round, member) }
+  claim turns.standing_of(open, served, roster) == standing(roster.team, decisions, round)
 }
 
-proof fn turn_keeps_order(
-  open: [Request],
-  at: Int,
-  decisions: [Decision],
-  made: Decision,
-  all: [Request],
-) {
-  require is_next(open, at), made.request == open[at], keeps_order(decisions, open, all)
-  claim keeps_order(decisions + [made], open.without(at), all)
-
-  prove every member: MemberId {
-    requests_by(member, open)
-      == requests_by(member, [made.request]) + requests_by(member, open.without(at))
-  } by {
-    prove if made.request.party.has(member) { requests_by(member, open[..at]).is_empty() }
-  }
+// Of two requests that are just alike, only the first can be ready.
+proof fn ready_comes_first(now: fairness.Standing, at: Int) {
+  require now.is_ready(at), not now.open[at].party.is_empty()
+  claim now.open.find(now.open[at]) == at
 }
