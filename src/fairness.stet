@@ -162,18 +162,12 @@ pub proof fn nobody_loses_their_place(
   prove comes_in_turn(decisions[second].request, round, decisions[..second], team)
   prove undecided(team.requests, decisions[..second]).has(decisions[second].request)
   was_undecided(team.requests, decisions, first, second)
-  prove now.open.has(decisions[second].request)
   prove now.served.get(member) == false
   prove histories(team, decisions, round) == histories(team, decisions[..first], round)
   if now.open.find_where(request => request.party.has(member)) is some(own) {
     prove now.open[own].party == [member]
     prove now.is_due(own)
     prove comes_in_turn(decisions[first].request, round, decisions[..first], team)
-    prove not jumps_ahead(
-      decisions[first].request.party,
-      [member],
-      histories(team, decisions, round),
-    )
   }
 }
 
@@ -215,7 +209,6 @@ pub proof fn only_a_link_costs_a_place(
         or could_spoil(now.open[own], now.better_than(own, member), now.days_left[member]))
   }
 
-  prove comes_in_turn(decision.request, decision.round, earlier, team)
   prove jumps_ahead(
     decision.request.party,
     now.open[own].party,

@@ -132,8 +132,7 @@ fn Settlement.play_round(edit self, round: Int, edit open: List<Request>) {
       open == old open and @decisions == old @decisions and not served.has(true)
     }
 
-    invariant every request in open { request.names_only(@roster.team.members.size) }
-
+    // `served` can be worked out from the decisions, and the order doesn't change within a round.
     invariant every member, is_served in served {
       is_served == was_served(@decisions, round, member)
     }

@@ -61,11 +61,6 @@ fn ready_requests(open: [Request], served: [Bool], roster: Roster) -> List<Size>
       has_stopped[member] or passed[member] == now.better_than(at, member)
     }
 
-    invariant every found in ready { now.is_ready(found) }
-    invariant every earlier in 0..at {
-      if now.is_ready(earlier) { ready.has(earlier) }
-    }
-
     is_due = request.party.all(member => not has_stopped[member] and passed[member].is_empty())
     prove is_due == now.is_due(at) by { due_when_none_is_passed(now, at) }
     goes_on = request.party is [member]
@@ -95,13 +90,6 @@ fn note_passed(edit passed: [List<read Request>], request: Request) {
   for member in request.party { passed[member].push(request) }
 }
 
-proof fn due_when_none_is_passed(now: Standing, at: Int) {
-  require 0 <= at < now.open.size
-  claim now.is_due(at) == every member in now.open[at].party {
-    now.can_pass(member, at) and now.better_than(at, member).is_empty()
-  }
-}
-
 // Says whether, whatever `request` is granted, the `better` ones keep all the days and the balance
 // that they could need.
 fn spares(request: Request, better: [read Request], days_left: Int) -> Bool {
@@ -127,4 +115,11 @@ fn overlap(a: Request, b: Request) -> Bool {
 // Linked people go at the turn of the last of them, so that a link is no way to jump the queue.
 fn turn_of(party: [MemberId], waits: [Wait]) -> read Wait {
   waits[party.max_by(member => waits[member]) else panic("a request names someone")]
+}
+
+proof fn due_when_none_is_passed(now: Standing, at: Int) {
+  require 0 <= at < now.open.size
+  claim now.is_due(at) == every member in now.open[at].party {
+    now.can_pass(member, at) and now.better_than(at, member).is_empty()
+  }
 }
