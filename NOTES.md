@@ -1,27 +1,13 @@
 # Notes
 
 ## Open questions
-- **Should people have start and end dates?** Here `joined` is only a year. Someone who starts in
-  September counts as cover in August, and so does someone who left in July, so a day can be short
-  with no warning. To allow for that, raise the minimum on the dates when they aren't there.
-- **May a request overlap someone's own leave?** Here it can't be granted in full. Someone who has one
-  week, and then asks for the fortnight around it, is refused unless they gave a `shortest`. They could
-  instead get the other week, and pay for just that.
-- **Where does a newcomer go?** Someone who joins this year ties with last year's winners, and beats
-  any of them who has an earlier year on record. They could instead go last.
-- **Can a year have two plans?** Here `peak_years` can't have the plan's own year, so a peak week from
-  a summer plan can't be held against anyone in that year's Christmas plan.
-- **Whose turn does a couple use?** They can't go at both partners' places in the order. They go at
-  the later one, so that nobody gets ahead of a colleague by linking to someone who has waited
-  longer. The partner who has waited longer gives up their place for that request.
-- **Can partners rank a linked request differently, or want different dates?** Here they can't: it's
-  one request, with one rank and one list of dates. So two linked requests can't wait for each other.
-- **Can one person cover two skills at once?** Here they can: someone at work counts toward every
-  skill that they have.
-- **Is a fallback better than a shorter break?** Here it is: every choice of dates is tried in full
-  before any is cut short.
-- **How much leave counts as getting a peak week?** Here one working day does, or else four days
-  out of five could be had every year without losing a place in the order.
+- **May going on delay a better request?** Here it may. It never takes that request's days itself. But
+  if Ann goes on and Bo's own request is then refused, their week waits for round 2 where it would have
+  been decided in round 1, and a colleague can take it meanwhile. A peak week that she gets by going on
+  also moves their turn back.
+- **Should a minimum's `dates` be checked as its `weekdays` are?** Here they aren't. A minimum from a
+  Friday to a Saturday only guards the Friday, unless `workdays` has Saturday. Rejecting it would also
+  reject every minimum that runs over a weekend.
 
 ## Rules that must always hold
 1. No leave takes a working day below the cover that it needs for any skill.
@@ -36,12 +22,18 @@
    one could need.
 
 ## Other rules
-- Someone with no `peak_years` and no `joined` has waited longest of all. Someone who joined in 2025
-  has waited as if they'd had a peak week in 2024.
+- Someone with no `peak_years` and no `joined` has waited longest of all. A newcomer waits as if they'd
+  had a peak week in the year before joining, so they can tie with last year's winners.
+- One working day of a peak week counts as getting it.
 - Equal waits go by the peak week before that, and so on back, and then by the order of `people`.
-- A plan's year is the one in which its period starts. `peak_years` have to be earlier, and someone
-  who joins after that year waits as if they'd joined in it.
-- Someone counts as cover from 1 January of the year that they `joined`, and not before.
+- A plan's year is the one in which its period starts. `peak_years` can't have that year or a later one,
+  even in a second plan for the year. Someone who joins after that year waits as if they'd joined in it.
+- `joined` is only a year, and there's no leaving date. Someone counts as cover from 1 January of that
+  year, and not before.
+- Someone at work counts toward every skill that they have.
+- A couple uses the later partner's turn, with one rank and one list of dates.
+- A request that overlaps one's own leave can't be granted in full.
+- A full fallback beats a shorter break.
 - Requests of equal rank are taken as they're listed.
 - Going on past a linked request is the only way for someone's request to be decided before a better
   one. Whether it could spoil one goes by the dates as they were asked for, even those that can't fit.

@@ -30,6 +30,10 @@ A plan is JSON, as in [examples/clinic.json](examples/clinic.json). A run of dat
 | `people` | Each has a `name`, a `balance` in whole working days, `skills?`, the earlier `peak_years?` in which they got a peak week, and the year that they `joined?`. |
 | `requests?` | Each has `who` it's for, its `dates`, a `rank?` (1 is best, and the default), `fallbacks?` in order, and the `shortest?` break that would do, in working days. Several names in `who` make it a linked request. |
 
+**Someone who starts or leaves midyear counts as cover throughout,** since `joined` is only a year and
+there's no leaving date. A day can then be short with no warning. To allow for that, raise the minimum
+on the dates when they aren't there.
+
 ## How it's settled
 1. Each round puts people in order, by how long ago their last peak week was. One that was granted
    in an earlier round counts.
