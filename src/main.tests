@@ -40,6 +40,14 @@ test "each way for a plan to disagree with itself has its own message" with scen
       (`"name": "Cy"`, `"name": " ann"`, "two people are named  ann"),
       ("[2025]", "[2027]", "Cy's peak_years has 2027, which isn't an earlier year"),
       (`"joined": 2025`, `"joined": 2028`, "Di joins after the period has ended"),
+      (`"joined"`, `"first_day": "2025-03-01", "joined"`, "Di has both joined and first_day"),
+      (`"joined"`, `"last_day": "2024-12-31", "joined"`, "Di's last_day is before joining"),
+      (`"joined"`, `"works": [], "joined"`, "Di's works has no days"),
+      (
+        `"joined"`,
+        `"works": ["sat"], "joined"`,
+        "Di's works has sat, which isn't one of the workdays",
+      ),
       (
         `"minimum": 2`,
         `"minimum": 5`,

@@ -32,6 +32,10 @@ pub data Person {
   balance: Count,               // in working days
   peak_years: List<Year> = [],  // the earlier years in which they got a peak week
   joined: Year? = none,
+  first_day: Date? = none,  // in place of `joined`
+  last_day: Date? = none,
+  works: List<Weekday>? = none,  // none means all of the plan's workdays
+  away: List<Dates> = [],        // known absences, which cost no balance
 }
 
 // A request that names several people is linked: they get the same days, or none of them does.
@@ -57,6 +61,22 @@ pub fn Weekday.of(date: Date) -> Weekday {
 }
 
 pub fn Dates.has(self, date: Date) -> Bool { @from <= date <= @to }
+
+pub fn Person.year_joined(self) -> Year? { @first_day?.year else @joined }
+
+// Someone with only the year that they `joined` is on the team from the start of it.
+pub fn Person.joins_after(self, date: Date) -> Bool {
+  (@first_day is some(first) and date < first) or (@joined is some(year) and date.year < year)
+}
+
+pub fn Person.leaves_before(self, date: Date) -> Bool { @last_day is some(last) and last < date }
+
+// `date` has to be one of the team's working days.
+pub fn Person.is_due_on(self, date: Date) -> Bool {
+  if @joins_after(date) or @leaves_before(date) { return false }
+  if @works is some(weekdays) and not weekdays.has(Weekday.of(date)) { return false }
+  not @away.any(dates => dates.has(date))
+}
 
 pub fn Cover.applies_on(self, date: Date) -> Bool {
   if @dates is some(dates) and not dates.has(date) { return false }

@@ -15,6 +15,11 @@ pub fn nurse(name: Name, balance: Count = 20) -> Person {
   Person { name, skills: ["nurse"], balance }
 }
 
+// A nurse who works from Monday to Wednesday.
+pub fn part_timer(name: Name, balance: Count = 20) -> Person {
+  Person { ..nurse(name, balance), works: [:mon, :tue, :wed] }
+}
+
 pub fn cover(skill: Name, minimum: Count) -> Cover {
   Cover { skill, minimum, dates: none, weekdays: none }
 }

@@ -22,6 +22,8 @@ pub data Member {
   name: Text,
   balance: Count,
   first_day: Day,          // the first on which they're on the team
+  end_day: Day,            // the one after their last
+  due_in: List<Bool>,      // for each Day, whether they'd be at work if they had no leave
   wait_starts: List<Int>,  // each earlier year after which they began to wait, latest first
 }
 
@@ -91,6 +93,10 @@ pub type PlanError =
   | repeated_name(name: Text)
   | peak_year_not_past(name: Text, year: Int)
   | joins_after_period(name: Text)
+  | joins_twice(name: Text)
+  | leaves_before_joining(name: Text)
+  | never_works(name: Text)
+  | works_on_day_off(name: Text, weekday: Weekday)
   | too_few_holders(skill: Text, minimum: Int, holders: Int)
   | holders_join_too_late(skill: Text, date: Date)
   | cover_never_applies(skill: Text)
@@ -106,6 +112,11 @@ pub fn PlanError.message(self) -> Text {
     :repeated_name(name) => "two people are named {name}"
     :peak_year_not_past(name, year) => "{name}'s peak_years has {year}, which isn't an earlier year"
     :joins_after_period(name) => "{name} joins after the period has ended"
+    :joins_twice(name) => "{name} has both joined and first_day"
+    :leaves_before_joining(name) => "{name}'s last_day is before joining"
+    :never_works(name) => "{name}'s works has no days"
+    :works_on_day_off(name, weekday) =>
+      "{name}'s works has {weekday.name}, which isn't one of the workdays"
     :too_few_holders(skill, minimum, holders) =>
       "{skill} has a minimum of {minimum}, but the team has {holders} with that skill"
     :holders_join_too_late(skill, date) =>
@@ -124,6 +135,10 @@ pub fn PlanError.message(self) -> Text {
 pub fn Team.new(plan: Plan) -> Team fails PlanError {
   claim if succeeds { result.year == plan.period.from.year }
   claim if succeeds { result.has_people_of(plan) }
+  claim if succeeds {
+    every person in plan.people { has_sound_terms(person, plan.workdays) }
+  }
+
   claim if succeeds { are_working_days(result.days, plan) }
   claim if succeeds {
     are_spans_of(result.peak_weeks, plan.peak_weeks, result.days)
@@ -137,6 +152,7 @@ pub fn Team.new(plan: Plan) -> Team fails PlanError {
   ids = member_ids(plan)
   days = working_days(plan)
   peak_weeks = spans_of(plan.peak_weeks, plan.period, days)
+  for person in plan.people { check_terms(person, plan.workdays) }
   members = plan.people.map(person => member_of(person, plan.period, days))
   skills = covered_skills(plan, days)
   requests = ranked_requests(plan, ids, days)
@@ -183,11 +199,30 @@ fn member_ids(plan: Plan) -> Map<Text, MemberId> {
   ids
 }
 
+fn check_terms(person: Person, workdays: [Weekday]) {
+  claim succeeds == has_sound_terms(person, workdays)
+
+  if person.works is some(weekdays) {
+    if weekdays.is_empty() { fail PlanError.never_works(person.name) }
+    for weekday in weekdays {
+      if not workdays.has(weekday) { fail PlanError.works_on_day_off(person.name, weekday) }
+    }
+  }
+
+  if person.joined is not none and person.first_day is not none {
+    fail PlanError.joins_twice(person.name)
+  }
+
+  if person.last_day is some(last) and person.joins_after(last) {
+    fail PlanError.leaves_before_joining(person.name)
+  }
+}
+
 fn member_of(person: Person, period: Dates, days: [Date]) -> Member {
   proved require are_in_order(days)
   claim fails
     == (person.peak_years.any(year => year >= period.from.year)
-      or (person.joined is some(joined) and joined > period.to.year))
+      or (joining_year(person) is some(joined) and joined > period.to.year))
   claim if succeeds {
     result.stands_for(person, period.from.year, days)
       and result.has_history_before(period.from.year)
@@ -202,7 +237,7 @@ fn member_of(person: Person, period: Dates, days: [Date]) -> Member {
   }
 
   // A newcomer has missed as many years as someone who had a peak week in the year before.
-  if person.joined is some(joined) {
+  if person.year_joined() is some(joined) {
     if joined > period.to.year { fail PlanError.joins_after_period(person.name) }
     years.push(min(joined, period.from.year) - 1)
   }
@@ -213,17 +248,34 @@ fn member_of(person: Person, period: Dates, days: [Date]) -> Member {
   }
 
   years.dedup()
-  first_day = first_day_of(person, days)
-  Member { name: person.name, balance: person.balance, first_day, wait_starts: years }
+  Member {
+    name: person.name,
+    balance: person.balance,
+    first_day: first_day_of(person, days),
+    end_day: end_day_of(person, days),
+    due_in: due_in_of(person, days),
+    wait_starts: years,
+  }
 }
 
-// A plan only says in which year someone joined, so they count from the start of it.
 fn first_day_of(person: Person, days: [Date]) -> Day {
   proved require are_in_order(days)
   claim is_first_day(result, person, days)
 
-  joined = person.joined else return 0
-  days.partition_point(date => date.year < joined)
+  days.partition_point(date => person.joins_after(date))
+}
+
+fn end_day_of(person: Person, days: [Date]) -> Day {
+  proved require are_in_order(days)
+  claim is_end_day(result, person, days)
+
+  days.partition_point(date => not person.leaves_before(date))
+}
+
+fn due_in_of(person: Person, days: [Date]) -> List<Bool> {
+  claim are_days_due(result, person, days)
+
+  days.map(date => person.is_due_on(date))
 }
 
 fn covered_skills(plan: Plan, days: [Date]) -> List<Skill> {

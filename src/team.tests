@@ -1,6 +1,6 @@
 import ./plan { Cover, Dates, Name, Person }
 import ./random_plans { random_plan }
-import ./samples { ask, august, cover, date, dates, nurse, ward, winter }
+import ./samples { ask, august, cover, date, dates, nurse, part_timer, ward, winter }
 
 test "weekends and holidays aren't working days" {
   plan = Plan { ..ward([nurse("Ann")], 0), period: dates(5, 10), holidays: [august(9)] }
@@ -116,6 +116,54 @@ test "before someone joins, no minimum can count on them and they can't ask for 
     ..base,
     requests: [plan.Request { ..request, fallbacks: [december] }],
   }) fails :leave_before_joining("Bo", _)
+}
+
+fn days_due_in(person: Person) -> List<Int> {
+  team = Team(Plan { period: dates(2, 13), holidays: [august(10)], people: [person] })
+  var due = List<Int>()
+  for day, date in team.days {
+    if team.members[0].due_in[day] { due.push(date.day) }
+  }
+
+  due
+}
+
+test "someone is due in on the days that they work, while on the team and not away" {
+  ann = nurse("Ann")
+  expect days_due_in(ann) == [2, 3, 4, 5, 6, 9, 11, 12, 13]
+  expect days_due_in(part_timer("Ann")) == [2, 3, 4, 9, 11]
+  expect days_due_in(Person { ..ann, first_day: august(5), last_day: august(9) }) == [5, 6, 9]
+  expect days_due_in(Person { ..ann, first_day: august(5), last_day: august(5) }) == [5]
+
+  away = [dates(12, 31), dates(4, 6), dates(1, 2), dates(5, 5)]
+  expect days_due_in(Person { ..ann, away }) == [3, 9, 11]
+}
+
+test "a first or a last day may be outside the period" {
+  ann = nurse("Ann")
+  expect days_due_in(Person { ..ann, first_day: date(2001, 1, 1), last_day: date(2099, 1, 1) })
+    == days_due_in(ann)
+  expect days_due_in(Person { ..ann, first_day: date(2027, 12, 31) }).is_empty()
+  expect days_due_in(Person { ..ann, last_day: august(1) }).is_empty()
+}
+
+test "the year of a first day counts as joined" {
+  ann = nurse("Ann")
+  expect in_winter(Person { ..ann, first_day: date(2020, 6, 1) }).members[0].wait_starts == [2019]
+  expect in_winter(Person { ..ann, first_day: date(2028, 6, 1) }).members[0].wait_starts == [2026]
+  expect in_winter(Person { ..ann, first_day: date(2029, 1, 1) }) fails :joins_after_period("Ann")
+}
+
+test "someone has to work on workdays, join once, and not leave before that" {
+  ann = nurse("Ann")
+  expect in_winter(Person { ..ann, works: [] }) fails :never_works("Ann")
+  expect in_winter(Person { ..ann, works: [:mon, :sun] }) fails :works_on_day_off("Ann", :sun)
+  expect in_winter(Person { ..ann, joined: 2027, first_day: august(2) }) fails :joins_twice("Ann")
+
+  leaver = Person { ..ann, last_day: august(2) }
+  expect in_winter(Person { ..leaver, first_day: august(3) }) fails :leaves_before_joining("Ann")
+  expect in_winter(Person { ..leaver, joined: 2028 }) fails :leaves_before_joining("Ann")
+  expect in_winter(Person { ..leaver, joined: 2027 }).members.size == 1
 }
 
 fn respelled(name: Name, at: Int) -> Name {

@@ -12,6 +12,8 @@ spec fn Member.stands_for(self, person: Person, plan_year: Int, days: [Date]) ->
   @name == person.name
     and @balance == person.balance
     and is_first_day(@first_day, person, days)
+    and is_end_day(@end_day, person, days)
+    and are_days_due(@due_in, person, days)
     and every year: Int {
       @wait_starts.has(year) == began_waiting_after(person, year, plan_year)
     }
@@ -19,16 +21,53 @@ spec fn Member.stands_for(self, person: Person, plan_year: Int, days: [Date]) ->
 
 spec fn is_first_day(first: Int, person: Person, days: [Date]) -> Bool {
   opaque
-  every day, date in days {
-    (day < first) == (person.joined is some(joined) and date.year < joined)
+  every day, date in days { (first <= day) == has_started(person, date) }
+}
+
+spec fn is_end_day(end: Int, person: Person, days: [Date]) -> Bool {
+  opaque
+  every day, date in days { (day < end) == has_not_left(person, date) }
+}
+
+// Someone is due in on a working day that's one of their `works`, while they're on the team, and
+// not `away`.
+spec fn are_days_due(due_in: [Bool], person: Person, days: [Date]) -> Bool {
+  opaque
+  due_in.size == days.size and every day, date in days {
+    due_in[day]
+      == ((if person.works is some(weekdays) { falls_on(date, weekdays) })
+        and has_started(person, date)
+        and has_not_left(person, date)
+        and every dates in person.away { not is_within(date, dates) })
   }
+}
+
+spec fn has_started(person: Person, date: Date) -> Bool {
+  (if person.joined is some(year) { year <= date.year })
+    and (if person.first_day is some(first) { first <= date })
+}
+
+spec fn has_not_left(person: Person, date: Date) -> Bool {
+  if person.last_day is some(last) { date <= last }
+}
+
+spec fn has_sound_terms(person: Person, workdays: [Weekday]) -> Bool {
+  (if person.works is some(weekdays) {
+    weekdays.size > 0 and every weekday in weekdays { workdays.has(weekday) }
+  })
+    and (person.joined is none or person.first_day is none)
+    and (if person.last_day is some(last) { has_started(person, last) })
+}
+
+spec fn joining_year(person: Person) -> Year? {
+  if person.first_day is some(first) { first.year } else { person.joined }
 }
 
 // A wait begins with a peak week, or in the year before joining. Whoever joins after the plan's
 // year counts as joining in it.
 spec fn began_waiting_after(person: Person, year: Int, plan_year: Int) -> Bool {
   (any had in person.peak_years { had == year })
-    or (person.joined is some(joined)
+    or (joining_year(person) is some(joined)
       and year + 1 == if joined > plan_year { plan_year } else { joined })
 }
 
