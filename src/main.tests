@@ -59,7 +59,7 @@ test "each way for a plan to disagree with itself has its own message" with scen
       (
         `23", "to": "2027-08-31`,
         `28", "to": "2027-08-30`,
-        "2027-08-28 to 2027-08-30 has no working day",
+        "2027-08-28 to 2027-08-30 has no working day on which Di is due in",
       ),
     ] {
       expect run_command("", input: clinic.replace(right, wrong)) == rejected(message)

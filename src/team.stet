@@ -49,17 +49,42 @@ pub type Team {
   claim every skill in @skills { skill.can_be_covered(@members, @days.size) }
   claim every member in @members { member.has_history_before(@year) }
   claim every request in @requests { request.names_only(@members.size) }
-  claim every request in @requests { request.is_after_joining(@members) }
+  claim every request in @requests { request.is_for_days_at_work(@members) }
   claim are_ranked(@requests)
 
 pub spec fn has_joined(members: [Member], member: Int, day: Int) -> Bool {
   0 <= member < members.size and members[member].first_day <= day
 }
 
-spec fn Request.is_after_joining(self, members: [Member]) -> Bool {
-  every member in @party {
-    every choice in @choices { has_joined(members, member, choice.start) }
+pub spec fn is_due_in(members: [Member], member: Int, day: Int) -> Bool {
+  0 <= member < members.size
+    and 0 <= day < members[member].due_in.size
+    and members[member].due_in[day]
+}
+
+// A request's days are those on which at least one of its people is due in.
+pub spec fn is_day_of(members: [Member], party: [MemberId], day: Int) -> Bool {
+  any member in party { is_due_in(members, member, day) }
+}
+
+pub fn has_day(members: [Member], party: [MemberId], day: Day) -> Bool {
+  claim result == is_day_of(members, party, day)
+
+  party.any(member => members[member].due_in[day])
+}
+
+// Says that its people are on the team throughout each choice, and that each has a day to take off.
+spec fn Request.is_for_days_at_work(self, members: [Member]) -> Bool {
+  every choice in @choices {
+    (every member in @party { is_on_team(members, member, choice) })
+      and any day in choice.start..choice.end { is_day_of(members, @party, day) }
   }
+}
+
+spec fn is_on_team(members: [Member], member: MemberId, span: Span) -> Bool {
+  member < members.size
+    and members[member].first_day <= span.start
+    and span.end <= members[member].end_day
 }
 
 // Says that it names at least one member, nobody else, and nobody twice.
@@ -104,6 +129,8 @@ pub type PlanError =
   | unknown_person(name: Text)
   | linked_to_self(name: Text)
   | leave_before_joining(name: Text, date: Date)
+  | leave_after_last_day(name: Text, date: Date)
+  | nobody_due_in(names: List<Text>, Dates)
   | outside_period(Dates)
   | no_working_day(Dates)
 
@@ -127,6 +154,9 @@ pub fn PlanError.message(self) -> Text {
     :unknown_person(name) => "a request names {name}, who isn't on the team"
     :linked_to_self(name) => "a request names {name} twice"
     :leave_before_joining(name, date) => "{name} asks for leave on {date}, before joining"
+    :leave_after_last_day(name, date) => "{name} asks for leave on {date}, after their last day"
+    :nobody_due_in(names, dates) =>
+      "{dates.from} to {dates.to} has no working day on which {names.join(" or ")} is due in"
     :outside_period(dates) => "{dates.from} to {dates.to} isn't within the period"
     :no_working_day(dates) => "{dates.from} to {dates.to} has no working day"
   }
@@ -157,7 +187,7 @@ pub fn Team.new(plan: Plan) -> Team fails PlanError {
   skills = covered_skills(plan, days)
   requests = ranked_requests(plan, ids, days)
   for skill in skills { check_holders_have_joined(skill, members, days) }
-  for request in requests { check_party_has_joined(request, members, days) }
+  for request in requests { check_choices(request, members, days) }
   Team { year: plan.period.from.year, days, peak_weeks, members, skills, requests }
 }
 
@@ -376,23 +406,40 @@ fn request_of(asked: AskedFor, plan: Plan, ids: Map<Text, MemberId>, days: [Date
     result.stands_for(asked, plan, days) and result.names_only(plan.people.size)
   }
 
-  Request {
-    party: party_of(asked.who, ids),
-    rank: asked.rank,
-    choices: spans_of([asked.dates] + asked.fallbacks, plan.period, days),
-    shortest: asked.shortest,
+  party = party_of(asked.who, ids)
+  choices = spans_of(
+    [asked.dates] + asked.fallbacks,
+    plan.period,
+    days,
+  ) catch :no_working_day(dates) {
+    fail PlanError.nobody_due_in(party.map(member => plan.people[member].name), dates)
+  }
+
+  Request { party, rank: asked.rank, choices, shortest: asked.shortest }
+}
+
+fn check_choices(request: Request, members: [Member], days: [Date]) {
+  claim succeeds == request.is_for_days_at_work(members)
+
+  for member in request.party {
+    for choice in request.choices { check_is_on_team(members[member], choice, days) }
+  }
+
+  for choice in request.choices {
+    if not any day in choice.start..choice.end { has_day(members, request.party, day) } {
+      dates = Dates { from: days[choice.start], to: days[choice.end - 1] }
+      fail PlanError.nobody_due_in(request.party.map(member => members[member].name), dates)
+    }
   }
 }
 
-fn check_party_has_joined(request: Request, members: [Member], days: [Date]) {
-  claim succeeds == request.is_after_joining(members)
+fn check_is_on_team(member: Member, span: Span, days: [Date]) {
+  if span.start < member.first_day {
+    fail PlanError.leave_before_joining(member.name, days[span.start])
+  }
 
-  for member in request.party {
-    for choice in request.choices {
-      if choice.start < members[member].first_day {
-        fail PlanError.leave_before_joining(members[member].name, days[choice.start])
-      }
-    }
+  if span.end > member.end_day {
+    fail PlanError.leave_after_last_day(member.name, days[max(span.start, member.end_day)])
   }
 }
 

@@ -69,7 +69,7 @@ test "requests are put in order of rank, and equal ranks stay as they were liste
 test "a request has to name real people and working days of the period" {
   expect requests_of([ask(["Di"], 2, 6)]) fails :unknown_person("Di")
   expect requests_of([ask(["Ann", "ann"], 2, 6)]) fails :linked_to_self("ann")
-  expect requests_of([ask(["Ann"], 7, 8)]) fails :no_working_day(_)
+  expect requests_of([ask(["Ann"], 7, 8)]) fails :nobody_due_in(["Ann"], _)
   short = Plan { ..ward([nurse("Ann")], 0), period: dates(9, 13) }
   expect Team(Plan { ..short, requests: [ask(["Ann"], 6, 13)] }) fails :outside_period(_)
   expect Team(Plan { ..short, requests: [ask(["Ann"], 9, 16)] }) fails :outside_period(_)
@@ -164,6 +164,38 @@ test "someone has to work on workdays, join once, and not leave before that" {
   expect in_winter(Person { ..leaver, first_day: august(3) }) fails :leaves_before_joining("Ann")
   expect in_winter(Person { ..leaver, joined: 2028 }) fails :leaves_before_joining("Ann")
   expect in_winter(Person { ..leaver, joined: 2027 }).members.size == 1
+}
+
+fn problem_for(ann: Person, request: plan.Request) -> Text {
+  _ = Team(ward([ann, part_timer("Bo")], 0, [request])) catch e { return e.message() }
+  "none"
+}
+
+test "a request's people have to be on the team on each of its working days" {
+  ann = Person { ..part_timer("Ann"), first_day: august(6), last_day: august(18) }
+  expect problem_for(ann, ask(["Ann"], 6, 18)) == "none"
+  expect problem_for(ann, ask(["Ann"], 5, 18)) == "Ann asks for leave on 2027-08-05, before joining"
+  expect problem_for(ann, ask(["Bo", "Ann"], 6, 20))
+    == "Ann asks for leave on 2027-08-19, after their last day"
+  expect problem_for(ann, plan.Request { ..ask(["Ann"], 6, 18), fallbacks: [dates(23, 24)] })
+    == "Ann asks for leave on 2027-08-23, after their last day"
+
+  // Only the weekends are outside her time on the team.
+  one_week = Person { ..ann, first_day: august(9), last_day: august(13) }
+  expect problem_for(one_week, ask(["Ann"], 7, 15)) == "none"
+}
+
+test "each of a request's choices needs a day on which one of its people is due in" {
+  ann = Person { ..nurse("Ann"), away: [dates(9, 13)] }
+  expect problem_for(ann, ask(["Ann", "Bo"], 5, 6)) == "none"
+  expect problem_for(ann, ask(["Ann", "Bo"], 12, 13))
+    == "2027-08-12 to 2027-08-13 has no working day on which Ann or Bo is due in"
+  expect problem_for(ann, plan.Request { ..ask(["Bo"], 2, 4), fallbacks: [dates(5, 6)] })
+    == "2027-08-05 to 2027-08-06 has no working day on which Bo is due in"
+}
+
+test "a peak week needs a working day" {
+  expect Team(Plan { ..ward([], 0), peak_weeks: [dates(7, 8)] }) fails :no_working_day(_)
 }
 
 fn respelled(name: Name, at: Int) -> Name {
