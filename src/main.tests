@@ -114,8 +114,11 @@ test "a plan that needs someone before they join says when" with scenarios {
       .replace(`"joined": 2025`, `"joined": 2027`)
     expect run_command("", input: winter.replace("2027-08-09", "2026-12-31"))
       == rejected("Di asks for leave on 2026-12-31, before joining")
-    expect run_command("", input: winter.replace(`"minimum": 1`, `"minimum": 3`)) == rejected(
-      "reception can't have its minimum on 2026-12-31, since too few with that skill have joined by then"
+
+    short = run_command("", input: winter.replace(`"minimum": 1`, `"minimum": 3`))
+    expect short.exit_code == 0
+    expect short.stdout.starts_with(
+      "Short before any leave\n  too little reception cover on 31 Dec\n\n"
     )
   })
 }

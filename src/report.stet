@@ -10,20 +10,37 @@ import ./rounds { Decision, Settlement }
 import ./team { Day, Request, Span, Team }
 
 pub fn report(settlement: Settlement) -> Text {
-  sections = [calendar.calendar(settlement.roster)]
+  sections = short_section(settlement.roster.team)
+    + [calendar.calendar(settlement.roster)]
     + round_sections(settlement)
     + [summary(settlement.roster)]
   sections.join("\n")
 }
 
+// There's no such section unless some day is short.
+fn short_section(team: Team) -> List<Text> {
+  var lines = List<Text>()
+  for at, skill in team.skills {
+    days = team.short_days(skill)
+    if not days.is_empty() {
+      lines.push(blocker_text(team, Blocker { cause: :short_of(at), days }))
+    }
+  }
+
+  if lines.is_empty() { [] } else { [section("Short before any leave", lines)] }
+}
+
 fn round_sections(settlement: Settlement) -> List<Text> {
   settlement.decisions.chunks_by(decision => decision.round).map(decisions => {
     lines = decisions.flat_map(decision => decision_lines(settlement.roster.team, decision))
-
-    // Names come from the plan, and mustn't be able to forge a line or control the terminal.
-    indented = lines.map(line => "  {printf.replace_control_chars(line)}\n")
-    "Round {decisions[0].round}\n" + indented.join("")
+    section("Round {decisions[0].round}", lines)
   })
+}
+
+fn section(title: Str, lines: [Text]) -> Text {
+  // Names come from the plan, and mustn't be able to forge a line or control the terminal.
+  indented = lines.map(line => "  {printf.replace_control_chars(line)}\n")
+  "{title}\n" + indented.join("")
 }
 
 fn decision_lines(team: Team, decision: Decision) -> List<Text> {

@@ -2,7 +2,7 @@ import ./model { Model }
 import ./plan { Dates, Name, Person, Plan }
 import ./printed
 import ./random_plans { random_plan }
-import ./samples { ask, august, cover, date, dates, nurse, ward, winter }
+import ./samples { ask, august, cover, date, dates, nurse, part_timer, ward, winter }
 
 fn report_on(plan: Plan) -> Text { report(rounds.settle(Team(plan))) }
 
@@ -123,6 +123,30 @@ test "someone who joins after New Year is no cover in December" {
           too little nurse cover on 30 Dec to 31 Dec
 
     """)
+}
+
+test "short days come first, by skill, and join into runs over the team's working days" {
+  ann = Person { ..part_timer("Ann"), skills: ["nurse", "desk", "driver"], away: [dates(9, 9)] }
+  rules = [
+    cover("nurse", 1),
+    cover("driver", 0),
+    plan.Cover { ..cover("desk", 1), weekdays: [:fri] },
+  ]
+  expect report_on(Plan { period: dates(2, 13), cover: rules, people: [ann] }).starts_with("""
+    Short before any leave
+      too little nurse cover on 5 Aug to 9 Aug, 12 Aug to 13 Aug
+      too little desk cover on 6 Aug, 13 Aug
+
+    No leave was granted.
+
+    """)
+}
+
+test "a skill that's short can't forge a line or control the terminal" {
+  skill: Name = "desk\n\u{1b}[2J"
+  ann = Person { ..part_timer("Ann"), skills: [skill] }
+  text = report_on(Plan { period: dates(2, 6), cover: [cover(skill, 1)], people: [ann] })
+  expect text.starts_with("Short") and not text.contains("\u{1b}") and not text.contains("desk\n")
 }
 
 test "a name can't forge a line or control the terminal" {

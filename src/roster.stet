@@ -1,6 +1,6 @@
 // Who is away when. Leave can only be added through `book`, so the rules about cover and balances
 // hold whatever order the requests are taken in.
-import ./team { Day, Member, MemberId, Request, Skill, Span, Team, has_joined }
+import ./team { Day, Member, MemberId, Request, Skill, Span, Team, is_due_in }
 
 pub type Roster {
   pub readonly team: Team,
@@ -8,7 +8,7 @@ pub type Roster {
 }
   claim @leave.size == @team.members.size
 
-  // Every working day has its cover for every skill.
+  // Every working day has its cover for every skill, or else all of its holders who are due in.
   claim every skill in @team.skills { is_covered(skill, @team.members, @leave) }
 
   // Nobody has more days of leave than their balance.
@@ -24,12 +24,13 @@ pub spec fn is_on_leave(leave: [List<Span>], member: Int, day: Int) -> Bool {
 }
 
 spec fn is_at_work(members: [Member], leave: [List<Span>], member: Int, day: Int) -> Bool {
-  has_joined(members, member, day) and not is_on_leave(leave, member, day)
+  is_due_in(members, member, day) and not is_on_leave(leave, member, day)
 }
 
 spec fn is_covered(skill: Skill, members: [Member], leave: [List<Span>]) -> Bool {
   every day, minimum in skill.minimums {
-    skill.holders.count(holder => is_at_work(members, leave, holder, day)) >= minimum
+    skill.holders.count(holder => is_at_work(members, leave, holder, day))
+      >= min(minimum, skill.holders.count(holder => is_due_in(members, holder, day)))
   }
 }
 
@@ -57,11 +58,16 @@ pub spec fn Roster.can_spare(self, party: [MemberId], day: Int) -> Bool {
     and every skill in @team.skills { @keeps_cover(skill, party, day) }
 }
 
+// A day that's already short only blocks those who have the skill and are due in.
 pub spec fn Roster.keeps_cover(self, skill: Skill, party: [MemberId], day: Int) -> Bool {
-  0 <= day < skill.minimums.size
-    and skill.holders.count(
-      holder => is_at_work(@team.members, @leave, holder, day) and not party.has(holder)
-    ) >= skill.minimums[day]
+  if any member in party {
+    skill.holders.has(member) and is_due_in(@team.members, member, day)
+  } {
+    0 <= day < skill.minimums.size
+      and skill.holders.count(
+        holder => is_at_work(@team.members, @leave, holder, day) and not party.has(holder)
+      ) >= skill.minimums[day]
+  }
 }
 
 pub spec fn Roster.is_no_roomier_than(self, other: Roster) -> Bool {
@@ -95,7 +101,7 @@ pub fn Roster.days_left(self, member: MemberId) -> Int {
 // Counts the people with this skill who'd be at work on `day`, if `party` were away too.
 internal fn Roster.at_work(self, skill: Skill, day: Day, party: [MemberId] = []) -> Size {
   skill.holders.count(holder => {
-    @team.members[holder].first_day <= day and not @is_away(holder, day) and not party.has(holder)
+    @team.members[holder].due_in[day] and not @is_away(holder, day) and not party.has(holder)
   })
 }
 
@@ -103,7 +109,8 @@ internal fn Roster.at_work(self, skill: Skill, day: Day, party: [MemberId] = [])
 internal fn Roster.would_be_short(self, skill: Skill, day: Day, party: [MemberId]) -> Bool {
   claim result == not @keeps_cover(skill, party, day)
 
-  @at_work(skill, day, party) < skill.minimums[day]
+  party.any(member => @team.members[member].due_in[day] and skill.holders.has(member))
+    and @at_work(skill, day, party) < skill.minimums[day]
 }
 
 // Says whether all of `party` could have this day off, if their balances allowed it.

@@ -1,5 +1,5 @@
 import ./plan { Person, Plan }
-import ./samples { cover, nurse, ward }
+import ./samples { august, cover, dates, nurse, part_timer, ward }
 
 const ann = 0
 const bo = 1
@@ -45,4 +45,23 @@ test "someone with two skills needs cover for both" {
   roster = Roster(Team(Plan { ..ward(people, 1), cover: [cover("nurse", 1), cover("driver", 1)] }))
   expect not roster.fits([ann], days(0, 1))
   expect roster.fits([bo], days(0, 1))
+}
+
+test "only those who are due in count as cover" {
+  colleague = each(
+    part_timer("Bo"),
+    Person { ..nurse("Bo"), last_day: august(4) },
+    Person { ..nurse("Bo"), away: [dates(5, 6)] },
+  )
+  roster = Roster(Team(ward([nurse("Ann"), colleague], 1)))
+  expect roster.fits([ann], days(0, 3))
+  expect not roster.fits([ann], days(0, 4))
+}
+
+test "a short day only blocks those who have the skill and are due in" {
+  people: List<Person> = [part_timer("Ann"), nurse("Bo"), Person { name: "Cy", balance: 5 }]
+  roster = Roster(Team(ward(people, 2)))
+  thursday = days(3, 4)
+  expect not roster.fits([bo], thursday) and not roster.fits([cy, bo], thursday)
+  expect roster.fits([cy], thursday) and roster.fits([ann, cy], thursday)
 }

@@ -46,15 +46,11 @@ pub type Team {
   pub readonly skills: List<Skill>,      // only those that have a minimum
   pub readonly requests: List<Request>,  // by rank, and then as the plan lists them
 }
-  claim every skill in @skills { skill.can_be_covered(@members, @days.size) }
+  claim every skill in @skills { skill.has_enough_holders(@days.size) }
   claim every member in @members { member.has_history_before(@year) }
   claim every request in @requests { request.names_only(@members.size) }
   claim every request in @requests { request.is_for_days_at_work(@members) }
   claim are_ranked(@requests)
-
-pub spec fn has_joined(members: [Member], member: Int, day: Int) -> Bool {
-  0 <= member < members.size and members[member].first_day <= day
-}
 
 pub spec fn is_due_in(members: [Member], member: Int, day: Int) -> Bool {
   0 <= member < members.size
@@ -71,6 +67,22 @@ pub fn has_day(members: [Member], party: [MemberId], day: Day) -> Bool {
   claim result == is_day_of(members, party, day)
 
   party.any(member => members[member].due_in[day])
+}
+
+// Lists the days on which a skill is below its minimum before any leave.
+pub fn Team.short_days(self, skill: Skill) -> List<Day> {
+  claim every day: Day {
+    result.has(day)
+      == (day < skill.minimums.size
+        and skill.holders.count(holder => is_due_in(@members, holder, day)) < skill.minimums[day])
+  }
+
+  var short = List<Day>()
+  for day, minimum in skill.minimums {
+    if skill.holders.count(holder => @members[holder].due_in[day]) < minimum { short.push(day) }
+  }
+
+  short
 }
 
 // Says that its people are on the team throughout each choice, and that each has a day to take off.
@@ -107,11 +119,9 @@ spec fn Member.has_history_before(self, year: Int) -> Bool {
   }
 }
 
-// Says that with nobody away, the skill has its cover on every day.
-spec fn Skill.can_be_covered(self, members: [Member], day_count: Int) -> Bool {
-  @minimums.size == day_count and every day, minimum in @minimums {
-    minimum <= @holders.count(holder => has_joined(members, holder, day))
-  }
+// Says that each day has a minimum, which the holders could meet if they were all due in.
+spec fn Skill.has_enough_holders(self, day_count: Int) -> Bool {
+  @minimums.size == day_count and every minimum in @minimums { minimum <= @holders.size }
 }
 
 pub type PlanError =
@@ -123,7 +133,6 @@ pub type PlanError =
   | never_works(name: Text)
   | works_on_day_off(name: Text, weekday: Weekday)
   | too_few_holders(skill: Text, minimum: Int, holders: Int)
-  | holders_join_too_late(skill: Text, date: Date)
   | cover_never_applies(skill: Text)
   | cover_on_day_off(skill: Text, weekday: Weekday)
   | unknown_person(name: Text)
@@ -146,8 +155,6 @@ pub fn PlanError.message(self) -> Text {
       "{name}'s works has {weekday.name}, which isn't one of the workdays"
     :too_few_holders(skill, minimum, holders) =>
       "{skill} has a minimum of {minimum}, but the team has {holders} with that skill"
-    :holders_join_too_late(skill, date) =>
-      "{skill} can't have its minimum on {date}, since too few with that skill have joined by then"
     :cover_never_applies(skill) => "a minimum for {skill} applies to no working day of the period"
     :cover_on_day_off(skill, weekday) =>
       "a minimum for {skill} names {weekday.name}, which isn't one of the workdays"
@@ -186,7 +193,6 @@ pub fn Team.new(plan: Plan) -> Team fails PlanError {
   members = plan.people.map(person => member_of(person, plan.period, days))
   skills = covered_skills(plan, days)
   requests = ranked_requests(plan, ids, days)
-  for skill in skills { check_holders_have_joined(skill, members, days) }
   for request in requests { check_choices(request, members, days) }
   Team { year: plan.period.from.year, days, peak_weeks, members, skills, requests }
 }
@@ -359,18 +365,6 @@ fn minimums_of(name: Str, rules: [Cover], holder_count: Size, days: [Date]) -> L
   }
 
   minimums
-}
-
-fn check_holders_have_joined(skill: Skill, members: [Member], days: [Date]) {
-  claim succeeds == every day, minimum in skill.minimums {
-    minimum <= skill.holders.count(holder => has_joined(members, holder, day))
-  }
-
-  for day, minimum in skill.minimums {
-    if skill.holders.count(holder => members[holder].first_day <= day) < minimum {
-      fail PlanError.holders_join_too_late(skill.name, days[day])
-    }
-  }
 }
 
 fn holders_of(plan: Plan, skill: Str) -> List<MemberId> {

@@ -98,7 +98,7 @@ test "a period that runs over New Year belongs to the year in which it starts" {
   expect in_winter(Person { ..ann, joined: 2029 }) fails :joins_after_period("Ann")
 }
 
-test "before someone joins, no minimum can count on them and they can't ask for leave" {
+test "before someone joins, a day can be short without them, and they can't ask for leave" {
   december = Dates { from: date(2027, 12, 31), to: date(2027, 12, 31) }
   january = Dates { from: date(2028, 1, 1), to: date(2028, 1, 3) }
   base = Plan { period: winter(), people: [nurse("Ann"), Person { ..nurse("Bo"), joined: 2028 }] }
@@ -106,7 +106,9 @@ test "before someone joins, no minimum can count on them and they can't ask for 
   rule = Cover { ..cover("nurse", 2), dates: january }
   expect Team(Plan { ..base, cover: [rule], requests: [request] }).requests.size == 1
 
-  expect Team(Plan { ..base, cover: [cover("nurse", 2)] }) fails :holders_join_too_late("nurse", _)
+  team = Team(Plan { ..base, cover: [cover("nurse", 2)] })
+  expect team.short_days(team.skills[0]).map(day => team.days[day])
+    == team.days.filter(day => day.year == 2027)
   expect Team(Plan {
     ..base,
     requests: [plan.Request { ..request, dates: december }],
