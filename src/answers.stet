@@ -1,8 +1,11 @@
 // Answers one request, given the leave that has been granted so far.
 import ./blockers { Blocker }
-import ./roster { Roster }
-import ./team { MemberId, Request, Span }
+import ./roster { Roster, days_paid }
+import ./team {
+  Day, MemberId, Request, Span, Team, days_due, days_for, has_day, is_day_of, is_due_in,
+}
 
+// A span may begin or end with days that its request skips, since none of its people is due in.
 pub data Answer {
   leave: Span?,                  // none if the request is refused
   blocked: List<BlockedChoice>,  // the choices that were tried and didn't fit, best first
@@ -38,7 +41,7 @@ spec fn Answer.grants_what_fits(self, roster: Roster, request: Request) -> Bool 
       and if @blocked.size < request.choices.size {
         span == request.choices[@blocked.size]
       } else {
-        accepts_shorter(request, span.start, span.end)
+        accepts_shorter(roster.team, request, span.start, span.end)
       }
   } else {
     @blocked.size == request.choices.size
@@ -49,8 +52,10 @@ spec fn Answer.grants_what_fits(self, roster: Roster, request: Request) -> Bool 
 spec fn Answer.is_longest_break(self, roster: Roster, request: Request) -> Bool {
   if @blocked.size == request.choices.size {
     every start: Int, end: Int {
-      if accepts_shorter(request, start, end) and roster.allows(request.party, start, end) {
-        days_in(@leave) >= end - start
+      if accepts_shorter(roster.team, request, start, end)
+          and roster.allows(request.party, start, end) {
+        days_in(roster.team, request.party, @leave)
+          >= days_for(roster.team.members, request.party, start, end)
       }
     }
   }
@@ -69,70 +74,113 @@ spec fn BlockedChoice.is_justified(self, roster: Roster, request: Request) -> Bo
     and blockers.are_exact(@blockers, roster, request.party, @span)
 }
 
-spec fn accepts_shorter(request: Request, start: Int, end: Int) -> Bool {
+spec fn accepts_shorter(team: Team, request: Request, start: Int, end: Int) -> Bool {
   request.shortest is some(shortest)
-    and end - start >= shortest
+    and days_for(team.members, request.party, start, end) >= shortest
     and any choice in request.choices { choice.start <= start and end <= choice.end }
 }
 
-spec fn days_in(leave: Span?) -> Int {
-  if leave is some(span) { span.end - span.start } else { 0 }
+spec fn days_in(team: Team, party: [MemberId], leave: Span?) -> Int {
+  if leave is some(span) { days_for(team.members, party, span.start, span.end) } else { 0 }
 }
+
+// `length` counts just the request's days.
+data Stretch { span: Span, length: Int }
 
 // Of two breaks that are equally long, this takes the one from the better choice.
 fn shorter_break(roster: Roster, request: Request) -> Span? {
   shortest = try request.shortest
   stretches = request.choices.filter_map(choice => longest_stretch(roster, request.party, choice))
-  longest = try stretches.min_by(span => -span.length())
-  if longest.length() >= shortest { longest } else { none }
+  longest = try stretches.min_by(stretch => -stretch.length)
+  if longest.length >= shortest { longest.span } else { none }
 }
 
 // Returns the longest unbroken part of `choice` that fits, and the earliest if there are several.
-fn longest_stretch(roster: Roster, party: [MemberId], choice: Span) -> Span? {
-  claim if result is some(span) {
-    choice.start <= span.start
-      and span.end <= choice.end
-      and roster.allows(party, span.start, span.end)
-  }
+fn longest_stretch(roster: Roster, party: [MemberId], choice: Span) -> Stretch? {
+  claim if result is some(found) { found.fits_in(choice, roster, party) }
+  claim none_is_longer(roster, party, choice.start, choice.end, length_of(result))
 
-  claim none_is_longer(roster, party, choice.start, choice.end, days_in(result))
-
-  affordable = affordable_days(roster, party, choice.length())
-
-  // `start` is where the current run of open days began.
-  var best: Span? = none, start = choice.start
+  // `start` begins the longest run that fits and that ends at the day in hand. People pay for
+  // different days, so the longest part needn't start where the open days do.
+  var best: Stretch? = none, start = choice.start
+  var tally = Tally { length: 0, days_left: party.map(member => roster.days_left(member)) }
   for day in choice.start..choice.end {
     invariant choice.start <= start <= day
+    invariant tally.is_of(roster, party, start, day)
     invariant every open in start..day { roster.can_spare(party, open) }
-    invariant start == choice.start or not roster.can_spare(party, start - 1)
+    invariant every earlier in choice.start..start { not roster.allows(party, earlier, day) }
+    invariant if best is some(found) { found.fits_in(choice, roster, party) }
 
     // Nothing that fits in the days so far is longer than `best`.
-    invariant none_is_longer(roster, party, choice.start, day, days_in(best))
+    invariant none_is_longer(roster, party, choice.start, day, length_of(best))
 
-    if not roster.is_open(party, day) {
-      start = day + 1
-      continue
+    tally.count(roster.team, party, day, 1)
+    is_open = roster.is_open(party, day)
+    while start <= day and not (is_open and tally.days_left.all(days => days >= 0)) {
+      decreases day + 1 - start
+      invariant choice.start <= start <= day + 1
+      invariant tally.is_of(roster, party, start, day + 1)
+      invariant every open in start..day { roster.can_spare(party, open) }
+      invariant every earlier in choice.start..start { not roster.allows(party, earlier, day + 1) }
+
+      tally.count(roster.team, party, start, -1)
+      start += 1
     }
 
-    length = min(day + 1 - start, affordable)
-    if length > (best?.length() else 0) { best = Span { start, end: start + length } }
+    if tally.length > (best?.length else 0) {
+      best = Stretch { span: Span { start, end: day + 1 }, length: tally.length }
+    }
   }
 
   best
 }
 
-// Returns how many of the `wanted` days all of the party can pay for.
-fn affordable_days(roster: Roster, party: [MemberId], wanted: Int) -> Int {
-  claim every member in party { roster.can_pay(member, result) }
-  claim result == wanted or any member in party { not roster.can_pay(member, result + 1) }
+// How many of a request's days are in a run, and what it would leave of each of its people's
+// balances.
+data Tally { length: Int, days_left: List<Int> }
 
-  var days = wanted
-  for member in party { days = min(days, roster.days_left(member)) }
-  days
+// Adds a day to the run if `times` is 1, and takes it out again if it's -1.
+fn Tally.count(edit self, team: Team, party: [MemberId], day: Day, times: Int) {
+  claim @length == old @length + if is_day_of(team.members, party, day) { times } else { 0 }
+  claim @days_left.size == (old @days_left).size
+  claim every at, member in party {
+    if at < @days_left.size {
+      @days_left[at]
+        == (old @days_left)[at] - if is_due_in(team.members, member, day) { times } else { 0 }
+    }
+  }
+
+  if has_day(team.members, party, day) { @length += times }
+  for at, member in party {
+    if team.members[member].due_in[day] { @days_left[at] -= times }
+  }
 }
+
+spec fn Tally.is_of(self, roster: Roster, party: [MemberId], start: Int, end: Int) -> Bool {
+  @length == days_for(roster.team.members, party, start, end)
+    and @days_left.size == party.size
+    and every at, member in party {
+      member < roster.leave.size
+        and @days_left[at]
+          == roster.team.members[member].balance
+            - days_paid(roster.team.members, member, roster.leave[member])
+            - days_due(roster.team.members, member, start, end)
+    }
+}
+
+spec fn Stretch.fits_in(self, choice: Span, roster: Roster, party: [MemberId]) -> Bool {
+  choice.start <= @span.start
+    and @span.end <= choice.end
+    and roster.allows(party, @span.start, @span.end)
+    and @length == days_for(roster.team.members, party, @span.start, @span.end)
+}
+
+spec fn length_of(stretch: Stretch?) -> Int { stretch?.length else 0 }
 
 spec fn none_is_longer(roster: Roster, party: [MemberId], from: Int, to: Int, length: Int) -> Bool {
   every start: Int, end: Int {
-    if from <= start < end <= to and roster.allows(party, start, end) { end - start <= length }
+    if from <= start < end <= to and roster.allows(party, start, end) {
+      days_for(roster.team.members, party, start, end) <= length
+    }
   }
 }

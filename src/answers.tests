@@ -1,5 +1,5 @@
 import ./plan { Positive }
-import ./samples { nurse, ward }
+import ./samples { nurse, part_timer, ward }
 import ./team { Day, Team }
 
 const ann = 0
@@ -68,4 +68,17 @@ test "a break is never shorter than was accepted" {
 test "a break is cut to fit the balance" {
   expect ann_gets([], [days(0, 15)], 5) == days(0, 8)
   expect ann_gets([], [days(0, 15)], 9) is none
+}
+
+test "days that a request skips don't break it, or count toward its length" {
+  roster = Roster(Team(ward([part_timer("Ann", balance: 4), nurse("Bo")], 1)))
+  request = ann_asks([days(1, 15)])
+  expect answer(roster, Request { ..request, shortest: 4 }).leave == days(1, 7)
+  expect answer(roster, Request { ..request, shortest: 5 }).leave is none
+}
+
+test "a couple's break is the longest that each can pay for, wherever it starts" {
+  roster = Roster(Team(ward([part_timer("Ann", balance: each(0, 1)), nurse("Bo")], 0)))
+  request = Request { party: [ann, bo], rank: 1, choices: [days(0, 10)], shortest: 1 }
+  expect answer(roster, request).leave == days(3 - roster.days_left(ann), 5)
 }

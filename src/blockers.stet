@@ -1,6 +1,6 @@
 // Explains why some dates can't be granted.
-import ./roster { Roster, is_on_leave }
-import ./team { Day, MemberId, Span }
+import ./roster { Roster }
+import ./team { Day, MemberId, Span, days_due, is_due_in }
 
 pub type Cause =
   | short_of(skill: Size)  // a position in Team.skills
@@ -30,19 +30,23 @@ spec fn blocks(cause: Cause, roster: Roster, party: [MemberId], span: Span, day:
   match cause {
     :short_of(at) =>
       at < roster.team.skills.size and not roster.keeps_cover(roster.team.skills[at], party, day)
-    :already_away(member) => party.has(member) and is_on_leave(roster.leave, member, day)
+    :already_away(member) => party.has(member) and roster.is_on_leave(member, day)
     :over_balance(member) => party.has(member) and is_unpaid(roster, member, span, day)
   }
 }
 
 spec fn is_unpaid(roster: Roster, member: Int, span: Span, day: Int) -> Bool {
-  not is_on_leave(roster.leave, member, day)
+  is_charged(roster, member, day)
     and not roster.can_pay(member, cost_of(roster, member, span.start, day + 1))
 }
 
-// A day that someone already has off has been paid for.
+// A day that someone already has off has been paid for, and one when they aren't due in is free.
+spec fn is_charged(roster: Roster, member: Int, day: Int) -> Bool {
+  is_due_in(roster.team.members, member, day) and not roster.is_on_leave(member, day)
+}
+
 spec fn cost_of(roster: Roster, member: Int, start: Int, end: Int) -> Int {
-  range_list(start, end).count(day => not is_on_leave(roster.leave, member, day))
+  range_list(start, end).count(day => is_charged(roster, member, day))
 }
 
 spec fn names(found: [Blocker], cause: Cause, day: Int) -> Bool {
@@ -82,8 +86,8 @@ pub fn find(roster: Roster, party: [MemberId], span: Span) -> List<Blocker> {
   for at, member in party {
     invariant found.is_empty()
       == (has_cover and every earlier in party[..at] {
-        roster.can_pay(earlier, span.length())
-          and every day in span.start..span.end { not is_on_leave(roster.leave, earlier, day) }
+        roster.can_pay(earlier, days_due(roster.team.members, earlier, span.start, span.end))
+          and every day in span.start..span.end { not roster.is_on_leave(earlier, day) }
       })
 
     invariant every cause: Cause {
@@ -126,8 +130,9 @@ fn unpaid_days(roster: Roster, member: MemberId, span: Span) -> List<Day> {
     if is_unpaid(roster, member, span, day) { result.has(day) }
   }
 
-  claim if every day in span.start..span.end { not is_on_leave(roster.leave, member, day) } {
-    result.is_empty() == roster.can_pay(member, span.length())
+  claim if every day in span.start..span.end { not roster.is_on_leave(member, day) } {
+    result.is_empty()
+      == roster.can_pay(member, days_due(roster.team.members, member, span.start, span.end))
   }
 
   days_left = roster.days_left(member)
@@ -135,7 +140,7 @@ fn unpaid_days(roster: Roster, member: MemberId, span: Span) -> List<Day> {
   for day in span.start..span.end {
     invariant cost == cost_of(roster, member, span.start, day)
 
-    if roster.is_away(member, day) { continue }
+    if not roster.team.members[member].due_in[day] or roster.is_away(member, day) { continue }
     cost += 1
     if cost > days_left { unpaid.push(day) }
   }

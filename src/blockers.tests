@@ -1,6 +1,6 @@
 import ./random_plans { random_plan }
 import ./rounds
-import ./samples { nurse, ward }
+import ./samples { nurse, part_timer, ward }
 import ./team { Team }
 
 const ann = 0
@@ -25,13 +25,23 @@ test "a couple is blocked by either partner's balance" {
     == [Blocker { cause: :over_balance(bo), days: [3, 4] }]
 }
 
+test "nobody is blocked on a day when they aren't due in" {
+  var roster = Roster(Team(ward([part_timer("Ann", balance: 3), nurse("Bo")], 1)))
+  roster.book([ann], Span { start: 2, end: 5 })
+  expect find(roster, [ann], Span { start: 1, end: 10 }) == [
+    Blocker { cause: :already_away(ann), days: [2] },
+    Blocker { cause: :over_balance(ann), days: [6, 7] },
+  ]
+}
+
 test "a balance is blamed for just as many days as it would be overdrawn by" (seed: u64) {
   team = Team(random_plan(seed))
   roster = rounds.settle(team).roster
   all_days = List<Day>.filled_by(team.days.size, day => day)
   for id, member in team.members {
     for span in team.requests.flat_map(request => request.choices) {
-      days_off = all_days.count(day => span.has(day) or roster.is_away(id, day))
+      days_off =
+        all_days.count(day => (span.has(day) and member.due_in[day]) or roster.is_away(id, day))
       blamed = find(roster, [id], span).filter(blocker => blocker.cause is :over_balance(_))
       expect blamed.sum(blocker => blocker.days.size) == max(days_off - member.balance, 0)
     }

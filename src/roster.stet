@@ -1,10 +1,12 @@
 // Who is away when. Leave can only be added through `book`, so the rules about cover and balances
 // hold whatever order the requests are taken in.
-import ./team { Day, Member, MemberId, Request, Skill, Span, Team, is_due_in }
+import ./team { Day, Member, MemberId, Request, Skill, Span, Team, days_due, is_due_in }
 
 pub type Roster {
   pub readonly team: Team,
-  pub readonly leave: List<List<Span>>,  // for each MemberId
+
+  // The dates that each MemberId was granted. Only the days on which they're due in are leave.
+  pub readonly leave: List<List<Span>>,
 }
   claim @leave.size == @team.members.size
 
@@ -13,18 +15,26 @@ pub type Roster {
 
   // Nobody has more days of leave than their balance.
   claim every member, spans in @leave {
-    spans.sum(span => span.end - span.start) <= @team.members[member].balance
+    days_paid(@team.members, member, spans) <= @team.members[member].balance
   }
 
   // Nobody is charged for a day twice.
-  claim every spans in @leave { never_overlap(spans) }
+  claim every member, spans in @leave { never_overlap(@team.members, member, spans) }
 
-pub spec fn is_on_leave(leave: [List<Span>], member: Int, day: Int) -> Bool {
+pub spec fn days_paid(members: [Member], member: Int, spans: [Span]) -> Int {
+  spans.sum(span => days_due(members, member, span.start, span.end))
+}
+
+pub spec fn Roster.is_on_leave(self, member: Int, day: Int) -> Bool {
+  is_due_in(@team.members, member, day) and is_granted(@leave, member, day)
+}
+
+spec fn is_granted(leave: [List<Span>], member: Int, day: Int) -> Bool {
   0 <= member < leave.size and any span in leave[member] { span.start <= day < span.end }
 }
 
 spec fn is_at_work(members: [Member], leave: [List<Span>], member: Int, day: Int) -> Bool {
-  is_due_in(members, member, day) and not is_on_leave(leave, member, day)
+  is_due_in(members, member, day) and not is_granted(leave, member, day)
 }
 
 spec fn is_covered(skill: Skill, members: [Member], leave: [List<Span>]) -> Bool {
@@ -34,27 +44,33 @@ spec fn is_covered(skill: Skill, members: [Member], leave: [List<Span>]) -> Bool
   }
 }
 
-spec fn are_apart(a: Span, b: Span) -> Bool { a.end <= b.start or b.end <= a.start }
+// They have no day in common on which this member is due in.
+pub spec fn are_apart(members: [Member], member: Int, a: Span, b: Span) -> Bool {
+  every day in a.start..a.end {
+    if b.start <= day < b.end { not is_due_in(members, member, day) }
+  }
+}
 
-spec fn never_overlap(spans: [Span]) -> Bool {
+spec fn never_overlap(members: [Member], member: Int, spans: [Span]) -> Bool {
   every i in 0..spans.size {
-    every j in 0..i { are_apart(spans[i], spans[j]) }
+    every j in 0..i { are_apart(members, member, spans[i], spans[j]) }
   }
 }
 
 // These say when leave has to be allowed. The code's own tests are proved to agree with them.
 pub spec fn Roster.allows(self, party: [MemberId], start: Int, end: Int) -> Bool {
-  every member in party { @can_pay(member, end - start) }
-    and every day in start..end { @can_spare(party, day) }
+  every member in party {
+    @can_pay(member, days_due(@team.members, member, start, end))
+  } and every day in start..end { @can_spare(party, day) }
 }
 
 pub spec fn Roster.can_pay(self, member: Int, length: Int) -> Bool {
   0 <= member < @leave.size
-    and @leave[member].sum(span => span.end - span.start) + length <= @team.members[member].balance
+    and days_paid(@team.members, member, @leave[member]) + length <= @team.members[member].balance
 }
 
 pub spec fn Roster.can_spare(self, party: [MemberId], day: Int) -> Bool {
-  every member in party { not is_on_leave(@leave, member, day) }
+  every member in party { not @is_on_leave(member, day) }
     and every skill in @team.skills { @keeps_cover(skill, party, day) }
 }
 
@@ -87,15 +103,15 @@ internal fn Roster.new(take team: Team) -> Roster {
 }
 
 pub fn Roster.is_away(self, member: MemberId, day: Day) -> Bool {
-  claim result == is_on_leave(@leave, member, day)
+  claim result == @is_on_leave(member, day)
 
-  @leave[member].any(span => span.has(day))
+  @team.members[member].due_in[day] and @leave[member].any(span => span.has(day))
 }
 
 pub fn Roster.days_left(self, member: MemberId) -> Int {
   claim every length: Int { @can_pay(member, length) == (length <= result) }
 
-  @team.members[member].balance - @leave[member].sum(span => span.end - span.start)
+  @team.members[member].balance - @leave[member].sum(span => @team.cost(member, span))
 }
 
 // Counts the people with this skill who'd be at work on `day`, if `party` were away too.
@@ -124,7 +140,7 @@ internal fn Roster.is_open(self, party: [MemberId], day: Day) -> Bool {
 internal fn Roster.fits(self, party: [MemberId], span: Span) -> Bool {
   claim result == @allows(party, span.start, span.end)
 
-  party.all(member => span.length() <= @days_left(member))
+  party.all(member => @team.cost(member, span) <= @days_left(member))
     and every day in span.start..span.end { @is_open(party, day) }
 }
 
@@ -132,7 +148,7 @@ internal fn Roster.book(edit self, party: [MemberId], span: Span) {
   proved require @allows(party, span.start, span.end)
   claim @team == old @team
 
-  // All of the party get these days, and nobody else's leave changes.
+  // All of the party get these dates, and nobody else's leave changes.
   claim every member, before in old @leave {
     @leave[member] == if party.has(member) { before + [span] } else { before }
   }
@@ -145,7 +161,7 @@ internal fn Roster.book(edit self, party: [MemberId], span: Span) {
     if party.has(member) { spans.push(span) }
   }
 
-  prove every member, spans in @leave { never_overlap(spans) } by {
+  prove every member, spans in @leave { never_overlap(@team.members, member, spans) } by {
     if party.has(member) { stays_apart(before, party, span, member) }
   }
 
@@ -176,18 +192,16 @@ proof fn fitted_before(
 
   prove every day in wanted.start..wanted.end { before.can_spare(party, day) } by {
     prove every member: MemberId {
-      if is_on_leave(before.leave, member, day) { is_on_leave(after.leave, member, day) }
+      if is_granted(before.leave, member, day) { is_granted(after.leave, member, day) }
     }
   }
 }
 
 proof fn stays_apart(roster: Roster, party: [MemberId], span: Span, member: MemberId) {
   require roster.allows(party, span.start, span.end), party.has(member), member < roster.leave.size
-  claim never_overlap(roster.leave[member] + [span])
+  claim never_overlap(roster.team.members, member, roster.leave[member] + [span])
 
-  // Two spans that overlap both have the later of their first days.
-  prove every booked in roster.leave[member] { are_apart(span, booked) } by {
-    spec day = max(span.start, booked.start)
-    prove if day < span.end { roster.can_spare(party, day) }
+  prove every booked in roster.leave[member] {
+    are_apart(roster.team.members, member, span, booked)
   }
 }

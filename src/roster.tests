@@ -65,3 +65,15 @@ test "a short day only blocks those who have the skill and are due in" {
   expect not roster.fits([bo], thursday) and not roster.fits([cy, bo], thursday)
   expect roster.fits([cy], thursday) and roster.fits([ann, cy], thursday)
 }
+
+test "only a day on which someone is due in costs them balance, or is already leave" {
+  var roster = Roster(Team(ward([part_timer("Ann", balance: 4), nurse("Bo")], 0)))
+  roster.book([ann], days(0, 5))
+  expect roster.days_left(ann) == 1
+  expect roster.is_away(ann, 2) and not roster.is_away(ann, 3)
+  expect roster.fits([ann, bo], days(3, 6))
+  expect not roster.fits([ann, bo], days(3, 7)) and not roster.fits([ann, bo], days(2, 5))
+
+  roster.book([ann, bo], days(3, 6))
+  expect roster.days_left(ann) == 0 and roster.days_left(bo) == 17
+}

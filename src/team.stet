@@ -69,6 +69,23 @@ pub fn has_day(members: [Member], party: [MemberId], day: Day) -> Bool {
   party.any(member => members[member].due_in[day])
 }
 
+// Counts the days from `start` up to `end` on which someone is due in, which is what they'd pay.
+pub spec fn days_due(members: [Member], member: Int, start: Int, end: Int) -> Int {
+  range_list(start, end).count(day => is_due_in(members, member, day))
+}
+
+// Counts a request's days from `start` up to `end`.
+pub spec fn days_for(members: [Member], party: [MemberId], start: Int, end: Int) -> Int {
+  range_list(start, end).count(day => is_day_of(members, party, day))
+}
+
+// Returns how much of their balance someone would pay for `span`.
+pub fn Team.cost(self, member: MemberId, span: Span) -> Size {
+  claim result == days_due(@members, member, span.start, span.end)
+
+  @members[member].due_in[span.start..span.end].count(is_due => is_due)
+}
+
 // Lists the days on which a skill is below its minimum before any leave.
 pub fn Team.short_days(self, skill: Skill) -> List<Day> {
   claim every day: Day {
