@@ -1,7 +1,8 @@
 // Says what a fair order of decisions is. It has no code, and speaks only of a team's history and
 // of the decisions, so it doesn't depend on how the rounds work out whose turn it is.
+import ./roster { days_paid }
 import ./rounds { Decision, Settlement, was_served }
-import ./team { MemberId, Request, Span, Team }
+import ./team { Member, MemberId, Request, Span, Team, are_apart, days_due }
 
 // Says that deciding `request` in `round`, after the `earlier` decisions, wrongs nobody. It's
 // ready, it doesn't jump the queue, and no round has ended while someone could still choose.
@@ -20,6 +21,7 @@ pub spec fn comes_in_turn(request: Request, round: Int, earlier: [Decision], tea
 
 // How things stand partway through a round.
 pub spec data Standing {
+  members: List<Member>,
   open: List<Request>,   // the undecided requests, best first
   served: List<Bool>,    // who has had a grant in this round
   days_left: List<Int>,  // each member's remaining balance
@@ -28,10 +30,11 @@ pub spec data Standing {
 pub spec fn standing(team: Team, decisions: [Decision], round: Int) -> Standing {
   members = range_list(0, team.members.size)
   Standing {
+    members: team.members,
     open: undecided(team.requests, decisions),
     served: members.map(member => was_served(decisions, round, member)),
     days_left: members.map(
-      member => team.members[member].balance - days_granted(member, decisions)
+      member => team.members[member].balance - days_granted(team, member, decisions)
     ),
   }
 }
@@ -44,8 +47,8 @@ pub spec fn undecided(requests: [Request], decisions: [Decision]) -> [Request] {
   if open.find(last.request) is some(at) { open.without(at) } else { open }
 }
 
-pub spec fn days_granted(member: Int, decisions: [Decision]) -> Int {
-  decisions.flat_map(decision => decision.leave_for(member)).sum(span => span.end - span.start)
+pub spec fn days_granted(team: Team, member: Int, decisions: [Decision]) -> Int {
+  days_paid(team.members, member, decisions.flat_map(decision => decision.leave_for(member)))
 }
 
 pub spec fn Standing.is_over(self) -> Bool {
@@ -67,7 +70,7 @@ pub spec fn Standing.may_go_on(self, at: Int) -> Bool {
     and @open[at].party is [member]
     and @can_pass(member, at)
     and @days_left.get(member) is some(days_left)
-    and not could_spoil(@open[at], @better_than(at, member), days_left)
+    and not could_spoil(@members, member, @open[at], @better_than(at, member), days_left)
 }
 
 // They've had no grant in the round, and their requests before `end` are all linked and not due.
@@ -81,19 +84,27 @@ pub spec fn Standing.better_than(self, at: Int, member: MemberId) -> [Request] {
   if 0 <= at <= @open.size { @open[..at].filter(request => request.party.has(member)) } else { [] }
 }
 
-pub spec fn could_spoil(request: Request, better: [Request], days_left: Int) -> Bool {
-  (any other in better { share_a_day(request, other) })
-    or most_days(request) + better.sum(other => most_days(other)) > days_left
+// Only the days on which this member is due in count, both as shared and as paid for.
+pub spec fn could_spoil(
+  members: [Member],
+  member: Int,
+  request: Request,
+  better: [Request],
+  days_left: Int,
+) -> Bool {
+  (any other in better { share_a_day(members, member, request, other) })
+    or most_days(members, member, request) + better.sum(other => most_days(members, member, other))
+      > days_left
 }
 
-pub spec fn share_a_day(a: Request, b: Request) -> Bool {
+pub spec fn share_a_day(members: [Member], member: Int, a: Request, b: Request) -> Bool {
   any mine in a.choices {
-    any theirs in b.choices { max(mine.start, theirs.start) < min(mine.end, theirs.end) }
+    any theirs in b.choices { not are_apart(members, member, mine, theirs) }
   }
 }
 
-pub spec fn most_days(request: Request) -> Int {
-  request.choices.map(choice => choice.end - choice.start).max() else 0
+pub spec fn most_days(members: [Member], member: Int, request: Request) -> Int {
+  request.choices.map(choice => days_due(members, member, choice.start, choice.end)).max() else 0
 }
 
 // Someone in `party` has waited less than all of `others`.
@@ -124,12 +135,12 @@ pub spec fn won_peak_before(round: Int, member: Int, decisions: [Decision], team
     decision.round < round
       and decision.serves(member)
       and decision.answer.leave is some(span)
-      and has_peak_day(span, team)
+      and has_peak_day(member, span, team)
   }
 }
 
-pub spec fn has_peak_day(span: Span, team: Team) -> Bool {
-  any week in team.peak_weeks { max(span.start, week.start) < min(span.end, week.end) }
+pub spec fn has_peak_day(member: Int, span: Span, team: Team) -> Bool {
+  any week in team.peak_weeks { not are_apart(team.members, member, span, week) }
 }
 
 // The harm that the order is there to prevent. Someone who has no linked request never has to
@@ -206,7 +217,13 @@ pub proof fn only_a_link_costs_a_place(
   claim any better in 0..own {
     now.open[better].party.has(member)
       and (now.is_due(better)
-        or could_spoil(now.open[own], now.better_than(own, member), now.days_left[member]))
+        or could_spoil(
+          team.members,
+          member,
+          now.open[own],
+          now.better_than(own, member),
+          now.days_left[member],
+        ))
   }
 
   prove jumps_ahead(
@@ -238,8 +255,10 @@ pub proof fn going_on_takes_nothing(
   require now.open.find(decision.request) == own, not better.is_empty()
   require get.size == better.size and every i, span in get { better[i].choices.has(span) }
 
-  claim every span in get { span.end <= leave.start or leave.end <= span.start }
-  claim leave.end - leave.start + get.sum(span => span.end - span.start) <= now.days_left[member]
+  claim every span in get { are_apart(team.members, member, leave, span) }
+  claim days_due(team.members, member, leave.start, leave.end)
+      + days_paid(team.members, member, get)
+    <= now.days_left[member]
 
   prove comes_in_turn(decision.request, decision.round, settlement.decisions[..at], team)
   prove now.may_go_on(own) and decision.request.party == [member]
@@ -247,7 +266,12 @@ pub proof fn going_on_takes_nothing(
     choice.start <= leave.start and leave.end <= choice.end
   }
 
-  prove leave.end - leave.start <= most_days(decision.request)
-  prove every i, span in get { span.end - span.start <= most_days(better[i]) }
-  prove get.sum(span => span.end - span.start) <= better.sum(other => most_days(other))
+  spec members = team.members
+  prove days_due(members, member, leave.start, leave.end)
+    <= most_days(members, member, decision.request)
+  prove every i, span in get {
+    days_due(members, member, span.start, span.end) <= most_days(members, member, better[i])
+  }
+
+  prove days_paid(members, member, get) <= better.sum(other => most_days(members, member, other))
 }

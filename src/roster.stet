@@ -1,6 +1,6 @@
 // Who is away when. Leave can only be added through `book`, so the rules about cover and balances
 // hold whatever order the requests are taken in.
-import ./team { Day, Member, MemberId, Request, Skill, Span, Team, days_due, is_due_in }
+import ./team { Day, Member, MemberId, Request, Skill, Span, Team, are_apart, days_due, is_due_in }
 
 pub type Roster {
   pub readonly team: Team,
@@ -41,13 +41,6 @@ spec fn is_covered(skill: Skill, members: [Member], leave: [List<Span>]) -> Bool
   every day, minimum in skill.minimums {
     skill.holders.count(holder => is_at_work(members, leave, holder, day))
       >= min(minimum, skill.holders.count(holder => is_due_in(members, holder, day)))
-  }
-}
-
-// They have no day in common on which this member is due in.
-pub spec fn are_apart(members: [Member], member: Int, a: Span, b: Span) -> Bool {
-  every day in a.start..a.end {
-    if b.start <= day < b.end { not is_due_in(members, member, day) }
   }
 }
 

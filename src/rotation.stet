@@ -40,7 +40,7 @@ pub spec fn are_waits_in(waits: [Wait], roster: Roster) -> Bool {
 
 pub spec fn is_peak_winner(roster: Roster, member: Int) -> Bool {
   0 <= member < roster.leave.size
-    and any span in roster.leave[member] { fairness.has_peak_day(span, roster.team) }
+    and any span in roster.leave[member] { fairness.has_peak_day(member, span, roster.team) }
 }
 
 // Lists the people whose `peak_years` should have this year in next year's plan.
@@ -55,5 +55,8 @@ pub fn peak_winners(roster: Roster) -> List<MemberId> {
 fn has_peak_leave(roster: Roster, member: MemberId) -> Bool {
   claim result == is_peak_winner(roster, member)
 
-  roster.leave[member].any(span => roster.team.peak_weeks.any(week => span.overlaps(week)))
+  team = roster.team
+  roster.leave[member].any(
+    span => team.peak_weeks.any(week => team.is_due_in_both(member, span, week))
+  )
 }

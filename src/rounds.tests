@@ -2,7 +2,7 @@ import time { Date, Year }
 import ./model { Outcome, Verdict }
 import ./plan { Count, Name, Person, Plan }
 import ./random_plans { random_plan, roomy_plan }
-import ./samples { ask, dates, nurse, ward }
+import ./samples { ask, dates, nurse, part_timer, ward }
 
 // Describes each decision by its round, its people, and its first and last days in August.
 fn outline(plan: Plan) -> List<Text> {
@@ -186,6 +186,32 @@ test "people wait for a linked request that's due, and go on next if their place
   ]
 }
 
+test "going on counts only the days on which that person is due in" {
+  var plan = rivals(6, [
+    ask(["Bo"], 16, 17),
+    ask(["Ann", "Bo"], 5, 11, rank: 2),
+    ask(["Ann"], 2, 6, rank: 3),
+  ])
+  plan.cover.clear()
+  plan.people[0].works = [:mon, :tue, :wed]
+  expect outline(plan)[0] == "1 Ann 2-6"
+
+  plan.people[0].balance = 5
+  expect outline(plan)[0] == "1 Cy 2-6"
+
+  plan.people[0].balance = 20
+  plan.requests[1].dates = dates(4, 11)
+  expect outline(plan)[0] == "1 Cy 2-6"
+}
+
+test "a peak week only counts for someone who's due in on a day of it that they're granted" {
+  plan = ward([part_timer("Ann"), nurse("Bo")], 0, [ask(["Ann", "Bo"], 2, 6)])
+  for (first, winners) in [(4, 2), (5, 1)] {
+    roster = settle(Team(Plan { ..plan, peak_weeks: [dates(first, 13)] })).roster
+    expect rotation.peak_winners(roster).size == winners and rotation.peak_winners(roster).has(1)
+  }
+}
+
 test "over the years, nobody gets the peak week twice more than a colleague" {
   size = each(2..=7)
   room = each(1..size)
@@ -272,7 +298,10 @@ test "a request that goes ahead of a better one leaves it its days and its balan
 
       expect ahead.request.party.size == 1 and later.request.party.size > 1
       if ahead.answer.leave is some(leave) {
-        expect not later.request.choices.any(choice => choice.overlaps(leave))
+        for day in leave.start..leave.end {
+          is_wanted = later.request.choices.any(choice => choice.has(day))
+          expect not (is_wanted and team.members[member].due_in[day])
+        }
       }
 
       blockers = later.answer.blocked.flat_map(choice => choice.blockers)

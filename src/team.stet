@@ -16,7 +16,6 @@ pub data Span { start: Day, end: Day } where start < end
 
 pub fn Span.length(self) -> Int { @end - @start }
 pub fn Span.has(self, day: Int) -> Bool { @start <= day < @end }
-pub fn Span.overlaps(self, other: Span) -> Bool { @start < other.end and other.start < @end }
 
 pub data Member {
   name: Text,
@@ -84,6 +83,19 @@ pub fn Team.cost(self, member: MemberId, span: Span) -> Size {
   claim result == days_due(@members, member, span.start, span.end)
 
   @members[member].due_in[span.start..span.end].count(is_due => is_due)
+}
+
+// Says that two spans have no day in common on which this member is due in.
+pub spec fn are_apart(members: [Member], member: Int, a: Span, b: Span) -> Bool {
+  every day in a.start..a.end {
+    if b.start <= day < b.end { not is_due_in(members, member, day) }
+  }
+}
+
+pub fn Team.is_due_in_both(self, member: MemberId, a: Span, b: Span) -> Bool {
+  claim result == not are_apart(@members, member, a, b)
+
+  any day in max(a.start, b.start)..min(a.end, b.end) { @members[member].due_in[day] }
 }
 
 // Lists the days on which a skill is below its minimum before any leave.

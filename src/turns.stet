@@ -1,8 +1,8 @@
 // Decides whose request comes next within a round.
 import ./fairness { Standing }
-import ./roster { Roster }
+import ./roster { Roster, days_paid }
 import ./rotation { Wait }
-import ./team { MemberId, Request }
+import ./team { MemberId, Request, Team }
 
 // Returns the position in `open` of the next request to decide, or none if the round is over.
 // `open` is in order of rank, and `served` says who has been granted something in this round.
@@ -24,10 +24,11 @@ pub fn next(open: [Request], served: [Bool], roster: Roster, waits: [Wait]) -> S
 
 pub spec fn standing_of(open: [Request], served: [Bool], roster: Roster) -> Standing {
   days_left = range_list(0, roster.leave.size).map(member => {
-    roster.team.members[member].balance - roster.leave[member].sum(span => span.end - span.start)
+    roster.team.members[member].balance
+      - days_paid(roster.team.members, member, roster.leave[member])
   })
 
-  Standing { open, served, days_left }
+  Standing { members: roster.team.members, open, served, days_left }
 }
 
 pub spec fn jumps_ahead(party: [MemberId], others: [MemberId], waits: [Wait]) -> Bool {
@@ -63,10 +64,11 @@ fn ready_requests(open: [Request], served: [Bool], roster: Roster) -> List<Size>
 
     is_due = request.party.all(member => not has_stopped[member] and passed[member].is_empty())
     prove is_due == now.is_due(at) by { due_when_none_is_passed(now, at) }
-    goes_on = request.party is [member]
+    goes_on = not is_due
+      and request.party is [member]
       and not has_stopped[member]
-      and spares(request, passed[member], roster.days_left(member))
-    prove goes_on == now.may_go_on(at)
+      and spares(roster.team, member, request, passed[member], roster.days_left(member))
+    prove is_due or goes_on == now.may_go_on(at)
     if is_due or goes_on { ready.push(at) }
 
     if is_due or request.party.size == 1 {
@@ -91,25 +93,33 @@ fn note_passed(edit passed: [List<read Request>], request: Request) {
 }
 
 // Says whether, whatever `request` is granted, the `better` ones keep all the days and the balance
-// that they could need.
-fn spares(request: Request, better: [read Request], days_left: Int) -> Bool {
-  claim result == not fairness.could_spoil(request, better, days_left)
+// of this member's that they could need.
+fn spares(
+  team: Team,
+  member: MemberId,
+  request: Request,
+  better: [read Request],
+  days_left: Int,
+) -> Bool {
+  claim result == not fairness.could_spoil(team.members, member, request, better, days_left)
 
-  longest_choice(request) + better.sum(other => longest_choice(other)) <= days_left
-    and not better.any(other => overlap(request, other))
+  highest_cost(team, member, request) + better.sum(other => highest_cost(team, member, other))
+      <= days_left
+    and not better.any(other => overlap(team, member, request, other))
 }
 
-fn longest_choice(request: Request) -> Int {
-  claim result == fairness.most_days(request)
+fn highest_cost(team: Team, member: MemberId, request: Request) -> Int {
+  claim result == fairness.most_days(team.members, member, request)
 
-  longest = request.choices.max_by(choice => choice.length()) else panic("a request has dates")
-  longest.length()
+  var highest = 0
+  for choice in request.choices { highest = max(highest, team.cost(member, choice)) }
+  highest
 }
 
-fn overlap(a: Request, b: Request) -> Bool {
-  claim result == fairness.share_a_day(a, b)
+fn overlap(team: Team, member: MemberId, a: Request, b: Request) -> Bool {
+  claim result == fairness.share_a_day(team.members, member, a, b)
 
-  a.choices.any(mine => b.choices.any(theirs => mine.overlaps(theirs)))
+  a.choices.any(mine => b.choices.any(theirs => team.is_due_in_both(member, mine, theirs)))
 }
 
 // Linked people go at the turn of the last of them, so that a link is no way to jump the queue.
