@@ -7,7 +7,7 @@ import ./calendar
 import ./roster { Roster }
 import ./rotation
 import ./rounds { Decision, Settlement }
-import ./team { Day, Request, Span, Team }
+import ./team { Day, MemberId, Request, Span, Team }
 
 pub fn report(settlement: Settlement) -> Text {
   sections = short_section(settlement.roster.team)
@@ -44,10 +44,11 @@ fn section(title: Str, lines: [Text]) -> Text {
 }
 
 fn decision_lines(team: Team, decision: Decision) -> List<Text> {
-  who = decision.request.party.map(member => team.members[member].name).join(" and ")
+  party = decision.request.party
+  who = party.map(member => team.members[member].name).join(" and ")
   var lines: List<Text> = ["{who}, rank {decision.request.rank}: {outcome(team, decision)}"]
   for blocked in decision.answer.blocked {
-    lines.push("  {span_text(team, blocked.span)} was blocked:")
+    lines.push("  {dates_text(team, party, blocked.span)} was blocked:")
     for blocker in blocked.blockers { lines.push("    {blocker_text(team, blocker)}") }
   }
 
@@ -62,7 +63,24 @@ fn outcome(team: Team, decision: Decision) -> Text {
     none => "granted a shorter break,"
   }
 
-  "{kind} {span_text(team, span)} ({span.length().with_noun("day", "days")})"
+  party = decision.request.party
+  "{kind} {dates_text(team, party, span)} ({length_text(team, party, span)})"
+}
+
+// A request's dates are shown from the first of its days to the last.
+fn dates_text(team: Team, party: [MemberId], span: Span) -> Text {
+  days = team.days_of(party, span)
+  span_text(team, Span { start: days[0], end: days[days.size - 1] + 1 })
+}
+
+// Says what each person pays, unless they all pay for every day.
+fn length_text(team: Team, party: [MemberId], span: Span) -> Text {
+  length = team.days_of(party, span).size
+  text = length.with_noun("day", "days")
+  if party.all(member => team.cost(member, span) == length) { return text }
+
+  costs = party.map(member => "{team.members[member].name} {team.cost(member, span)}")
+  "{text}: {costs.join(", ")}"
 }
 
 fn refusal(request: Request) -> Text {

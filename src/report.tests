@@ -142,6 +142,24 @@ test "short days come first, by skill, and join into runs over the team's workin
     """)
 }
 
+test "dates are shown from the first of a request's days to the last" {
+  request = plan.Request { ..ask(["Ann"], 5, 20), fallbacks: [dates(19, 27)] }
+  expect report_on(ward([part_timer("Ann", balance: 3)], 0, [request])).contains("""
+      Ann, rank 1: granted a fallback, 23 Aug to 25 Aug (3 days)
+        9 Aug to 18 Aug was blocked:
+          Ann has too little balance for 16 Aug to 18 Aug
+
+    """)
+}
+
+test "a grant lists what each of its people pays, if any pays for fewer than all of its days" {
+  requests = [ask(["Cy", "Ann", "Bo"], 2, 6), ask(["Ann", "Bo"], 9, 11), ask(["Ann", "Bo"], 12, 12)]
+  text = report_on(ward([part_timer("Ann"), nurse("Bo"), nurse("Cy")], 0, requests))
+  expect text.contains("granted 2 Aug to 6 Aug (5 days: Cy 5, Ann 3, Bo 5)\n")
+  expect text.contains("granted 9 Aug to 11 Aug (3 days)\n")
+  expect text.contains("granted 12 Aug (1 day: Ann 0, Bo 1)\n")
+}
+
 test "a skill that's short can't forge a line or control the terminal" {
   skill: Name = "desk\n\u{1b}[2J"
   ann = Person { ..part_timer("Ann"), skills: [skill] }

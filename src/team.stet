@@ -62,6 +62,14 @@ pub spec fn is_day_of(members: [Member], party: [MemberId], day: Int) -> Bool {
   any member in party { is_due_in(members, member, day) }
 }
 
+pub fn Team.days_of(self, party: [MemberId], span: Span) -> List<Day> {
+  claim result == range_list(span.start, span.end).filter(day => is_day_of(@members, party, day))
+
+  List<Day>
+    .filled_by(span.length(), at => span.start + at)
+    .filter(day => has_day(@members, party, day))
+}
+
 pub fn has_day(members: [Member], party: [MemberId], day: Day) -> Bool {
   claim result == is_day_of(members, party, day)
 
