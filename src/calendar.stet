@@ -6,23 +6,33 @@ import ./plan { Weekday }
 import ./roster { Roster }
 import ./team { Day, Team }
 
-const legend = "# on leave   . at work   * peak week   spare: how many more could be away\n"
-
 type Row { label: Text, cells: List<Text> }
 
-// Months in which nobody is away are left out.
+// Months in which nobody is on leave are left out.
 pub fn calendar(roster: Roster) -> Text {
   team = roster.team
   all_days = List<Day>.filled_by(team.days.size, day => day)
-  months =
-    all_days.chunks_by(day => team.days[day].year_month()).filter_map(days => month(roster, days))
-  if months.is_empty() { "No leave was granted.\n" } else { (months + [legend]).join("\n") }
+  var months = List<Text>(), has_dash = false
+  for days in all_days.chunks_by(day => team.days[day].year_month()) {
+    people = people_rows(roster, days)
+    if not people.any(row => row.cells.has("#")) { continue }
+    if people.any(row => row.cells.has("-")) { has_dash = true }
+    months.push(month(roster, days, people))
+  }
+
+  if months.is_empty() {
+    "No leave was granted.\n"
+  } else {
+    (months + [legend(has_dash)]).join("\n")
+  }
 }
 
-fn month(roster: Roster, days: [Day]) -> Text? {
-  people = people_rows(roster, days)
-  if people.is_empty() { return none }
+fn legend(has_dash: Bool) -> Text {
+  dash = mark(has_dash, "   - not due in", "")
+  "# on leave   . at work{dash}   * peak week   spare: how many more could be away\n"
+}
 
+fn month(roster: Roster, days: [Day], people: [Row]) -> Text {
   team = roster.team
   first = team.days[days[0]]
   title = "{time.month_names[first.month - 1]} {first.year}\n"
@@ -40,12 +50,18 @@ fn heading_rows(team: Team, days: [Day]) -> List<Row> {
   rows
 }
 
-// Only those who are away on one of these days have a row.
+// Someone has a row if they're on the team on one of these days, and aren't at work on all of them.
 fn people_rows(roster: Roster, days: [Day]) -> List<Row> {
   var rows = List<Row>()
   for id, member in roster.team.members {
-    cells = days.map(day => mark(roster.is_away(id, day), "#", "."))
-    if cells.has("#") { rows.push(Row { label: member.name, cells }) }
+    if not days.any(day => member.first_day <= day < member.end_day) { continue }
+    cells = days.map(day => if member.due_in[day] {
+      mark(roster.is_away(id, day), "#", ".")
+    } else {
+      "-"
+    })
+
+    if cells.any(cell => cell != ".") { rows.push(Row { label: member.name, cells }) }
   }
 
   rows

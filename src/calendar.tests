@@ -1,9 +1,14 @@
 import time { Date }
 import ./model { Model }
-import ./plan { Dates, Plan, Request }
+import ./plan { Dates, Person, Plan, Request }
 import ./random_plans { random_plan }
 import ./rounds
-import ./samples { ask, august, date, dates, nurse, ward }
+import ./samples { ask, august, date, dates, nurse, part_timer, ward, winter }
+
+const plain_legend = "# on leave   . at work   * peak week   spare: how many more could be away\n"
+
+const dash_legend =
+  "# on leave   . at work   - not due in   * peak week   spare: how many more could be away\n"
 
 fn calendar_of(plan: Plan) -> Text { calendar(rounds.settle(Team(plan)).roster) }
 
@@ -25,7 +30,7 @@ test "the calendar shows who is away, and the cover that's left" {
     陽子          .  .  .   #  #  .
     spare nurse   2  1  1   0  1  2
 
-    {legend}
+    {plain_legend}
     """
 }
 
@@ -57,8 +62,67 @@ test "each side of New Year has its own title, and its weeks set apart" {
           1  2   5
     Ann   #  #   #
 
-    {legend}
+    {plain_legend}
     """
+}
+
+test "whoever isn't due in has a row, unless they're on the team on none of its columns" {
+  people: List<Person> = [
+    nurse("Ann"),
+    part_timer("Bo"),
+    Person { ..nurse("Cy"), away: [dates(1, 31)] },
+    Person { ..nurse("Di"), last_day: august(1) },
+    Person { ..nurse("Ed"), first_day: august(7) },
+    nurse("Flo"),
+    Person { name: "Gus", balance: 1 },
+  ]
+
+  expect calendar_of(Plan { ..ward(people, 3, [ask(["Gus"], 5, 5)]), period: dates(1, 8) }) == """
+    August 2027
+                 mo tu we th fr
+                  2  3  4  5  6
+    Bo            .  .  .  -  -
+    Cy            -  -  -  -  -
+    Gus           .  .  .  #  .
+    spare nurse   0  0  0 -1 -1
+
+    {dash_legend}
+    """
+}
+
+test "a dash neither shows a month, nor is explained unless it's shown" {
+  september = Dates { from: date(2027, 9, 1), to: date(2027, 9, 30) }
+  period = Dates { from: august(31), to: date(2027, 10, 1) }
+  ann = Person { ..nurse("Ann"), away: [september] }
+  expect calendar_of(Plan {
+    period,
+    people: [ann],
+    requests: [Request { who: ["Ann"], dates: period }],
+  }) == """
+    August 2027
+         tu
+         31
+    Ann   #
+
+    October 2027
+         fr
+          1
+    Ann   #
+
+    {plain_legend}
+    """
+}
+
+// In a period that runs over New Year, such plans were accepted before there were dashes.
+test "someone who joined in January has no row in December" {
+  people: List<Person> = [nurse("Ann"), Person { ..nurse("Bo"), joined: 2028 }]
+  text = calendar_of(Plan {
+    period: winter(),
+    people,
+    requests: [Request { who: ["Ann"], dates: winter() }],
+  })
+
+  expect not text.contains("Bo") and text.ends_with(plain_legend)
 }
 
 // The words of each row that a month should have.
@@ -90,7 +154,7 @@ fn expected_month(model: Model, days: [Date]) -> List<Text> {
 
 // Drops the layout. The row of stars has blanks, so each star is given the number that's above it.
 fn words_of_rows(drawn: Str) -> List<Text> {
-  lines = drawn.trim_suffix(legend).lines().filter(line => not line.is_empty())
+  lines = drawn.trim_suffix(plain_legend).lines().filter(line => not line.is_empty())
   List.filled_by(lines.size, row => {
     if not lines[row].contains("*") { return lines[row].words().list().join(" ") }
     var stars = List<Text>()
