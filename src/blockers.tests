@@ -1,4 +1,4 @@
-import ./random_plans { random_plan }
+import ./random_plans { patchy_plan, random_plan }
 import ./rounds
 import ./samples { nurse, part_timer, ward }
 import ./team { Team }
@@ -35,7 +35,7 @@ test "nobody is blocked on a day when they aren't due in" {
 }
 
 test "a balance is blamed for just as many days as it would be overdrawn by" (seed: u64) {
-  team = Team(random_plan(seed))
+  team = Team(each(random_plan(seed), patchy_plan(seed)))
   roster = rounds.settle(team).roster
   all_days = List<Day>.filled_by(team.days.size, day => day)
   for id, member in team.members {

@@ -1,7 +1,7 @@
 import time { Date }
-import ./model { Model }
+import ./model { Model, is_due_in, is_on_team }
 import ./plan { Dates, Person, Plan, Request }
-import ./random_plans { random_plan }
+import ./random_plans { patchy_plan, random_plan }
 import ./rounds
 import ./samples { ask, august, date, dates, nurse, part_timer, ward, winter }
 
@@ -130,11 +130,14 @@ fn expected_month(model: Model, days: [Date]) -> List<Text> {
   var rows = List<Text>()
   for person in model.plan.people {
     leave = model.leave_of(person.name)
-    cells = days.map(day => if leave.has(day) { "#" } else { "." })
-    if days.any(day => leave.has(day)) { rows.push("{person.name} {cells.join(" ")}") }
+    cells =
+      days.map(day => if leave.has(day) { "#" } else if is_due_in(person, day) { "." } else { "-" })
+    if cells.has("#") or (cells.has("-") and days.any(day => is_on_team(person, day))) {
+      rows.push("{person.name} {cells.join(" ")}")
+    }
   }
 
-  if rows.is_empty() { return [] }
+  if not rows.any(row => row.contains("#")) { return [] }
   for rule in model.plan.cover {
     cells = days.map(day => "{model.spare(rule.skill, day)}")
     rows.push_unique("spare {rule.skill} {cells.join(" ")}")
@@ -154,7 +157,7 @@ fn expected_month(model: Model, days: [Date]) -> List<Text> {
 
 // Drops the layout. The row of stars has blanks, so each star is given the number that's above it.
 fn words_of_rows(drawn: Str) -> List<Text> {
-  lines = drawn.trim_suffix(plain_legend).lines().filter(line => not line.is_empty())
+  lines = drawn.lines().filter(line => not line.is_empty())
   List.filled_by(lines.size, row => {
     if not lines[row].contains("*") { return lines[row].words().list().join(" ") }
     var stars = List<Text>()
@@ -169,13 +172,16 @@ fn words_of_rows(drawn: Str) -> List<Text> {
 }
 
 test "every cell of the calendar matches the model's" (seed: u64) {
-  plan = random_plan(seed)
+  plan = each(random_plan(seed), patchy_plan(seed))
   settled = model.settle(plan)
   months = settled.working_days(plan.period).chunks_by(day => day.month)
   expected = months.flat_map(days => expected_month(settled, days))
   if expected.is_empty() {
     expect calendar_of(plan) == "No leave was granted.\n"
   } else {
-    expect words_of_rows(calendar_of(plan)) == expected
+    has_dash = expected.any(row => row.words().has("-"))
+    drawn = calendar_of(plan)
+    grids = drawn.strip_suffix(if has_dash { dash_legend } else { plain_legend })
+    expect grids.map(text => words_of_rows(text)) == expected
   }
 }

@@ -10,8 +10,9 @@ pub data Outcome {
   who: List<Text>,
   rank: Int,
   verdict: Verdict,
-  leave: List<Date> = [],
-  passed_over: List<List<Date>> = [],  // the working days of each choice that didn't fit
+  leave: List<Date> = [],              // the request's days that were granted
+  paid: List<Int> = [],                // how many of them each of `who` pays for
+  passed_over: List<List<Date>> = [],  // the days of each choice that didn't fit
   blocked: List<Text> = [],            // a line for each cause on each of those days, sorted
 }
 
@@ -73,21 +74,56 @@ fn Model.is_due(self, request: Request, open: [Request], round: Int) -> Bool {
 }
 
 fn Model.could_spoil(self, person: Person, own: Request, better: [Request]) -> Bool {
+  // `own` is unlinked, so all of its days are ones on which this person is due in.
   wanted = better.flat_map(request => @choices(request).flat_map(days => days))
   if @choices(own).any(days => days.any(date => wanted.has(date))) { return true }
 
-  cost = ([own] + better).sum(request => @choices(request).map(days => days.size).max() else 0)
+  cost = ([own] + better).sum(request => {
+    @choices(request).map(days => @own_days(person.name, days).size).max() else 0
+  })
+
   @leave_of(person.name).size + cost > person.balance
 }
 
 fn Model.choices(self, request: Request) -> List<List<Date>> {
-  ([request.dates] + request.fallbacks).map(dates => @working_days(dates))
+  ([request.dates] + request.fallbacks).map(dates => @days_of(request.who.map(name => name), dates))
+}
+
+pub fn Model.days_of(self, who: List<Text>, dates: Dates) -> List<Date> {
+  @working_days(dates).filter(date => who.any(name => is_due_in(@person(name), date)))
+}
+
+fn Model.own_days(self, name: Str, days: [Date]) -> List<Date> {
+  days.filter(date => is_due_in(@person(name), date))
+}
+
+fn Model.person(self, name: Str) -> read Person {
+  @plan.people.first_where(person => person.name == name) else panic("{name} is on the team")
+}
+
+pub fn is_on_team(person: Person, date: Date) -> Bool {
+  (person.joined else 0) <= date.year
+    and (person.first_day else date) <= date
+    and date <= (person.last_day else date)
+}
+
+// `date` is a working day.
+pub fn is_due_in(person: Person, date: Date) -> Bool {
+  works = person.works.map(days => days.any(day => Int(day) + 1 == date.weekday())) else true
+  works and is_on_team(person, date) and not person.away.any(dates => within(dates, date))
+}
+
+// Says whether these people may ask for these dates.
+pub fn Model.may_ask(self, who: List<Text>, dates: Dates) -> Bool {
+  not @days_of(who, dates).is_empty()
+    and @working_days(dates).all(date => who.all(name => is_on_team(@person(name), date)))
 }
 
 pub fn Model.history(self, person: Person) -> List<Int> {
   this_year = @plan.period.from.year
   has_peak = @leave_of(person.name).any(date => @is_peak(date))
-  joined = person.joined.map(year => if year > this_year { this_year } else { year })
+  joined_in = person.joined else person.first_day?.year
+  joined = joined_in.map(year => if year > this_year { this_year } else { year })
   var years = List<Int>()
   for year in reverse 2000..=this_year {
     is_start = person.peak_years.any(had => had == year) or joined == year + 1
@@ -113,6 +149,7 @@ fn Model.decide(self, request: Request, round: Int) -> Outcome {
         ..outcome,
         verdict: if at == 0 { :first_choice } else { :fallback },
         leave: days,
+        paid: request.who.map(name => @own_days(name, days).size),
       }
     }
 
@@ -125,7 +162,8 @@ fn Model.decide(self, request: Request, round: Int) -> Outcome {
       for start in 0..days.size - length + 1 {
         part = copy days[start..start + length]
         if @problems(request, part).is_empty() {
-          return Outcome { ..outcome, verdict: :shorter_break, leave: part }
+          paid = request.who.map(name => @own_days(name, part).size)
+          return Outcome { ..outcome, verdict: :shorter_break, leave: part, paid }
         }
       }
     }
@@ -137,15 +175,19 @@ fn Model.decide(self, request: Request, round: Int) -> Outcome {
 fn Model.problems(self, request: Request, days: [Date]) -> List<Text> {
   var problems = List<Text>()
   for at, date in days {
-    for person in @plan.people.filter(person => request.who.has(person.name)) {
+    taken_off =
+      @plan.people.filter(person => request.who.has(person.name) and is_due_in(person, date))
+    for person in taken_off {
       leave = @leave_of(person.name)
+      asked = @own_days(person.name, days[..at + 1])
       if leave.has(date) { problems.push("{date} away {person.name}") }
-      if not leave.has(date) and Set.of(leave + days[..at + 1]).size > person.balance {
+      if not leave.has(date) and Set.of(leave + asked).size > person.balance {
         problems.push("{date} balance {person.name}")
       }
     }
 
     for rule in @plan.cover {
+      if not taken_off.any(person => person.skills.has(rule.skill)) { continue }
       if @spare(rule.skill, date, request.who.map(name => name)) < 0 {
         problems.push_unique("{date} cover {rule.skill}")
       }
@@ -169,7 +211,7 @@ pub fn Model.spare(self, skill: Str, date: Date, leaving: List<Text> = []) -> In
 
   present = @plan.people.count(person => {
     person.skills.any(name => name == skill)
-      and (person.joined else 0) <= date.year
+      and is_due_in(person, date)
       and not leaving.has(person.name)
       and not @leave_of(person.name).has(date)
   })
@@ -182,7 +224,7 @@ pub fn Model.is_peak(self, date: Date) -> Bool { @plan.peak_weeks.any(week => wi
 pub fn Model.leave_of(self, name: Str) -> List<Date> {
   @outcomes
     .filter(outcome => outcome.who.any(named => named == name))
-    .flat_map(outcome => outcome.leave)
+    .flat_map(outcome => @own_days(name, outcome.leave))
 }
 
 pub fn Model.working_days(self, dates: Dates) -> List<Date> {

@@ -9,7 +9,7 @@ const months: List<Text> = [
   "Jan", "Feb", "Mar", "Apr", "May", "Jun", "Jul", "Aug", "Sep", "Oct", "Nov", "Dec",
 ]
 
-// The model is only used for the plan's year and its working days.
+// The model is only used for the plan's year, its working days and who's due in on them.
 pub fn read_rounds(report: Str, model: Model) -> List<Outcome> {
   var outcomes = List<Outcome>()
   for section in report.split_text("\n\n") {
@@ -23,7 +23,7 @@ pub fn read_rounds(report: Str, model: Model) -> List<Outcome> {
 
       edit outcome = outcomes.last() else panic("an answer comes first")
       if line.strip_suffix(" was blocked:") is some(choice) {
-        outcome.passed_over.push(read_run(choice.trim(), model))
+        outcome.passed_over.push(read_request_days(choice.trim(), outcome.who, model))
       } else {
         causes = read_blocker(line.trim(), model)
         outcome.blocked += causes.map(cause => "{outcome.passed_over.size - 1} {cause}")
@@ -48,9 +48,35 @@ fn read_answer(line: Str, round: Int, model: Model) -> Outcome {
 
   (verdict, granted) = read_grant(answer)
   (run, length) = around(granted, " (")
-  leave = read_run(run, model)
+  leave = read_request_days(run, who, model)
   if number(around(length, " day").0) != leave.size { panic("the length is wrong in {line}") }
-  Outcome { ..outcome, verdict, leave }
+  Outcome { ..outcome, verdict, leave, paid: read_paid(length, who, leave.size) }
+}
+
+// Reads "8 days)" or "8 days: Ann 4, Bo 8)".
+fn read_paid(text: Str, who: [Text], length: Int) -> List<Int> {
+  listed = text.trim_suffix(")").cut_text(": ").1 else return who.map(_ => length)
+  parts = listed.split_text(", ").map(part => around(part, " "))
+  if parts.map(part => Text(part.0)) != who { panic("the wrong people are in {text}") }
+  paid = parts.map(part => number(part.1))
+  if paid.all(days => days == length) { panic("nobody needs to be listed in {text}") }
+  paid
+}
+
+fn read_request_days(text: Str, who: List<Text>, model: Model) -> List<Date> {
+  run = read_run(text, model)
+  days = model.days_of(who, Dates { from: run[0], to: run[run.size - 1] })
+  if days.first() != run.first() or days.last() != run.last() {
+    panic("{text} ends on a skipped day")
+  }
+
+  days
+}
+
+// Returns a line for each short day, in the model's words.
+pub fn read_short_days(report: Str, model: Model) -> List<Text> {
+  section = around(report, "\n\n").0.strip_prefix("Short before any leave\n") else return []
+  section.lines().flat_map(line => read_blocker(line.trim(), model))
 }
 
 fn read_grant(answer: Str) -> (Verdict, Str) {

@@ -1,6 +1,7 @@
 // Makes small, valid plans in which requests often compete.
 import random { Rng }
 import time { Date, Year }
+import ./model { Model }
 import ./plan { Cover, Dates, Name, Person, Plan, Request, Weekday }
 import ./samples { august, cover, date }
 
@@ -41,6 +42,42 @@ pub fn roomy_plan(seed: u64) -> Plan {
   }
 
   plan
+}
+
+// A plan with part-timers, starters, leavers and absences. Its requests may not suit them.
+pub fn unchecked_patchy_plan(seed: u64) -> Plan {
+  var rng = random.new(seed +% 1)
+  var plan = if rng.below(2) == 0 { roomy_plan(seed) } else { random_plan(seed) }
+  start = plan.period.from
+  for edit person in plan.people {
+    works = plan.workdays.filter(_ => rng.below(3) > 0)
+    if rng.below(2) == 0 and not works.is_empty() { person.works = works }
+    person.away = List.filled_by(rng.below(3), _ => {
+      from = later(start, rng.below(period_length + 6) - 6)
+      Dates { from, to: later(from, rng.below(7)) }
+    })
+
+    if person.joined is not none { continue }
+    first_day = later(start, rng.below(period_length) - 10)
+    if rng.below(4) == 0 { person.first_day = first_day }
+    if rng.below(4) == 0 {
+      person.last_day = later(first_day, rng.below(period_length + 10))
+    }
+  }
+
+  plan
+}
+
+// The same, without the dates that can't be asked for.
+pub fn patchy_plan(seed: u64) -> Plan {
+  blank = Model { plan: unchecked_patchy_plan(seed) }
+  requests = blank.plan.requests.filter_map(request => {
+    who = request.who.map(name => Text(name))
+    choices = ([request.dates] + request.fallbacks).filter(dates => blank.may_ask(who, dates))
+    Request { ..request, dates: try choices.first(), fallbacks: copy choices[1..] }
+  })
+
+  Plan { ..blank.plan, requests }
 }
 
 // Half of the periods run over New Year, and a quarter have a leap day.

@@ -1,7 +1,7 @@
 import ./model { Model }
 import ./plan { Dates, Name, Person, Plan }
 import ./printed
-import ./random_plans { random_plan }
+import ./random_plans { patchy_plan, random_plan }
 import ./samples { ask, august, cover, date, dates, nurse, part_timer, ward, winter }
 
 fn report_on(plan: Plan) -> Text { report(rounds.settle(Team(plan))) }
@@ -75,13 +75,25 @@ test "a second fallback is called one, and each choice before it is explained" {
 }
 
 test "the printed rounds give the model's answers, and name all of its blocked days" (seed: u64) {
-  plan = random_plan(seed)
+  plan = each(random_plan(seed), patchy_plan(seed))
   expected = model.settle(plan)
   expect printed.read_rounds(report_on(plan), expected) == expected.outcomes
 }
 
+test "the days that are listed as short are the model's" (seed: u64) {
+  blank = Model { plan: patchy_plan(seed) }
+  var expected = List<Text>()
+  for rule in blank.plan.cover {
+    for day in blank.working_days(blank.plan.period) {
+      if blank.spare(rule.skill, day) < 0 { expected.push_unique("{day} cover {rule.skill}") }
+    }
+  }
+
+  expect printed.read_short_days(report_on(blank.plan), blank) == expected
+}
+
 test "the summary has the model's waits, balances and peak weeks" (seed: u64) {
-  plan = random_plan(seed)
+  plan = each(random_plan(seed), patchy_plan(seed))
   settled = model.settle(plan)
   expected = plan.people.map(person => {
     since = Model { plan }.history(person).first().map(year => "{year}") else "the start"

@@ -1,7 +1,7 @@
 import time { Date, Year }
 import ./model { Outcome, Verdict }
 import ./plan { Count, Name, Person, Plan }
-import ./random_plans { random_plan, roomy_plan }
+import ./random_plans { patchy_plan, random_plan, roomy_plan }
 import ./samples { ask, dates, nurse, part_timer, ward }
 
 // Describes each decision by its round, its people, and its first and last days in August.
@@ -236,7 +236,9 @@ fn verdict_of(decision: Decision) -> Verdict {
   if passed_over == 0 { :first_choice } else { :fallback }
 }
 
-fn dates_in(team: Team, span: Span) -> List<Date> { copy team.days[span.start..span.end] }
+fn dates_in(team: Team, party: [MemberId], span: Span) -> List<Date> {
+  team.days_of(party, span).map(day => team.days[day])
+}
 
 fn outcome_of(team: Team, decision: Decision) -> Outcome {
   var blocked = List<Text>()
@@ -252,19 +254,22 @@ fn outcome_of(team: Team, decision: Decision) -> Outcome {
     }
   }
 
+  party = decision.request.party
   Outcome {
     round: decision.round,
-    who: decision.request.party.map(member => team.members[member].name),
+    who: party.map(member => team.members[member].name),
     rank: decision.request.rank,
     verdict: verdict_of(decision),
-    leave: decision.answer.leave.map(span => dates_in(team, span)) else [],
-    passed_over: decision.answer.blocked.map(choice => dates_in(team, choice.span)),
+    leave: decision.answer.leave.map(span => dates_in(team, party, span)) else [],
+    paid: decision.answer.leave.map(span => party.map(member => Int(team.cost(member, span))))
+      else [],
+    passed_over: decision.answer.blocked.map(choice => dates_in(team, party, choice.span)),
     blocked: blocked.sorted(),
   }
 }
 
 test "every answer, and every blocked day, matches the model's" (seed: u64) {
-  plan = if each(false, true) { roomy_plan(seed) } else { random_plan(seed) }
+  plan = each(random_plan(seed), roomy_plan(seed), patchy_plan(seed))
   team = Team(plan)
   expect settle(team).decisions.map(decision => outcome_of(team, decision))
     == model.settle(plan).outcomes
@@ -288,7 +293,7 @@ test "in the first round, only a link of their own puts someone behind a shorter
 }
 
 test "a request that goes ahead of a better one leaves it its days and its balance" (seed: u64) {
-  team = Team(roomy_plan(seed))
+  team = Team(each(roomy_plan(seed), patchy_plan(seed)))
   decisions = settle(team).decisions
   for at, ahead in decisions {
     for later in decisions[at + 1..] {

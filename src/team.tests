@@ -1,5 +1,6 @@
+import ./model { Model }
 import ./plan { Cover, Dates, Name, Person }
-import ./random_plans { random_plan }
+import ./random_plans { random_plan, unchecked_patchy_plan }
 import ./samples { ask, august, cover, date, dates, nurse, part_timer, ward, winter }
 
 test "weekends and holidays aren't working days" {
@@ -168,9 +169,13 @@ test "someone has to work on workdays, join once, and not leave before that" {
   expect in_winter(Person { ..leaver, joined: 2027 }).members.size == 1
 }
 
-fn problem_for(ann: Person, request: plan.Request) -> Text {
-  _ = Team(ward([ann, part_timer("Bo")], 0, [request])) catch e { return e.message() }
+fn problem_with(plan: Plan) -> Text {
+  _ = Team(plan) catch e { return e.message() }
   "none"
+}
+
+fn problem_for(ann: Person, request: plan.Request) -> Text {
+  problem_with(ward([ann, part_timer("Bo")], 0, [request]))
 }
 
 test "a request's people have to be on the team on each of its working days" {
@@ -194,6 +199,19 @@ test "each of a request's choices needs a day on which one of its people is due 
     == "2027-08-12 to 2027-08-13 has no working day on which Ann or Bo is due in"
   expect problem_for(ann, plan.Request { ..ask(["Bo"], 2, 4), fallbacks: [dates(5, 6)] })
     == "2027-08-05 to 2027-08-06 has no working day on which Bo is due in"
+}
+
+test "a request is accepted just if the model says that its dates may be asked for" (seed: u64) {
+  blank = Model { plan: unchecked_patchy_plan(seed) }
+  for request in blank.plan.requests {
+    who = request.who.map(name => Text(name))
+    problem = problem_with(Plan { ..blank.plan, requests: [request] })
+    if ([request.dates] + request.fallbacks).all(dates => blank.may_ask(who, dates)) {
+      expect problem == "none"
+    } else {
+      expect who.any(name => problem.contains(name))
+    }
+  }
 }
 
 test "a peak week needs a working day" {
