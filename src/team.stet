@@ -452,7 +452,11 @@ fn request_of(asked: AskedFor, plan: Plan, ids: Map<Text, MemberId>, days: [Date
 fn check_choices(request: Request, members: [Member], days: [Date]) {
   claim succeeds == request.is_for_days_at_work(members)
 
-  for member in request.party {
+  for at, member in request.party {
+    invariant every earlier in request.party[..at] {
+      every choice in request.choices { is_on_team(members, earlier, choice) }
+    }
+
     for choice in request.choices { check_is_on_team(members[member], choice, days) }
   }
 
@@ -465,6 +469,8 @@ fn check_choices(request: Request, members: [Member], days: [Date]) {
 }
 
 fn check_is_on_team(member: Member, span: Span, days: [Date]) {
+  claim succeeds == (member.first_day <= span.start and span.end <= member.end_day)
+
   if span.start < member.first_day {
     fail PlanError.leave_before_joining(member.name, days[span.start])
   }
