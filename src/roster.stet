@@ -1,5 +1,7 @@
 // Who is away when. Leave can only be added through `book`, so the rules about cover and balances
 // hold whatever order the requests are taken in.
+part proofs/paid_days
+
 import ./team { Day, Member, MemberId, Request, Skill, Span, Team, are_apart, days_due, is_due_in }
 
 pub type Roster {
@@ -165,6 +167,30 @@ internal fn Roster.book(edit self, party: [MemberId], span: Span) {
   } by {
     fitted_before(before, self, party, span, request.party, wanted)
   }
+}
+
+// The harm on a day that has nobody to spare, or is already short: everyone with the skill who's
+// due in is still at work.
+pub proof fn a_short_day_gets_no_shorter(roster: Roster, skill: Skill, day: Day) {
+  spec members = roster.team.members
+
+  require roster.team.skills.has(skill), day < skill.minimums.size
+  require skill.holders.count(holder => is_due_in(members, holder, day)) <= skill.minimums[day]
+
+  claim every holder in skill.holders { not roster.is_on_leave(holder, day) }
+}
+
+// The harm to a balance. What someone has paid is just the number of days on which they're due in
+// and have been let off, so no other day is charged, and none is charged twice.
+pub proof fn only_leave_is_paid_for(roster: Roster, member: MemberId) {
+  spec members = roster.team.members
+
+  require member < members.size
+
+  claim days_paid(members, member, roster.leave[member])
+    == range_list(0, members[member].due_in.size).count(day => roster.is_on_leave(member, day))
+
+  each_day_is_paid_once(members, member, roster.leave[member])
 }
 
 proof fn fitted_before(
