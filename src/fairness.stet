@@ -178,7 +178,6 @@ pub proof fn nobody_loses_their_place(
   if now.open.find_where(request => request.party.has(member)) is some(own) {
     prove now.open[own].party == [member]
     prove now.is_due(own)
-    prove comes_in_turn(decisions[first].request, round, decisions[..first], team)
   }
 }
 

@@ -219,8 +219,4 @@ proof fn fitted_before(
 proof fn stays_apart(roster: Roster, party: [MemberId], span: Span, member: MemberId) {
   require roster.allows(party, span.start, span.end), party.has(member), member < roster.leave.size
   claim never_overlap(roster.team.members, member, roster.leave[member] + [span])
-
-  prove every booked in roster.leave[member] {
-    are_apart(roster.team.members, member, span, booked)
-  }
 }

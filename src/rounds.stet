@@ -125,6 +125,8 @@ fn Settlement.play_round(edit self, round: Int, edit open: List<Request>) {
   var served = List.filled(@roster.team.members.size, false)
   while turns.next(open, served, @roster, waits) is some(at) {
     decreases open.size
+
+    // `open` is always what the decisions so far have left.
     invariant open == undecided(@roster.team.requests, @decisions)
     invariant if open.size < (old open).size {
       @decisions.last() is some(last) and last.round == round

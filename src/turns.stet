@@ -74,16 +74,6 @@ fn ready_requests(open: [Request], served: [Bool], roster: Roster) -> List<Size>
         and passed[member] == now.better_than(at, member)
     }
 
-    prove if not is_due and request.party is [member] and not has_stopped[member] {
-      goes_on == not fairness.could_spoil(
-        now.members,
-        member,
-        now.open[at],
-        now.better_than(at, member),
-        roster.days_left(member),
-      )
-    }
-
     prove is_due or goes_on == now.may_go_on(at)
     if is_due or goes_on { ready.push(at) }
 

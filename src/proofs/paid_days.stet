@@ -36,6 +36,5 @@ proof fn last_span_adds_its_days(members: [Member], member: Int, spans: [Span], 
     prove is_paid_day(members, member, spans, end - 1)
       == (is_paid_day(members, member, earlier, end - 1)
         or (is_due_in(members, member, end - 1) and last.start < end <= last.end))
-    prove not (is_paid_day(members, member, earlier, end - 1) and last.start < end <= last.end)
   }
 }
