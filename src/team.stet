@@ -16,6 +16,7 @@ pub data Span { start: Day, end: Day } where start < end
 
 pub fn Span.length(self) -> Int { @end - @start }
 pub fn Span.has(self, day: Int) -> Bool { @start <= day < @end }
+pub fn Span.overlaps(self, other: Span) -> Bool { @start < other.end and other.start < @end }
 
 pub data Member {
   name: Text,

@@ -28,6 +28,8 @@ fn main() {
     Console.print("{team.skills[skill].name} {team.days[blocker.days[0]]}")
   }
 
+  Console.print("{team.peak_weeks[0].overlaps(refusals[0].request.choices[0])}")
+
   _ = Team(Plan {
     period: plan.period,
     people: [Person { name: "Ann", balance: 5 }],
@@ -40,5 +42,6 @@ stet run src/main.stet > out
 cat "$project/examples/clinic.txt" - <<'END' | diff - out
 Bo Cy Di Flo
 reception 2027-08-09
+true
 a request names Bo, who isn't on the team
 END
