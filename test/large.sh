@@ -37,3 +37,21 @@ if grep -E ' -[0-9]' out; then
   echo "some cover or some balance is below zero"
   exit 1
 fi
+
+# The same plan, where every third person is a part-timer, and every seventh is away for a week.
+awk '/"name"/ {
+  person++
+  if (person % 3 == 0) sub(/"balance"/, "\"works\": [\"mon\", \"tue\", \"wed\"], &")
+  if (person % 7 == 0) sub(/"balance"/, "\"away\": [{\"from\": \"2027-08-09\", \"to\": \"2027-08-13\"}], &")
+} { print }' plan.json > patchy.json
+
+"$PROGRAM" patchy.json > out
+
+test "$(grep -c ', rank [1-5]: ' out)" = $((people * 5))
+test "$(head -n 1 out)" = 'Short before any leave'
+grep -q ': granted' out
+
+if sed -n '/^Name  /,$p' out | grep -E ' -[0-9]'; then
+  echo "some balance is below zero"
+  exit 1
+fi
