@@ -27,12 +27,20 @@ A plan is JSON, as in [examples/clinic.json](examples/clinic.json). A run of dat
 | `workdays?`, `holidays?` | The team works `["mon", "tue", "wed", "thu", "fri"]` unless you list other days, and not on the dates in `holidays`. Only working days need cover or cost leave. |
 | `peak_weeks?` | The popular runs of dates. |
 | `cover?` | Each has a `skill`, and the `minimum` who have to be at work. `dates?` and `weekdays?` narrow it to some days, and a plan is rejected unless each of the `weekdays` is in `workdays`. Where several apply, the highest counts. |
-| `people` | Each has a `name`, a `balance` in whole working days, `skills?`, the earlier `peak_years?` in which they got a peak week, and the year that they `joined?`. |
-| `requests?` | Each has `who` it's for, its `dates`, a `rank?` (1 is best, and the default), `fallbacks?` in order, and the `shortest?` break that would do, in working days. Several names in `who` make it a linked request. |
+| `people` | Each has a `name`, a `balance` in whole days, `skills?`, and the earlier `peak_years?` in which they got a peak week. The table below has the fields that say when they're at work. |
+| `requests?` | Each has `who` it's for, its `dates`, a `rank?` (1 is best, and the default), `fallbacks?` in order, and the `shortest?` break that would do, in the request's days. Several names in `who` make it a linked request. |
 
-**Someone who starts or leaves midyear counts as cover throughout,** since `joined` is only a year and
-there's no leaving date. A day can then be short with no warning. To allow for that, raise the minimum
-on the dates when they aren't there.
+| A person's field | Meaning |
+|-|-|
+| `works?` | The weekdays that they work, which have to be in `workdays`. By default it's all of those. |
+| `first_day?`, `last_day?` | They're on the team from one to the other, both included. Either may be outside the period, but they can't join in a year after it. |
+| `joined?` | Just the year that they joined, in place of `first_day`. They count from 1 January. |
+| `away?` | Runs of dates for known absences, which cost no balance. They may overlap, or go outside the period. |
+
+Someone is *due in* on a working day that's one of their `works`, while they're on the team, and not
+`away`. Only then do they count as cover, and only such a day is leave: it alone costs balance or counts
+as a peak week. A request's days are those on which at least one of its people is due in, and it skips
+other days as it does weekends. Linked people get the same dates, and each pays for their own days.
 
 ## How it's settled
 1. Each round puts people in order, by how long ago their last peak week was. One that was granted
@@ -45,8 +53,14 @@ on the dates when they aren't there.
    that round's grant for each.
 5. Someone whose best request is linked and isn't due keeps their place, and goes on to their best
    unlinked one, unless that could spoil a better linked request of theirs that's undecided. It could if
-   any of their choices share a working day, or if the balance can't pay for its longest choice plus the
-   longest of each of those. Then they wait, and don't skip to a later request.
+   any of their choices share a day, or if the balance can't pay for its longest choice plus the longest
+   of each of those, counting only that person's days due in. Then they wait, and don't skip to a later
+   request.
+
+The report begins with any days that are short before any leave. Such a day blocks just the requests
+that would take off someone who has the skill and is due in. In the calendar, `-` means not due in, and
+spare can be negative. If any of a grant's people pays for fewer than all its days, each is listed, as in
+"(8 days: Ann 4, Bo 8)".
 
 The report ends by saying who got a peak week. Add the year to their `peak_years` in next year's plan.
 [NOTES.md](NOTES.md) has the finer points.
@@ -65,26 +79,34 @@ pub fn settle_json(text: Str) -> Text {
 }
 ```
 
+The spans in a settlement are dates, and can have days that a request skips, even at their ends.
+`team.days_of(party, span)` lists a request's days, `team.cost(member, span)` is what one person pays,
+and `roster.is_away(member, day)` says whether they're on leave.
+
 ## What's proved, and what's tested
 Proved of every plan that's accepted (src/team_specs.stet):
 - The rounds work from the plan's own working days, peak weeks, balances, skills, daily minimums and
-  requests. Each person's wait comes from their `peak_years` and the year that they `joined`.
-- Nobody has a request for a day before that year.
+  requests. Each person's wait comes from their `peak_years` and the year that they joined.
+- Each person is due in on just the days that their `works`, joining, `last_day` and `away` give, and
+  those fields agree with each other and with `workdays`.
+- A request's people are on the team on every working day of its dates and fallbacks, and each of
+  those has a day on which one of them is due in.
 - Each date of the period that a minimum asks for by its weekday is a working day, or else a holiday.
 
 Proved of every settlement that's returned (src/roster.stet and src/rounds.stet):
-- Every working day has its minimum of every skill at work, counting only those who have joined by
-  its year.
-- Nobody has more days than their balance, or has the same day twice.
-- Everyone's leave is exactly what their requests were granted, so linked people get the same days or
-  none.
+- Every working day has its minimum of every skill at work, counting only those who are due in and not
+  on leave. If it was short before any leave, nobody with that skill has leave on it.
+- What someone pays is just the number of granted days on which they're due in, each counted once, and
+  it's never more than their balance.
+- Everyone has exactly the dates that their requests were granted, so linked people get the same dates
+  or none.
 - Every request is decided exactly once, and each person's are decided in order of rank, except by
   going on as in step 5. Nobody is granted two in one round.
-- Leave that's granted ahead of someone's better requests has no day of any of their choices, and
-  leaves that person the balance to pay for all of them.
+- Leave that's granted ahead of someone's better requests has no day of any of their choices on which
+  that person is due in, and leaves them the balance to pay for all of them.
 - Given the leave that was granted before it, a request gets its first choice that fits, or else the
-  longest break that it accepts and that fits. It's refused only if there's neither, and then none of
-  its choices fits the finished calendar either.
+  longest break that it accepts and that fits, measured in the request's days. It's refused only if
+  there's neither, and then none of its choices fits the finished calendar either.
 - For each choice that's passed over, the days that are named are the blocked ones, all of them, with
   every cause.
 - Whoever has waited longest chooses first (src/fairness.stet). A request is ready once its people
@@ -102,14 +124,16 @@ The proofs begin at the `Plan` record and end at the `Settlement`. They trust St
 dates and for matching names, and they don't rule out a panic: indexes and sums are checked as the
 program runs.
 
-Only tested, against a separate, plain model on random plans, half of which run over New Year:
+Only tested, against a separate, plain model on random plans, half of which run over New Year, with
+and without part-timers, starters, leavers and absences:
 - That a valid plan is accepted, and settled without a panic.
 - How ties are broken: between equal waits, between equal ranks, and between breaks of equal length.
-- The printed report. Its answers and blocked days, every cell of its calendar and its summary are read
-  back and compared with the model.
+- The printed report. Its short days, answers, costs and blocked days, every cell of its calendar and
+  its summary are read back and compared with the model.
 
 Only tested on examples: reading the JSON, rejecting a plan that has a mistake, the report's layout,
-the exit codes, and using the library from another project.
+the exit codes, and using the library from another project. That a plan without the fields for who's
+at work still gets the same report is only tested too.
 
-A year for 1,000 people with 5,000 requests takes about two seconds, and the time grows with the
+A year for 1,000 people with 5,000 requests takes about half a second, and the time grows with the
 square of the team's size.
