@@ -1,11 +1,13 @@
 # Notes
 
 ## Open questions
-- **May `first_day` be in a year after the period's last?** Here it may not. It can be outside the
-  period, but its year counts as `joined`, and a `joined` after the period's last year is rejected. So
-  a plan for August 2027 can list someone who starts in December, but not in January.
-- **Does a linked grant use up the round of a partner who has no day in it?** Here it does, as with any
-  linked grant. It costs them no balance, and gives them no peak week.
+- **What should happen to a promise that can't be kept?** The ticket grants every promise, but one may
+  take a day below its cover, or go beyond a balance, which rules 1 and 2 forbid. Here it's refused
+  whole, under "Promised", with the days that blocked it. Of two that clash, the one listed first is
+  kept. The rest of the plan is settled, with exit 0, and no days are held for the refused one. The
+  alternative is to reject the plan.
+- **May two promises to one person share a day?** Here the later one is refused, like any request that
+  overlaps one's own leave, so the day isn't charged twice. The alternative is to join them.
 
 ## Rules that must always hold
 1. Leave never takes a day below its minimum of people really at work, and never makes a short day
@@ -13,15 +15,18 @@
 2. Nobody pays for a day on which they weren't due in, goes beyond their balance, or is charged for the
    same day twice.
 3. People who asked for leave together get the same dates, or are all refused.
-4. Nobody is granted two requests in one round.
+4. Nobody is granted two requests in one round. Promises come before the rounds, and use no turn.
 5. Within a round, whoever has waited longest for a peak week chooses first. Someone with an unlinked
    request left gives up their place only for a linked request that's due, or that going on could spoil.
 6. Every request gets one answer, and is refused only if none of the dates that it accepts fit.
 7. A refusal names the days that blocked it.
 8. A request that's decided ahead of a better one never takes a day, or any balance, that the better
-   one could need. Only the days on which its person is due in count.
+   one could need. Only the days on which its person is due in count. A promise is better than any
+   ordinary request, whatever their ranks.
 9. A plan that has no `works`, `first_day`, `last_day` or `away`, and no day that's short before any
    leave, gets exactly the report that it got before there were such things.
+10. Nothing decided in the rounds takes promised leave away.
+11. A plan with no promise gets exactly the report that it got before there were promises.
 
 ## Other rules
 - Someone with no `peak_years` and no `joined` has waited longest of all. A newcomer waits as if they'd
@@ -32,10 +37,16 @@
   even in a second plan for the year. Someone who joins after that year waits as if they'd joined in it.
 - Someone with `joined` is on the team from 1 January of that year. The year of a `first_day` counts as
   `joined` for their wait.
+- A `first_day` in a year after the period's last is rejected. So a plan for August 2027 can list someone
+  who starts in December, but not in January.
 - A minimum's `dates` guard only working days. One from a Friday to a Saturday is accepted, and only
   guards the Friday, unless `workdays` has Saturday.
 - Someone at work counts toward every skill that they have.
 - A couple uses the later partner's turn, with one rank and one list of dates.
+- A linked grant in a round uses up that round even for a partner who pays no days. It gives that partner
+  no peak week.
+- A promise's people, `dates` and `rank` are checked like any request's. An empty `fallbacks` is no
+  fallback, so a promise may have it.
 - A request that overlaps one's own leave can't be granted in full. A day on which they aren't due in is
   no overlap.
 - A full fallback beats a shorter break.
