@@ -45,6 +45,7 @@ pub data Request {
   dates: Dates,
   fallbacks: List<Dates> = [],  // best first
   shortest: Positive? = none,   // the fewest working days they'd accept, if no choice fits in full
+  promised: Bool = false,       // booked before round 1, whatever its rank
 }
 
 pub type Names = List<Name> where it.size > 0, "needs at least one name"

@@ -8,6 +8,9 @@ import ./rotation
 import ./team { MemberId, Request, Span, Team }
 import ./turns
 
+// Promises are decided before round 1, and their Decisions have this as their `round`.
+const before_rounds = 0
+
 pub data Decision { round: Int, request: Request, answer: Answer }
 
 pub type Settlement {
@@ -89,7 +92,14 @@ pub fn settle(team: Team) -> Settlement {
   }
 
   var settlement = Settlement { roster: Roster(team), decisions: [] }
-  var open = copy team.requests, round = 0
+  var open = copy team.requests, round = before_rounds
+
+  // A promise is answered like any request, since it mustn't break the cover or a balance either.
+  while not open.is_empty() and open[0].promised {
+    decreases open.size
+
+    _ = settlement.decide(before_rounds, open.remove(0))
+  }
 
   while not open.is_empty() {
     decreases open.size

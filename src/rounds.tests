@@ -2,7 +2,7 @@ import time { Date, Year }
 import ./model { Outcome, Verdict }
 import ./plan { Count, Name, Person, Plan }
 import ./random_plans { patchy_plan, random_plan, roomy_plan }
-import ./samples { ask, dates, nurse, part_timer, ward }
+import ./samples { ask, dates, nurse, part_timer, promise, ward }
 
 // Describes each decision by its round, its people, and its first and last days in August.
 fn outline(plan: Plan) -> List<Text> {
@@ -227,6 +227,55 @@ test "over the years, nobody gets the peak week twice more than a colleague" {
     wins = people.map(person => person.peak_years.size)
     expect wins.all(a => wins.all(b => a - b <= 1))
   }
+}
+
+test "promises come first, as they're listed, whatever their ranks and their people's waits" {
+  people: List<Person> = [nurse("Ann"), had_peak("Bo", [2026])]
+  requests = [ask(["Ann"], 2, 6), promise(["Bo"], 2, 6, rank: 9), promise(["Ann"], 9, 13)]
+  expect outline(ward(people, 1, requests)) == ["0 Bo 2-6", "0 Ann 9-13", "1 Ann refused"]
+}
+
+test "someone may have several promises, linked or not, and still has a turn in round 1" {
+  requests = [
+    ask(["Bo"], 23, 27),
+    promise(["Ann", "Bo"], 2, 6),
+    ask(["Ann"], 16, 20),
+    promise(["Ann"], 9, 13),
+  ]
+  expect outline(ward(three_nurses(), 1, requests))
+    == ["0 Ann+Bo 2-6", "0 Ann 9-13", "1 Ann 16-20", "1 Bo 23-27"]
+}
+
+test "a promised peak week counts from round 1, for those who are due in on a day of it" {
+  people: List<Person> = [nurse("Ann"), part_timer("Bo"), had_peak("Cy", [2026])]
+  requests = [promise(["Ann", "Bo"], 5, 6)] + people.map(person => ask([person.name], 9, 9))
+  expect outline(Plan { ..ward(people, 0, requests), peak_weeks: [dates(2, 6)] })
+    == ["0 Ann+Bo 5-6", "1 Bo 9-9", "1 Cy 9-9", "1 Ann 9-9"]
+}
+
+test "going on counts the balance that a promise has spent" {
+  requests = busy_partner() + [promise(["Ann"], 31, 31, rank: 9)]
+  expect outline(rivals(11, requests))[1] == "1 Ann 2-6"
+  expect outline(rivals(10, requests))[1] == "1 Cy 2-6"
+}
+
+test "a promise is refused if it would break the cover, overspend or charge a day twice" {
+  people: List<Person> = [nurse("Ann", balance: 6), nurse("Bo"), nurse("Cy")]
+  for (second, refusal) in [
+    (promise(["Bo", "Cy"], 6, 9), "0 Bo+Cy refused"),
+    (promise(["Bo", "Ann"], 9, 10), "0 Bo+Ann refused"),
+    (promise(["Ann"], 6, 6), "0 Ann refused"),
+    (promise(["Ann"], 2, 6), "0 Ann refused"),
+  ] {
+    requests = [promise(["Ann"], 2, 6), second, promise(["Ann"], 9, 9)]
+    expect outline(ward(people, 1, requests)) == ["0 Ann 2-6", refusal, "0 Ann 9-9"]
+  }
+}
+
+test "a promise doesn't make a short day shorter" {
+  people: List<Person> = [nurse("Ann"), part_timer("Bo"), Person { name: "Cy", balance: 1 }]
+  expect outline(ward(people, 2, [promise(["Ann"], 5, 5), promise(["Cy"], 5, 5)]))
+    == ["0 Ann refused", "0 Cy 5-5"]
 }
 
 fn verdict_of(decision: Decision) -> Verdict {

@@ -28,6 +28,10 @@ pub fn ask(who: Names, from: Int, to: Int, rank: Positive = 1) -> Request {
   Request { who, rank, dates: dates(from, to) }
 }
 
+pub fn promise(who: Names, from: Int, to: Int, rank: Positive = 1) -> Request {
+  Request { ..ask(who, from, to, rank), promised: true }
+}
+
 // From a Monday to a Friday, with two weeks on each side of New Year.
 pub fn winter() -> Dates { Dates { from: date(2027, 12, 20), to: date(2028, 1, 14) } }
 

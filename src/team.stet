@@ -36,6 +36,7 @@ pub data Request {
   rank: Int,
   choices: List<Span>,
   shortest: Positive? = none,
+  promised: Bool = false,
 }
 
 pub type Team {
@@ -44,7 +45,7 @@ pub type Team {
   pub readonly peak_weeks: List<Span>,
   pub readonly members: List<Member>,
   pub readonly skills: List<Skill>,      // only those that have a minimum
-  pub readonly requests: List<Request>,  // by rank, and then as the plan lists them
+  pub readonly requests: List<Request>,  // promises, then the rest by rank. Ties are as listed
 }
   claim every skill in @skills { skill.has_enough_holders(@days.size) }
   claim every member in @members { member.has_history_before(@year) }
@@ -428,7 +429,7 @@ fn ranked_requests(plan: Plan, ids: Map<Text, MemberId>, days: [Date]) -> List<R
   }
 
   var requests = plan.requests.map(asked => request_of(asked, plan, ids, days))
-  requests.sort_by(request => request.rank)
+  requests.sort_by(request => if request.promised { 0 } else { request.rank })  // Ranks start at 1.
   requests
 }
 
@@ -447,7 +448,7 @@ fn request_of(asked: AskedFor, plan: Plan, ids: Map<Text, MemberId>, days: [Date
     fail PlanError.nobody_due_in(party.map(member => plan.people[member].name), dates)
   }
 
-  Request { party, rank: asked.rank, choices, shortest: asked.shortest }
+  Request { party, rank: asked.rank, choices, shortest: asked.shortest, promised: asked.promised }
 }
 
 fn check_choices(request: Request, members: [Member], days: [Date]) {
