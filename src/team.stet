@@ -176,6 +176,7 @@ pub type PlanError =
   | cover_on_day_off(skill: Text, weekday: Weekday)
   | unknown_person(name: Text)
   | linked_to_self(name: Text)
+  | flexible_promise(names: List<Text>)
   | leave_before_joining(name: Text, date: Date)
   | leave_after_last_day(name: Text, date: Date)
   | nobody_due_in(names: List<Text>, Dates)
@@ -199,6 +200,8 @@ pub fn PlanError.message(self) -> Text {
       "a minimum for {skill} names {weekday.name}, which isn't one of the workdays"
     :unknown_person(name) => "a request names {name}, who isn't on the team"
     :linked_to_self(name) => "a request names {name} twice"
+    :flexible_promise(names) =>
+      "a promise to {names.join(" and ")} can't have a fallback or a shortest"
     :leave_before_joining(name, date) => "{name} asks for leave on {date}, before joining"
     :leave_after_last_day(name, date) => "{name} asks for leave on {date}, after their last day"
     :nobody_due_in(names, dates) =>
@@ -440,6 +443,10 @@ fn request_of(asked: AskedFor, plan: Plan, ids: Map<Text, MemberId>, days: [Date
   }
 
   party = party_of(asked.who, ids)
+  if asked.promised and (not asked.fallbacks.is_empty() or asked.shortest is not none) {
+    fail PlanError.flexible_promise(party.map(member => plan.people[member].name))
+  }
+
   choices = spans_of(
     [asked.dates] + asked.fallbacks,
     plan.period,

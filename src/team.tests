@@ -1,7 +1,7 @@
 import ./model { Model }
 import ./plan { Cover, Dates, Name, Person }
 import ./random_plans { random_plan, unchecked_patchy_plan }
-import ./samples { ask, august, cover, date, dates, nurse, part_timer, ward, winter }
+import ./samples { ask, august, cover, date, dates, nurse, part_timer, promise, ward, winter }
 
 test "weekends and holidays aren't working days" {
   plan = Plan { ..ward([nurse("Ann")], 0), period: dates(5, 10), holidays: [august(9)] }
@@ -74,6 +74,24 @@ test "a request has to name real people and working days of the period" {
   short = Plan { ..ward([nurse("Ann")], 0), period: dates(9, 13) }
   expect Team(Plan { ..short, requests: [ask(["Ann"], 6, 13)] }) fails :outside_period(_)
   expect Team(Plan { ..short, requests: [ask(["Ann"], 9, 16)] }) fails :outside_period(_)
+}
+
+test "a promise can't have a fallback or a shortest, and all of its people are named" {
+  both = promise(["bo", "Ann"], 2, 6)
+  request = each(
+    plan.Request { ..both, fallbacks: [dates(9, 13)] },
+    plan.Request { ..both, fallbacks: [winter()] },
+    plan.Request { ..both, shortest: 5 },
+  )
+  expect problem_for(nurse("Ann"), request)
+    == "a promise to Bo and Ann can't have a fallback or a shortest"
+}
+
+test "a promise's people and dates are checked like any request's" {
+  expect requests_of([promise(["Di"], 2, 6)]) fails :unknown_person("Di")
+  expect requests_of([promise(["Ann"], 7, 8)]) fails :nobody_due_in(["Ann"], _)
+  expect problem_for(Person { ..nurse("Ann"), last_day: august(5) }, promise(["Ann"], 2, 6))
+    == "Ann asks for leave on 2027-08-06, after their last day"
 }
 
 test "a history is put latest first, and has to be in the past" {
