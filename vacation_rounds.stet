@@ -42,10 +42,11 @@ pub type Cause = blockers.Cause
 pub type Decision = rounds.Decision
 pub type Roster = roster.Roster
 
-// Decides every request.
+// Decides every request. Promises come first, and their decisions have `request.promised` and a
+// `round` of 0. One that doesn't fit is refused, like any other request.
 pub fn settle(team: Team) -> Settlement { rounds.settle(team) }
 
-// Returns the calendar, each round's answers, and a summary.
+// Returns the calendar, the promises, each round's answers, and a summary.
 pub fn report(settlement: Settlement) -> Text { reports.report(settlement) }
 
 // Lists who got a peak week, by their positions in the plan's `people`.

@@ -1,7 +1,7 @@
 // Whole plans with part-timers, starters, leavers and absences, from their JSON to their report.
 import ../vacation_rounds { Plan, Team, report, settle }
 
-fn report_on(lines: List<Str>) -> Text {
+pub fn report_on(lines: List<Str>) -> Text {
   plan = Plan.parse(lines.join("\n"))
   team = Team(plan) catch e { return "rejected: {e.message()}" }
   report(settle(team))

@@ -33,7 +33,8 @@ fn short_section(team: Team) -> List<Text> {
 fn round_sections(settlement: Settlement) -> List<Text> {
   settlement.decisions.chunks_by(decision => decision.round).map(decisions => {
     lines = decisions.flat_map(decision => decision_lines(settlement.roster.team, decision))
-    section("Round {decisions[0].round}", lines)
+    first = decisions[0]
+    section(if first.request.promised { "Promised" } else { "Round {first.round}" }, lines)
   })
 }
 
@@ -46,7 +47,8 @@ fn section(title: Str, lines: [Text]) -> Text {
 fn decision_lines(team: Team, decision: Decision) -> List<Text> {
   party = decision.request.party
   who = party.map(member => team.members[member].name).join(" and ")
-  var lines: List<Text> = ["{who}, rank {decision.request.rank}: {outcome(team, decision)}"]
+  rank = if decision.request.promised { "" } else { ", rank {decision.request.rank}" }
+  var lines: List<Text> = ["{who}{rank}: {outcome(team, decision)}"]
   for blocked in decision.answer.blocked {
     lines.push("  {dates_text(team, party, blocked.span)} was blocked:")
     for blocker in blocked.blockers { lines.push("    {blocker_text(team, blocker)}") }

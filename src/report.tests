@@ -2,7 +2,7 @@ import ./model { Model }
 import ./plan { Dates, Name, Person, Plan }
 import ./printed
 import ./random_plans { patchy_plan, random_plan }
-import ./samples { ask, august, cover, date, dates, nurse, part_timer, ward, winter }
+import ./samples { ask, august, cover, date, dates, nurse, part_timer, promise, ward, winter }
 
 fn report_on(plan: Plan) -> Text { report(rounds.settle(Team(plan))) }
 
@@ -43,6 +43,23 @@ test "each kind of answer is reported, with the days that blocked it" {
     """
   month = Plan { ..ward(people, 1, requests), peak_weeks: [dates(9, 9)] }
   expect report_on(month).ends_with(expected)
+}
+
+test "a promise that can't be kept is refused among the promises, with the days that blocked it" {
+  requests = [promise(["Ann"], 2, 6), promise(["Ann", "Bo"], 6, 10), ask(["Bo"], 9, 9)]
+  expect report_on(ward([nurse("Ann"), nurse("Bo", balance: 2)], 1, requests)).contains("""
+    Promised
+      Ann: granted 2 Aug to 6 Aug (5 days)
+      Ann and Bo: refused
+        6 Aug to 10 Aug was blocked:
+          too little nurse cover on 6 Aug to 10 Aug
+          Ann is already on leave on 6 Aug
+          Bo has too little balance for 10 Aug
+
+    Round 1
+      Bo, rank 1: granted 9 Aug (1 day)
+
+    """)
 }
 
 test "a refusal says if a shorter break was tried" {
