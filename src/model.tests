@@ -6,9 +6,9 @@ import ./plan { Dates, Person, Plan, Request }
 pub type Verdict = first_choice | fallback | shorter_break | refused(shortest: Int?)
 
 pub data Outcome {
-  round: Int,
+  round: Int,  // 0 for a promise
   who: List<Text>,
-  rank: Int,
+  rank: Int?,  // none for a promise
   verdict: Verdict,
   leave: List<Date> = [],              // the request's days that were granted
   paid: List<Int> = [],                // how many of them each of `who` pays for
@@ -19,7 +19,15 @@ pub data Outcome {
 pub data Model { plan: Plan, outcomes: List<Outcome> = [] }
 
 pub fn settle(plan: Plan) -> Model {
-  var model = Model { plan }, open = plan.requests.sorted_by(request => request.rank), round = 1
+  var model = Model { plan }
+  for request in plan.requests {
+    if request.promised {
+      model.outcomes.push(Outcome { ..model.decide(request, 0), rank: none })
+    }
+  }
+
+  ordinary = plan.requests.filter(request => not request.promised)
+  var open = ordinary.sorted_by(request => request.rank), round = 1
   while not open.is_empty() {
     if model.next_request(open, round) is some(at) {
       outcome = model.decide(open.remove(at), round)

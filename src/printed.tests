@@ -14,10 +14,10 @@ pub fn read_rounds(report: Str, model: Model) -> List<Outcome> {
   var outcomes = List<Outcome>()
   for section in report.split_text("\n\n") {
     lines = section.lines()
-    round = lines[0].strip_prefix("Round ") else continue
+    round = round_of(lines[0]) else continue
     for line in lines[1..] {
       if not line.starts_with("    ") {
-        outcomes.push(read_answer(line.trim(), number(round), model))
+        outcomes.push(read_answer(line.trim(), round, model))
         continue
       }
 
@@ -35,12 +35,19 @@ pub fn read_rounds(report: Str, model: Model) -> List<Outcome> {
   outcomes
 }
 
-// Reads a line such as "Ann and Bo, rank 1: granted 2 Aug to 3 Aug (2 days)".
+fn round_of(heading: Str) -> Int? {
+  if heading == "Promised" { return 0 }
+  number(try heading.strip_prefix("Round "))
+}
+
+// Reads a line such as "Ann and Bo, rank 1: granted 2 Aug to 3 Aug (2 days)", which may lack a
+// rank.
 fn read_answer(line: Str, round: Int, model: Model) -> Outcome {
-  (names, rest) = around(line, ", rank ")
-  (rank, answer) = around(rest, ": ")
+  (subject, answer) = around(line, ": ")
+  (names, digits) = subject.cut_text(", rank ")
+  rank = digits.map(text => number(text))
   who = names.split_text(" and ").map(name => Text(name))
-  outcome = Outcome { round, who, rank: number(rank), verdict: :refused(none) }
+  outcome = Outcome { round, who, rank, verdict: :refused(none) }
   if answer == "refused" { return outcome }
   if answer.strip_prefix("refused, and no break of ") is some(tried) {
     return Outcome { ..outcome, verdict: :refused(number(around(tried, " day").0)) }

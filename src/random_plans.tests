@@ -80,6 +80,19 @@ pub fn patchy_plan(seed: u64) -> Plan {
   Plan { ..blank.plan, requests }
 }
 
+// A plan in which about a quarter of the requests are promises. Not all of them can be kept.
+pub fn promised_plan(seed: u64) -> Plan {
+  var rng = random.new(seed +% 2)
+  var plan = if rng.below(2) == 0 { roomy_plan(seed) } else { patchy_plan(seed) }
+  for edit request in plan.requests {
+    if rng.below(4) == 0 {
+      request = Request { ..request, fallbacks: [], shortest: none, promised: true }
+    }
+  }
+
+  plan
+}
+
 // Half of the periods run over New Year, and a quarter have a leap day.
 fn random_start(edit rng: Rng) -> Date {
   match rng.below(4) {

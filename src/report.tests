@@ -1,7 +1,7 @@
 import ./model { Model }
 import ./plan { Dates, Name, Person, Plan }
 import ./printed
-import ./random_plans { patchy_plan, random_plan }
+import ./random_plans { patchy_plan, promised_plan, random_plan }
 import ./samples { ask, august, cover, date, dates, nurse, part_timer, promise, ward, winter }
 
 fn report_on(plan: Plan) -> Text { report(rounds.settle(Team(plan))) }
@@ -92,7 +92,7 @@ test "a second fallback is called one, and each choice before it is explained" {
 }
 
 test "the printed rounds give the model's answers, and name all of its blocked days" (seed: u64) {
-  plan = each(random_plan(seed), patchy_plan(seed))
+  plan = each(random_plan(seed), patchy_plan(seed), promised_plan(seed))
   expected = model.settle(plan)
   expect printed.read_rounds(report_on(plan), expected) == expected.outcomes
 }
@@ -110,7 +110,7 @@ test "the days that are listed as short are the model's" (seed: u64) {
 }
 
 test "the summary has the model's waits, balances and peak weeks" (seed: u64) {
-  plan = each(random_plan(seed), patchy_plan(seed))
+  plan = each(random_plan(seed), patchy_plan(seed), promised_plan(seed))
   settled = model.settle(plan)
   expected = plan.people.map(person => {
     since = Model { plan }.history(person).first().map(year => "{year}") else "the start"

@@ -1,7 +1,7 @@
 import time { Date, Year }
 import ./model { Outcome, Verdict }
 import ./plan { Count, Name, Person, Plan }
-import ./random_plans { patchy_plan, random_plan, roomy_plan }
+import ./random_plans { patchy_plan, promised_plan, random_plan, roomy_plan }
 import ./samples { ask, dates, nurse, part_timer, promise, ward }
 
 // Describes each decision by its round, its people, and its first and last days in August.
@@ -307,7 +307,7 @@ fn outcome_of(team: Team, decision: Decision) -> Outcome {
   Outcome {
     round: decision.round,
     who: party.map(member => team.members[member].name),
-    rank: decision.request.rank,
+    rank: if decision.request.promised { none } else { decision.request.rank },
     verdict: verdict_of(decision),
     leave: decision.answer.leave.map(span => dates_in(team, party, span)) else [],
     paid: decision.answer.leave.map(span => party.map(member => Int(team.cost(member, span))))
@@ -318,10 +318,22 @@ fn outcome_of(team: Team, decision: Decision) -> Outcome {
 }
 
 test "every answer, and every blocked day, matches the model's" (seed: u64) {
-  plan = each(random_plan(seed), roomy_plan(seed), patchy_plan(seed))
+  plan = each(random_plan(seed), roomy_plan(seed), patchy_plan(seed), promised_plan(seed))
   team = Team(plan)
   expect settle(team).decisions.map(decision => outcome_of(team, decision))
     == model.settle(plan).outcomes
+}
+
+test "whatever else is asked for, everyone has the leave that the promises alone give" (seed: u64) {
+  plan = promised_plan(seed)
+  promises = plan.requests.filter(request => request.promised)
+  alone = settle(Team(Plan { ..plan, requests: promises })).roster
+  finished = settle(Team(plan)).roster
+  for member in 0..plan.people.size {
+    for day in 0..alone.team.days.size {
+      if alone.is_away(member, day) { expect finished.is_away(member, day) }
+    }
+  }
 }
 
 test "in the first round, only a link of their own puts someone behind a shorter wait" (seed: u64) {
