@@ -55,3 +55,17 @@ if sed -n '/^Name  /,$p' out | grep -E ' -[0-9]'; then
   echo "some balance is below zero"
   exit 1
 fi
+
+# The first plan again, where everyone's last request is a promise.
+sed '/"rank": 5/s/"fallbacks".*/"promised": true}/' plan.json > promised.json
+
+"$PROGRAM" promised.json > out
+
+test "$(grep -c ', rank [1-4]: ' out)" = $((people * 4))
+test "$(sed -n '/^Promised$/,/^$/p' out | grep -c '^  P')" = "$people"
+grep -q '^  P0: granted' out
+
+if grep -E ' -[0-9]' out; then
+  echo "with promises, some cover or some balance is below zero"
+  exit 1
+fi

@@ -30,6 +30,19 @@ fn main() {
 
   Console.print("{team.peak_weeks[0].overlaps(refusals[0].request.choices[0])}")
 
+  one_day = vacation_rounds.Dates { from: team.days[0], to: team.days[0] }
+  wish = Request { who: ["Ann"], dates: one_day }
+  booked = vacation_rounds.settle(Team(Plan {
+    period: plan.period,
+    people: [Person { name: "Ann", balance: 5 }],
+    requests: [wish, Request { ..wish, promised: true }],
+  }))
+
+  for decision in booked.decisions {
+    is_granted = decision.answer.leave is not none
+    Console.print("round {decision.round}: promised {decision.request.promised}, granted {is_granted}")
+  }
+
   _ = Team(Plan {
     period: plan.period,
     people: [Person { name: "Ann", balance: 5 }],
@@ -43,5 +56,7 @@ cat "$project/examples/clinic.txt" - <<'END' | diff - out
 Bo Cy Di Flo
 reception 2027-08-09
 true
+round 0: promised true, granted true
+round 1: promised false, granted false
 a request names Bo, who isn't on the team
 END
