@@ -14,7 +14,7 @@ pub spec fn comes_in_turn(request: Request, round: Int, earlier: [Decision], tea
       not (now.is_ready(at)
         and jumps_ahead(request.party, other.party, histories(team, earlier, round)))
     })
-    and if earlier.last() is some(last) and last.round < round {
+    and if earlier.last() is some(last) and 1 <= last.round < round {
       standing(team, earlier, last.round).is_over()
     }
 }
@@ -121,7 +121,8 @@ pub spec fn has_waited_longer(histories: [[Int]], a: Int, b: Int) -> Bool {
   }
 }
 
-// The years after which each member began to wait. A peak week from an earlier round counts.
+// The years after which each member began to wait. A peak week counts if it was promised, or is
+// from an earlier round.
 pub spec fn histories(team: Team, decisions: [Decision], round: Int) -> [[Int]] {
   opaque
   range_list(0, team.members.size).map(member => {
@@ -154,7 +155,7 @@ pub proof fn nobody_loses_their_place(
   spec decisions = settlement.decisions
 
   require first < second < decisions.size, decisions[first].round == decisions[second].round
-  require decisions[second].request.party.has(member)
+  require decisions[first].round >= 1, decisions[second].request.party.has(member)
   require every request in settlement.roster.team.requests {
     if request.party.has(member) { request.party == [member] }
   }
@@ -200,7 +201,7 @@ pub proof fn only_a_link_costs_a_place(
   member: MemberId,
   own: Int,
 ) {
-  require 0 <= at < settlement.decisions.size
+  require 0 <= at < settlement.decisions.size, settlement.decisions[at].round >= 1
 
   spec team = settlement.roster.team
   spec decision = settlement.decisions[at]
@@ -243,7 +244,7 @@ pub proof fn going_on_takes_nothing(
   own: Int,
   get: [Span],
 ) {
-  require 0 <= at < settlement.decisions.size
+  require 0 <= at < settlement.decisions.size, settlement.decisions[at].round >= 1
 
   spec team = settlement.roster.team
   spec decision = settlement.decisions[at]

@@ -21,6 +21,15 @@ pub type Settlement {
   // days, and a refusal gives nothing to any of them.
   claim has_just(@roster, @decisions)
 
+  // Every promise is decided before round 1, and nothing else is. They go in the team's order.
+  claim every at, decision in @decisions {
+    if decision.request.promised {
+      decision.round == before_rounds and @roster.team.requests.get(at) == decision.request
+    } else {
+      decision.round >= 1
+    }
+  }
+
   // Nobody is granted two requests in one round.
   claim every i in 0..@decisions.size {
     every j in 0..i { not serve_someone_twice(@decisions[i], @decisions[j]) }
@@ -30,7 +39,7 @@ pub type Settlement {
   claim every i, decision in @decisions {
     (every j in 0..i { @decisions[j].round <= decision.round })
       and every member in decision.request.party {
-        not was_served(@decisions[..i], decision.round, member)
+        decision.request.promised or not was_served(@decisions[..i], decision.round, member)
       }
   }
 
@@ -46,7 +55,8 @@ pub type Settlement {
   // requests go in order, except that they go on past linked ones that aren't due, if that can't
   // spoil them.
   claim every at, decision in @decisions {
-    comes_in_turn(decision.request, decision.round, @decisions[..at], @roster.team)
+    decision.request.promised
+      or comes_in_turn(decision.request, decision.round, @decisions[..at], @roster.team)
   }
 
 spec fn has_no_room_for(roster: Roster, request: Request) -> Bool {
@@ -75,7 +85,9 @@ pub spec fn Decision.serves(self, member: Int) -> Bool {
 }
 
 spec fn serve_someone_twice(a: Decision, b: Decision) -> Bool {
-  a.round == b.round and any member in a.request.party { a.serves(member) and b.serves(member) }
+  a.round >= 1
+    and a.round == b.round
+    and any member in a.request.party { a.serves(member) and b.serves(member) }
 }
 
 spec fn times_decided(decisions: [Decision], request: Request) -> Int {
@@ -97,6 +109,9 @@ pub fn settle(team: Team) -> Settlement {
   // A promise is answered like any request, since it mustn't break the cover or a balance either.
   while not open.is_empty() and open[0].promised {
     decreases open.size
+    invariant settlement.decisions.size <= team.requests.size
+      and open == team.requests[settlement.decisions.size..]
+    invariant open == undecided(team.requests, settlement.decisions)
 
     _ = settlement.decide(before_rounds, open.remove(0))
   }
@@ -116,9 +131,11 @@ fn Settlement.play_round(edit self, round: Int, edit open: List<Request>) {
   proved require every decision in @decisions { decision.round < round }
   proved require every request in open { request.names_only(@roster.team.members.size) }
   proved require not open.is_empty() and open == undecided(@roster.team.requests, @decisions)
-  proved require @decisions.is_empty() or has_ended(@decisions, round - 1, @roster.team)
+  proved require round >= 1 and every request in open { not request.promised }
+  proved require round == 1 or has_ended(@decisions, round - 1, @roster.team)
   claim open == undecided(@roster.team.requests, @decisions)
   claim every request in open { request.names_only(@roster.team.members.size) }
+  claim every request in open { not request.promised }
   claim has_ended(@decisions, round, @roster.team)
 
   // Each round decides something, because the first open request is ready when it begins.
@@ -175,9 +192,15 @@ pub spec fn was_served(decisions: [Decision], round: Int, member: Int) -> Bool {
 
 // Returns true if the request was granted.
 fn Settlement.decide(edit self, round: Int, request: Request) -> Bool {
-  proved require every member in request.party { not was_served(@decisions, round, member) }
   proved require every decision in @decisions { decision.round <= round }
-  proved require comes_in_turn(request, round, @decisions, @roster.team)
+  proved require if request.promised {
+    round == before_rounds and @roster.team.requests.get(@decisions.size) == request
+  } else {
+    round >= 1
+      and comes_in_turn(request, round, @decisions, @roster.team)
+      and every member in request.party { not was_served(@decisions, round, member) }
+  }
+
   claim @roster.team == old @roster.team
   claim @decisions.last() is some(last)
     and @decisions == old @decisions + [last]

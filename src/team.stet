@@ -51,6 +51,7 @@ pub type Team {
   claim every member in @members { member.has_history_before(@year) }
   claim every request in @requests { request.names_only(@members.size) }
   claim every request in @requests { request.is_for_days_at_work(@members) }
+  claim every request in @requests { request.is_fixed_if_promised() }
   claim are_ranked(@requests)
 
 pub spec fn is_due_in(members: [Member], member: Int, day: Int) -> Bool {
@@ -143,6 +144,10 @@ pub spec fn Request.names_only(self, member_count: Int) -> Bool {
   not @party.is_empty()
     and are_distinct(@party)
     and every member in @party { member < member_count }
+}
+
+spec fn Request.is_fixed_if_promised(self) -> Bool {
+  if @promised { @choices.size == 1 and @shortest is none }
 }
 
 spec fn are_distinct(party: [MemberId]) -> Bool {
@@ -428,18 +433,23 @@ fn ranked_requests(plan: Plan, ids: Map<Text, MemberId>, days: [Date]) -> List<R
   }
 
   claim if succeeds and are_ids_of(ids, plan) {
-    every request in result { request.names_only(plan.people.size) }
+    every request in result {
+      request.names_only(plan.people.size) and request.is_fixed_if_promised()
+    }
   }
 
-  var requests = plan.requests.map(asked => request_of(asked, plan, ids, days))
-  requests.sort_by(request => if request.promised { 0 } else { request.rank })  // Ranks start at 1.
-  requests
+  listed = plan.requests.map(asked => request_of(asked, plan, ids, days))
+  var ordinary = listed.filter(request => not request.promised)
+  ordinary.sort_by(request => request.rank)
+  listed.filter(request => request.promised) + ordinary
 }
 
 fn request_of(asked: AskedFor, plan: Plan, ids: Map<Text, MemberId>, days: [Date]) -> Request {
   proved require are_in_order(days)
   claim if succeeds and are_ids_of(ids, plan) {
-    result.stands_for(asked, plan, days) and result.names_only(plan.people.size)
+    result.stands_for(asked, plan, days)
+      and result.names_only(plan.people.size)
+      and result.is_fixed_if_promised()
   }
 
   party = party_of(asked.who, ids)

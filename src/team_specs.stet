@@ -94,10 +94,12 @@ spec fn Span.stands_for(self, dates: Dates, days: [Date]) -> Bool {
   @end <= days.size and every day, date in days { (@start <= day < @end) == is_within(date, dates) }
 }
 
-// The requests are the plan's, in some order.
+// The requests are the plan's, in some order that has the promises as they're listed.
 spec fn are_requests_of(requests: [Request], plan: Plan, days: [Date]) -> Bool {
   any listed: List<Request> {
-    are_listed_in(listed, plan, days) and is_permutation(requests, listed)
+    are_listed_in(listed, plan, days)
+      and is_permutation(requests, listed)
+      and requests.filter(request => request.promised) == listed.filter(request => request.promised)
   }
 }
 
@@ -110,6 +112,7 @@ spec fn Request.stands_for(self, asked: AskedFor, plan: Plan, days: [Date]) -> B
   opaque
   @rank == asked.rank
     and @shortest == asked.shortest
+    and @promised == asked.promised
     and are_spans_of(@choices, [asked.dates] + asked.fallbacks, days)
     and @party.size == asked.who.size
     and every at, member in @party {
@@ -117,8 +120,13 @@ spec fn Request.stands_for(self, asked: AskedFor, plan: Plan, days: [Date]) -> B
     }
 }
 
+// Promises come first, and the rest go by rank.
 spec fn are_ranked(requests: [Request]) -> Bool {
-  every i in 1..requests.size { requests[i - 1].rank <= requests[i].rank }
+  every i in 0..requests.size {
+    every j in 0..i {
+      requests[j].promised or (not requests[i].promised and requests[j].rank <= requests[i].rank)
+    }
+  }
 }
 
 spec fn are_ids_of(ids: Map<Text, MemberId>, plan: Plan) -> Bool {
