@@ -5,7 +5,7 @@ import ./answers { Answer }
 import ./fairness { comes_in_turn, histories, standing, undecided }
 import ./roster { Roster }
 import ./rotation
-import ./team { MemberId, Request, Span, Team }
+import ./team { MemberId, Request, Span, Team, is_due_in }
 import ./turns
 
 // Promises are decided before round 1, and their Decisions have this as their `round`.
@@ -212,4 +212,40 @@ fn Settlement.decide(edit self, round: Int, request: Request) -> Bool {
   if answer.leave is some(span) { @roster.book(request.party, span) }
   @decisions.push(Decision { round, request, answer })
   answer.leave is not none
+}
+
+// The harm that the rounds mustn't do. If a promise fits the roster that has just the promises
+// `before` it, then its people have all of its days off in the end, whatever else was asked for.
+pub proof fn a_promise_is_kept(settlement: Settlement, at: Size, before: Roster, dates: Span) {
+  require at < settlement.decisions.size
+
+  spec promise = settlement.decisions[at].request
+  spec earlier = settlement.decisions[..at]
+
+  require promise.promised, promise.choices.has(dates)
+  require before.team == settlement.roster.team, has_just(before, earlier)
+
+  claim every decision in earlier { decision.request.promised }
+  claim if before.allows(promise.party, dates.start, dates.end) {
+    every member in promise.party {
+      every day in dates.start..dates.end {
+        if is_due_in(before.team.members, member, day) {
+          settlement.roster.is_on_leave(member, day)
+        }
+      }
+    }
+  }
+
+  answer = settlement.decisions[at].answer
+  prove settlement.decisions[at].follows_from(earlier, before.team)
+  prove every other: Roster {
+    if other.team == before.team and has_just(other, earlier) { other == before }
+  }
+
+  prove answer.is_right(before, promise)
+  prove promise.choices == [dates]
+  if before.allows(promise.party, dates.start, dates.end) {
+    prove answer.leave == dates
+    prove every member in promise.party { settlement.roster.leave[member].has(dates) }
+  }
 }
