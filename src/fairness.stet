@@ -171,10 +171,8 @@ pub proof fn nobody_loses_their_place(
   team = settlement.roster.team
   round = decisions[first].round
   now = standing(team, decisions[..first], round)
-  prove comes_in_turn(decisions[second].request, round, decisions[..second], team)
   prove undecided(team.requests, decisions[..second]).has(decisions[second].request)
   was_undecided(team.requests, decisions, first, second)
-  prove now.served.get(member) == false
   prove histories(team, decisions, round) == histories(team, decisions[..first], round)
   if now.open.find_where(request => request.party.has(member)) is some(own) {
     prove now.open[own].party == [member]

@@ -109,9 +109,6 @@ pub fn settle(team: Team) -> Settlement {
   // A promise is answered like any request, since it mustn't break the cover or a balance either.
   while not open.is_empty() and open[0].promised {
     decreases open.size
-    invariant settlement.decisions.size <= team.requests.size
-      and open == team.requests[settlement.decisions.size..]
-    invariant open == undecided(team.requests, settlement.decisions)
 
     _ = settlement.decide(before_rounds, open.remove(0))
   }

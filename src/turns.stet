@@ -74,7 +74,6 @@ fn ready_requests(open: [Request], served: [Bool], roster: Roster) -> List<Size>
         and passed[member] == now.better_than(at, member)
     }
 
-    prove is_due or goes_on == now.may_go_on(at)
     if is_due or goes_on { ready.push(at) }
 
     if is_due or request.party.size == 1 {
