@@ -28,7 +28,7 @@ A plan is JSON, as in [examples/clinic.json](examples/clinic.json). A run of dat
 | `peak_weeks?` | The popular runs of dates. |
 | `cover?` | Each has a `skill`, and the `minimum` who have to be at work. `dates?` and `weekdays?` narrow it to some days, and a plan is rejected unless each of the `weekdays` is in `workdays`. Where several apply, the highest counts. |
 | `people` | Each has a `name`, a `balance` in whole days, `skills?`, and the earlier `peak_years?` in which they got a peak week. The table below has the fields that say when they're at work. |
-| `requests?` | Each has `who` it's for, its `dates`, a `rank?` (1 is best, and the default), `fallbacks?` in order, and the `shortest?` break that would do, in the request's days. Several names in `who` make it a linked request. |
+| `requests?` | Each has `who` it's for, its `dates`, a `rank?` (1 is best, and the default), `fallbacks?` in order, and the `shortest?` break that would do, in the request's days. Several names in `who` make it a linked request. `promised?` is `true` for leave that's already promised, and a plan is rejected if such a request has a fallback or a `shortest`. |
 
 | A person's field | Meaning |
 |-|-|
@@ -43,8 +43,13 @@ as a peak week. A request's days are those on which at least one of its people i
 other days as it does weekends. Linked people get the same dates, and each pays for their own days.
 
 ## How it's settled
+Promises are booked first, as they're listed, whatever their ranks and their people's waits. They use
+nobody's turn, and the report lists them under "Promised". **A promise can still be refused there,** with
+the days that blocked it, if it would break the cover, go beyond a balance or overlap an earlier promise
+to the same person. The other requests then go in rounds:
+
 1. Each round puts people in order, by how long ago their last peak week was. One that was granted
-   in an earlier round counts.
+   as a promise, or in an earlier round, counts.
 2. At their turn, a person gets their best remaining request's dates, or else its first fallback that
    fits. Failing those, if it has a `shortest`, they get the longest unbroken part of any of them.
 3. If it's refused, they go on to their next request. Once one is granted, their round is over.
@@ -79,6 +84,10 @@ pub fn settle_json(text: Str) -> Text {
 }
 ```
 
+To make a promise, set `promised: true` in a `Request`. Promises come first in `decisions`, where
+`decision.request.promised` tells them from a round's, and their `round` is 0. As with any decision,
+`answer.leave` is none if it was refused.
+
 The spans in a settlement are dates, and can have days that a request skips, even at their ends.
 `team.days_of(party, span)` lists a request's days, `team.cost(member, span)` is what one person pays,
 and `roster.is_away(member, day)` says whether they're on leave.
@@ -91,6 +100,7 @@ Proved of every plan that's accepted (src/team_specs.stet):
   those fields agree with each other and with `workdays`.
 - A request's people are on the team on every working day of its dates and fallbacks, and each of
   those has a day on which one of them is due in.
+- A promise has no fallback and no `shortest`.
 - Each date of the period that a minimum asks for by its weekday is a working day, or else a holiday.
 
 Proved of every settlement that's returned (src/roster.stet and src/rounds.stet):
@@ -100,9 +110,11 @@ Proved of every settlement that's returned (src/roster.stet and src/rounds.stet)
   it's never more than their balance.
 - Everyone has exactly the dates that their requests were granted, so linked people get the same dates
   or none.
-- Every request is decided exactly once, and each person's are decided in order of rank, except by
-  going on as in step 5. Nobody is granted two in one round.
-- Leave that's granted ahead of someone's better requests has no day of any of their choices on which
+- Promises are decided before round 1, as they're listed. One that fits beside the promises before it
+  is granted, and its people have all of its days off in the end, whatever the rounds decide.
+- Every request is decided exactly once. In the rounds, each person's are decided in order of rank,
+  except by going on as in step 5. Nobody is granted two in one round, and a promise uses no turn.
+- Leave that a round grants ahead of someone's better requests has no day of any of their choices on which
   that person is due in, and leaves them the balance to pay for all of them.
 - Given the leave that was granted before it, a request gets its first choice that fits, or else the
   longest break that it accepts and that fits, measured in the request's days. It's refused only if
@@ -112,8 +124,8 @@ Proved of every settlement that's returned (src/roster.stet and src/rounds.stet)
 - Whoever has waited longest chooses first (src/fairness.stet). A request is ready once its people
   have no better one left and no grant in the round, or while its person can go on to it. Only a ready
   request is decided, and no round ends while there is one. No request goes ahead of it that has someone
-  who has waited fewer years than all of its people. A peak week from an earlier round counts as this
-  year's.
+  who has waited fewer years than all of its people. A peak week from a promise or an earlier round
+  counts as this year's.
 - So within a round, someone who has no linked request never chooses after a colleague who has waited
   fewer years. Someone with an unlinked request left only does for a better linked one that's due, or
   that going on could spoil.
@@ -125,7 +137,7 @@ dates and for matching names, and they don't rule out a panic: indexes and sums 
 program runs.
 
 Only tested, against a separate, plain model on random plans, half of which run over New Year, with
-and without part-timers, starters, leavers and absences:
+and without part-timers, starters, leavers, absences and promises:
 - That a valid plan is accepted, and settled without a panic.
 - How ties are broken: between equal waits, between equal ranks, and between breaks of equal length.
 - The printed report. Its short days, answers, costs and blocked days, every cell of its calendar and
@@ -133,7 +145,7 @@ and without part-timers, starters, leavers and absences:
 
 Only tested on examples: reading the JSON, rejecting a plan that has a mistake, the report's layout,
 the exit codes, and using the library from another project. That a plan without the fields for who's
-at work still gets the same report is only tested too.
+at work, or without promises, still gets the same report is only tested too.
 
 A year for 1,000 people with 5,000 requests takes about half a second, and the time grows with the
 square of the team's size.
