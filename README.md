@@ -93,48 +93,48 @@ The spans in a settlement are dates, and can have days that a request skips, eve
 and `roster.is_away(member, day)` says whether they're on leave.
 
 ## What's proved, and what's tested
-Proved of every plan that's accepted (src/team_specs.stet):
+Proved of every plan that's accepted (src/team.stet and src/team_specs.stet):
 - The rounds work from the plan's own working days, peak weeks, balances, skills, daily minimums and
   requests. Each person's wait comes from their `peak_years` and the year that they joined.
-- Each person is due in on just the days that their `works`, joining, `last_day` and `away` give, and
-  those fields agree with each other and with `workdays`.
-- A request's people are on the team on every working day of its dates and fallbacks, and each of
-  those has a day on which one of them is due in.
+- Each person is due in on just the days that their `works`, joining, `last_day` and `away` give.
+  Nobody works outside `workdays`, or leaves before joining.
+- A request's people are on the team on every working day of its *choices*, which are its dates and
+  its fallbacks. Each choice has a day on which one of them is due in.
 - A promise has no fallback and no `shortest`.
-- Each date of the period that a minimum asks for by its weekday is a working day, or else a holiday.
+- No minimum is dropped because its `weekdays` names a day that the team doesn't work. Holidays are
+  never guarded, nor are days off that fall within a minimum's `dates`.
 
-Proved of every settlement that's returned (src/roster.stet and src/rounds.stet):
-- Every working day has its minimum of every skill at work, counting only those who are due in and not
-  on leave. If it was short before any leave, nobody with that skill has leave on it.
-- What someone pays is just the number of granted days on which they're due in, each counted once, and
-  it's never more than their balance.
+Proved of the leave in every settlement (src/roster.stet and src/rounds.stet):
+- Leave never takes a working day below its minimum for any skill, counting only those who are due in
+  and not on leave. If a day was short before any leave, nobody with that skill has leave on it.
+- Each person pays once for each granted day on which they're due in, and for no other day. That's
+  never more than their balance.
 - Everyone has exactly the dates that their requests were granted, so linked people get the same dates
   or none.
+- Every request is decided exactly once, and gets its first choice that *fits*: one that keeps the
+  cover, is within its people's balances, and doesn't overlap their leave so far. Failing that, it gets
+  the longest break that it accepts and that fits. It's refused only if there's neither, and then none of
+  its choices fits the finished calendar either.
+- For each choice that's passed over, just the blocked days are named, with every cause. If a balance
+  is too small, those are the last days, which it doesn't reach.
 - Promises are decided before round 1, as they're listed. One that fits beside the promises before it
-  is granted, and its people have all of its days off in the end, whatever the rounds decide.
-- Every request is decided exactly once. In the rounds, each person's are decided in order of rank,
-  except by going on as in step 5. Nobody is granted two in one round, and a promise uses no turn.
-- Leave that a round grants ahead of someone's better requests has no day of any of their choices on which
-  that person is due in, and leaves them the balance to pay for all of them.
-- Given the leave that was granted before it, a request gets its first choice that fits, or else the
-  longest break that it accepts and that fits, measured in the request's days. It's refused only if
-  there's neither, and then none of its choices fits the finished calendar either.
-- For each choice that's passed over, the days that are named are the blocked ones, all of them, with
-  every cause.
-- Whoever has waited longest chooses first (src/fairness.stet). A request is ready once its people
-  have no better one left and no grant in the round, or while its person can go on to it. Only a ready
-  request is decided, and no round ends while there is one. No request goes ahead of it that has someone
-  who has waited fewer years than all of its people. A peak week from a promise or an earlier round
-  counts as this year's.
-- So within a round, someone who has no linked request never chooses after a colleague who has waited
-  fewer years. Someone with an unlinked request left only does for a better linked one that's due, or
-  that going on could spoil.
+  is granted, and its people have all of its days off in the end, whatever the rounds decide. One that
+  doesn't fit is refused whole, and the rounds may give its days to someone else.
 
-It's also proved that the rounds can't go on forever.
+Proved of the order in the rounds (src/rounds.stet and src/fairness.stet):
+- Nobody is granted two requests in one round, and a promise uses no turn.
+- Each person's requests are decided in order of rank, except by going on, as in step 5 above.
+- Going on never takes a day that the person's better requests ask for, or the balance that they need.
+  It can put one off to a later round, though, and a colleague may take its days meanwhile.
+- Of those who can choose, whoever has waited the most years for a peak week goes first. Linked people
+  go by the shortest of their waits. A peak week from a promise or an earlier round counts as this year's.
+- So someone with an unlinked request left never has their turn after a colleague who has waited fewer
+  years, unless they're waiting for a better linked request of their own, as in steps 4 and 5.
+- No round ends while someone can still choose, and the rounds can't go on forever.
 
-The proofs begin at the `Plan` record and end at the `Settlement`. They trust Stet's libraries for
-dates and for matching names, and they don't rule out a panic: indexes and sums are checked as the
-program runs.
+The proofs begin at the `Plan` record and end at the `Settlement`, so they don't cover reading the JSON
+or printing the report. They trust Stet's libraries for dates and for matching names, and they don't
+rule out a panic: indexes and sums are checked as the program runs.
 
 Only tested, against a separate, plain model on random plans, half of which run over New Year, with
 and without part-timers, starters, leavers, absences and promises:
@@ -147,5 +147,5 @@ Only tested on examples: reading the JSON, rejecting a plan that has a mistake, 
 the exit codes, and using the library from another project. That a plan without the fields for who's
 at work, or without promises, still gets the same report is only tested too.
 
-A year for 1,000 people with 5,000 requests takes about half a second, and the time grows with the
-square of the team's size.
+A year for 1,000 people with 5,000 requests takes about half a second if each has two of 20 skills, and
+about 8 seconds if each has all 20. The time grows with the square of the team's size.
