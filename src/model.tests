@@ -127,6 +127,23 @@ pub fn Model.may_ask(self, who: List<Text>, dates: Dates) -> Bool {
     and @working_days(dates).all(date => who.all(name => is_on_team(@person(name), date)))
 }
 
+// Says whether the plan's request `at` this position is an earlier one over again, or asks only for
+// what's promised.
+pub fn Model.is_repeat(self, at: Int) -> Bool {
+  request = @plan.requests[at]
+  who = request.who.map(name => Text(name))
+  is_double = @plan.requests[..at].any(other => {
+    Set.of(other.who) == Set.of(request.who)
+      and @days_of(who, other.dates) == @days_of(who, request.dates)
+  })
+
+  is_double
+    or (not request.promised and request.who.all(name => {
+      promises = @plan.requests.filter(other => other.promised and other.who.has(name))
+      @days_of([name], request.dates).all(date => promises.any(other => within(other.dates, date)))
+    }))
+}
+
 pub fn Model.history(self, person: Person) -> List<Int> {
   this_year = @plan.period.from.year
   has_peak = @leave_of(person.name).any(date => @is_peak(date))

@@ -14,7 +14,7 @@ pub fn random_plan(seed: u64) -> Plan {
   period = Dates { from: start, to: later(start, period_length - 1) }
   people = List.filled_by(1 + rng.below(6), at => random_person(edit rng, "P{at}", period))
   workdays = Weekday.all.first_items(if rng.below(4) == 0 { 7 } else { 5 })
-  Plan {
+  without_repeats(Plan {
     period,
     workdays,
     holidays: [later(start, rng.below(period_length + 2) - 1)],
@@ -24,7 +24,7 @@ pub fn random_plan(seed: u64) -> Plan {
       .filled_by(rng.below(14), _ => random_request(edit rng, people, start))
       .filter_map(request => request),
     people,
-  }
+  })
 }
 
 // The same, with more requests, fewer fallbacks and larger balances. People then often go on past a
@@ -41,7 +41,7 @@ pub fn roomy_plan(seed: u64) -> Plan {
     if rng.below(4) > 0 { request.fallbacks.clear() }
   }
 
-  plan
+  without_repeats(plan)
 }
 
 // A plan with part-timers, starters, leavers and absences. Its requests may not suit them.
@@ -77,7 +77,7 @@ pub fn patchy_plan(seed: u64) -> Plan {
     Request { ..request, dates: try choices.first(), fallbacks: copy choices[1..] }
   })
 
-  Plan { ..blank.plan, requests }
+  without_repeats(Plan { ..blank.plan, requests })
 }
 
 // A plan in which about a quarter of the requests are promises. Not all of them can be kept.
@@ -90,7 +90,52 @@ pub fn promised_plan(seed: u64) -> Plan {
     }
   }
 
+  without_repeats(plan)
+}
+
+// A plan that has one of its requests again, or nearly: for the same people in another order or for
+// each alone, whole or in two parts, promised or not, and give or take a day at each end.
+pub fn unchecked_echoed_plan(seed: u64) -> Plan {
+  var rng = random.new(seed +% 3), plan = promised_plan(seed)
+  blank = Model { plan }
+  original = rng.choice(blank.plan.requests) else return plan
+  var names: List<Name> = copy original.who
+  rng.shuffle(edit names)
+  parties: List<List<Name>> = if rng.below(2) == 0 { [names] } else { names.map(name => [name]) }
+  for who in parties {
+    for dates in echoes_of(edit rng, original.dates, blank.plan.period) {
+      if not blank.may_ask(who.map(name => Text(name)), dates) { continue }
+      echo = Request { who, rank: 1 + rng.below(3), dates, promised: rng.below(4) > 0 }
+      plan.requests.insert(rng.below(plan.requests.size + 1), echo)
+    }
+  }
+
   plan
+}
+
+fn echoes_of(edit rng: Rng, dates: Dates, period: Dates) -> List<Dates> {
+  middle = later(dates.from, 1 + rng.below(3))
+  parts: List<Dates> = if rng.below(2) == 0 {
+    [dates]
+  } else {
+    [Dates { ..dates, to: middle }, Dates { ..dates, from: middle }]
+  }
+
+  parts.filter_map(part => {
+    from = later(part.from, rng.below(3) - 1)
+    to = later(part.to, rng.below(3) - 1)
+    if period.from <= from <= to <= period.to { Dates { from, to } } else { none }
+  })
+}
+
+fn without_repeats(plan: Plan) -> Plan {
+  blank = Model { plan }
+  var requests = List<Request>()
+  for at, request in plan.requests {
+    if not blank.is_repeat(at) { requests.push(request) }
+  }
+
+  Plan { ..plan, requests }
 }
 
 // Half of the periods run over New Year, and a quarter have a leap day.

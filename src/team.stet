@@ -54,6 +54,10 @@ pub type Team {
   claim every request in @requests { request.is_fixed_if_promised() }
   claim are_ranked(@requests)
 
+  // Nothing is entered twice, as two requests or as a request and its promises.
+  claim has_no_doubles(@requests, @members)
+  claim every request in @requests { not request.is_met_by_promises(@requests, @members) }
+
 pub spec fn is_due_in(members: [Member], member: Int, day: Int) -> Bool {
   0 <= member < members.size
     and 0 <= day < members[member].due_in.size
@@ -148,6 +152,42 @@ pub spec fn Request.names_only(self, member_count: Int) -> Bool {
 
 spec fn Request.is_fixed_if_promised(self) -> Bool {
   if @promised { @choices.size == 1 and @shortest is none }
+}
+
+spec fn has_no_doubles(requests: [Request], members: [Member]) -> Bool {
+  opaque
+  every i in 0..requests.size {
+    every j in 0..i { not requests[i].is_double_of(requests[j], members) }
+  }
+}
+
+spec fn Request.is_double_of(self, other: Request, members: [Member]) -> Bool {
+  is_permutation(@party, other.party) and @days_asked(members) == other.days_asked(members)
+}
+
+// Says that it's an ordinary request, and that each of its people has been promised all of its days
+// on which they're due in.
+spec fn Request.is_met_by_promises(self, requests: [Request], members: [Member]) -> Bool {
+  opaque
+  not @promised and @choices.first() is some(dates) and every member in @party {
+    every day in dates.start..dates.end {
+      if is_due_in(members, member, day) {
+        any other in requests { other.promises(member, day) }
+      }
+    }
+  }
+}
+
+spec fn Request.promises(self, member: MemberId, day: Int) -> Bool {
+  @promised
+    and @party.has(member)
+    and @choices.first() is some(dates)
+    and dates.start <= day < dates.end
+}
+
+spec fn Request.days_asked(self, members: [Member]) -> [Int] {
+  dates = @choices.first() else return []
+  range_list(dates.start, dates.end).filter(day => is_day_of(members, @party, day))
 }
 
 spec fn are_distinct(party: [MemberId]) -> Bool {

@@ -1,6 +1,6 @@
 import ./model { Model }
 import ./plan { Cover, Dates, Name, Person }
-import ./random_plans { random_plan, unchecked_patchy_plan }
+import ./random_plans { random_plan, unchecked_echoed_plan, unchecked_patchy_plan }
 import ./samples { ask, august, cover, date, dates, nurse, part_timer, promise, ward, winter }
 
 test "weekends and holidays aren't working days" {
@@ -229,6 +229,23 @@ test "a request is accepted just if the model says that its dates may be asked f
     } else {
       expect who.any(name => problem.contains(name))
     }
+  }
+}
+
+test "a plan is rejected just if it has a repeat, whose people are then named" (seed: u64) {
+  blank = Model { plan: unchecked_echoed_plan(seed) }
+  var repeats = List<plan.Request>()
+  for at, request in blank.plan.requests {
+    if blank.is_repeat(at) { repeats.push(request) }
+  }
+
+  problem = problem_with(blank.plan)
+  if repeats.is_empty() {
+    expect problem == "none"
+  } else {
+    expect repeats.any(request => {
+      blank.plan.people.all(person => problem.contains(person.name) == request.who.has(person.name))
+    })
   }
 }
 
