@@ -23,10 +23,7 @@
 8. A request that's decided ahead of a better one never takes a day, or any balance, that the better
    one could need. Only the days on which its person is due in count. A promise is better than any
    ordinary request, whatever their ranks.
-9. A plan that has no `works`, `first_day`, `last_day` or `away`, and no day that's short before any
-   leave, gets exactly the report that it got before there were such things.
-10. Nothing decided in the rounds takes promised leave away.
-11. A plan with no promise gets exactly the report that it got before there were promises.
+9. Nothing decided in the rounds takes promised leave away.
 
 ## Other rules
 - Someone with no `peak_years` and no `joined` has waited longest of all. A newcomer waits as if they'd
@@ -76,6 +73,8 @@
   for both `joined` and `first_day`, and for a `last_day` before joining. So is a request whose dates or
   fallback have a working day on which one of its people isn't on the team, even one that they wouldn't
   work, or have no day on which any of them is due in, as with just a weekend.
+- Whether a request is entered twice goes by the days on which its people are due in, promised or not.
+  So with the 2nd promised, requests for 2 to 6 and for 3 to 6 are separate.
 - A minimum whose `weekdays` has a day that isn't in `workdays` is reported before any other mistake in
   a plan that could be read, even if it's 0. The message has the first such minimum and day, as they're
   listed. A holiday isn't such a day.

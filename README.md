@@ -42,6 +42,15 @@ Someone is *due in* on a working day that's one of their `works`, while they're 
 as a peak week. A request's days are those on which at least one of its people is due in, and it skips
 other days as it does weekends. Linked people get the same dates, and each pays for their own days.
 
+A plan that has the same leave twice is rejected, with the names of the request's people. That's when:
+- two requests, promised or not, have the same people, in any order, and their `dates` have the same
+  days, whatever their ranks and fallbacks; or
+- an ordinary request's `dates` are already promised in full, so that each of its people's days due in
+  is in some promise of theirs, even one that would be refused.
+
+**Other repeats count as separate requests,** and each can be granted and paid for. So if two differ by a
+day, or by a person, the second may still get its fallback.
+
 ## How it's settled
 Promises are booked first, as they're listed, whatever their ranks and their people's waits. They use
 nobody's turn, and the report lists them under "Promised". **A promise can still be refused there,** with
@@ -101,6 +110,7 @@ Proved of every plan that's accepted (src/team.stet and src/team_specs.stet):
 - A request's people are on the team on every working day of its *choices*, which are its dates and
   its fallbacks. Each choice has a day on which one of them is due in.
 - A promise has no fallback and no `shortest`.
+- No leave is entered twice, in either of the two ways above.
 - No minimum is dropped because its `weekdays` names a day that the team doesn't work. Holidays are
   never guarded, nor are days off that fall within a minimum's `dates`.
 
@@ -144,8 +154,7 @@ and without part-timers, starters, leavers, absences and promises:
   its summary are read back and compared with the model.
 
 Only tested on examples: reading the JSON, rejecting a plan that has a mistake, the report's layout,
-the exit codes, and using the library from another project. That a plan without the fields for who's
-at work, or without promises, still gets the same report is only tested too.
+the exit codes, and using the library from another project.
 
 A year for 1,000 people with 5,000 requests takes about half a second if each has two of 20 skills, and
 about 8 seconds if each has all 20. The time grows with the square of the team's size.

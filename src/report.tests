@@ -46,7 +46,7 @@ test "each kind of answer is reported, with the days that blocked it" {
 }
 
 test "a promise that can't be kept is refused among the promises, with the days that blocked it" {
-  requests = [promise(["Ann"], 2, 6), promise(["Ann", "Bo"], 6, 10), ask(["Bo"], 9, 9)]
+  requests = [promise(["Ann"], 2, 6), promise(["Ann", "Bo"], 6, 10), ask(["Bo"], 10, 11)]
   expect report_on(ward([nurse("Ann"), nurse("Bo", balance: 2)], 1, requests)).contains("""
     Promised
       Ann: granted 2 Aug to 6 Aug (5 days)
@@ -57,7 +57,7 @@ test "a promise that can't be kept is refused among the promises, with the days 
           Bo has too little balance for 10 Aug
 
     Round 1
-      Bo, rank 1: granted 9 Aug (1 day)
+      Bo, rank 1: granted 10 Aug to 11 Aug (2 days)
 
     """)
 }

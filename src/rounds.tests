@@ -265,7 +265,7 @@ test "a promise is refused if it would break the cover, overspend or charge a da
     (promise(["Bo", "Cy"], 6, 9), "0 Bo+Cy refused"),
     (promise(["Bo", "Ann"], 9, 10), "0 Bo+Ann refused"),
     (promise(["Ann"], 6, 6), "0 Ann refused"),
-    (promise(["Ann"], 2, 6), "0 Ann refused"),
+    (promise(["Ann"], 2, 5), "0 Ann refused"),
   ] {
     requests = [promise(["Ann"], 2, 6), second, promise(["Ann"], 9, 9)]
     expect outline(ward(people, 1, requests)) == ["0 Ann 2-6", refusal, "0 Ann 9-9"]

@@ -1,6 +1,6 @@
 // A plan that has been checked, with its names and dates turned into positions in lists. Only
 // working days are numbered, so the rules never have to think about weekends or holidays.
-part team_specs
+part team_specs, team_repeats
 
 import time { Date, Year }
 import unicode
@@ -17,6 +17,14 @@ pub data Span { start: Day, end: Day } where start < end
 pub fn Span.length(self) -> Int { @end - @start }
 pub fn Span.has(self, day: Int) -> Bool { @start <= day < @end }
 pub fn Span.overlaps(self, other: Span) -> Bool { @start < other.end and other.start < @end }
+
+internal fn Span.days(self) -> List<Day> {
+  claim result == range_list(@start, @end)
+
+  List<Day>.filled_by(@length(), at => @start + at)
+}
+
+fn Span.dates(self, days: [Date]) -> Dates { Dates { from: days[@start], to: days[@end - 1] } }
 
 pub data Member {
   name: Text,
@@ -72,9 +80,13 @@ pub spec fn is_day_of(members: [Member], party: [MemberId], day: Int) -> Bool {
 pub fn Team.days_of(self, party: [MemberId], span: Span) -> List<Day> {
   claim result == range_list(span.start, span.end).filter(day => is_day_of(@members, party, day))
 
-  List<Day>
-    .filled_by(span.length(), at => span.start + at)
-    .filter(day => has_day(@members, party, day))
+  days_of_party(@members, party, span)
+}
+
+fn days_of_party(members: [Member], party: [MemberId], span: Span) -> List<Day> {
+  claim result == range_list(span.start, span.end).filter(day => is_day_of(members, party, day))
+
+  span.days().filter(day => has_day(members, party, day))
 }
 
 pub fn has_day(members: [Member], party: [MemberId], day: Day) -> Bool {
@@ -154,42 +166,6 @@ spec fn Request.is_fixed_if_promised(self) -> Bool {
   if @promised { @choices.size == 1 and @shortest is none }
 }
 
-spec fn has_no_doubles(requests: [Request], members: [Member]) -> Bool {
-  opaque
-  every i in 0..requests.size {
-    every j in 0..i { not requests[i].is_double_of(requests[j], members) }
-  }
-}
-
-spec fn Request.is_double_of(self, other: Request, members: [Member]) -> Bool {
-  is_permutation(@party, other.party) and @days_asked(members) == other.days_asked(members)
-}
-
-// Says that it's an ordinary request, and that each of its people has been promised all of its days
-// on which they're due in.
-spec fn Request.is_met_by_promises(self, requests: [Request], members: [Member]) -> Bool {
-  opaque
-  not @promised and @choices.first() is some(dates) and every member in @party {
-    every day in dates.start..dates.end {
-      if is_due_in(members, member, day) {
-        any other in requests { other.promises(member, day) }
-      }
-    }
-  }
-}
-
-spec fn Request.promises(self, member: MemberId, day: Int) -> Bool {
-  @promised
-    and @party.has(member)
-    and @choices.first() is some(dates)
-    and dates.start <= day < dates.end
-}
-
-spec fn Request.days_asked(self, members: [Member]) -> [Int] {
-  dates = @choices.first() else return []
-  range_list(dates.start, dates.end).filter(day => is_day_of(members, @party, day))
-}
-
 spec fn are_distinct(party: [MemberId]) -> Bool {
   every i in 0..party.size {
     every j in 0..i { party[j] != party[i] }
@@ -222,6 +198,8 @@ pub type PlanError =
   | unknown_person(name: Text)
   | linked_to_self(name: Text)
   | flexible_promise(names: List<Text>)
+  | entered_twice(names: List<Text>, Dates)
+  | already_promised(names: List<Text>, Dates)
   | leave_before_joining(name: Text, date: Date)
   | leave_after_last_day(name: Text, date: Date)
   | nobody_due_in(names: List<Text>, Dates)
@@ -247,6 +225,10 @@ pub fn PlanError.message(self) -> Text {
     :linked_to_self(name) => "a request names {name} twice"
     :flexible_promise(names) =>
       "a promise to {names.join(" and ")} can't have a fallback or a shortest"
+    :entered_twice(names, dates) =>
+      "{dates.from} to {dates.to} is entered twice for {names.join(" and ")}"
+    :already_promised(names, dates) =>
+      "{dates.from} to {dates.to} is asked for, but is already promised to {names.join(" and ")}"
     :leave_before_joining(name, date) => "{name} asks for leave on {date}, before joining"
     :leave_after_last_day(name, date) => "{name} asks for leave on {date}, after their last day"
     :nobody_due_in(names, dates) =>
@@ -281,6 +263,8 @@ pub fn Team.new(plan: Plan) -> Team fails PlanError {
   skills = covered_skills(plan, days)
   requests = ranked_requests(plan, ids, days)
   for request in requests { check_choices(request, members, days) }
+  check_none_is_doubled(requests, members, days)
+  check_none_is_promised_in_full(requests, members, days)
   Team { year: plan.period.from.year, days, peak_weeks, members, skills, requests }
 }
 
@@ -521,10 +505,13 @@ fn check_choices(request: Request, members: [Member], days: [Date]) {
 
   for choice in request.choices {
     if not any day in choice.start..choice.end { has_day(members, request.party, day) } {
-      dates = Dates { from: days[choice.start], to: days[choice.end - 1] }
-      fail PlanError.nobody_due_in(request.party.map(member => members[member].name), dates)
+      fail PlanError.nobody_due_in(request.names(members), choice.dates(days))
     }
   }
+}
+
+fn Request.names(self, members: [Member]) -> List<Text> {
+  @party.map(member => members[member].name)
 }
 
 fn check_is_on_team(member: Member, span: Span, days: [Date]) {

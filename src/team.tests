@@ -232,6 +232,37 @@ test "a request is accepted just if the model says that its dates may be asked f
   }
 }
 
+// Bo works from Monday to Wednesday.
+fn problem_among(requests: List<plan.Request>) -> Text {
+  problem_with(ward([nurse("Ann", balance: 1), part_timer("Bo")], 0, requests))
+}
+
+test "two requests are the same if their people and their days are, whatever else differs" {
+  first = each(ask(["Bo"], 2, 4), promise(["Bo"], 2, 4))
+  second = each(
+    plan.Request { ..ask(["bo"], 1, 4, rank: 2), fallbacks: [dates(9, 13)], shortest: 1 },
+    promise(["Bo"], 2, 8),
+  )
+  expect problem_among([first, second]).ends_with("is entered twice for Bo")
+}
+
+test "a request may be promised in full by several promises, even ones that would be refused" {
+  promises = [promise(["Ann"], 2, 3), promise(["Bo", "Ann"], 4, 6), promise(["Bo"], 2, 3)]
+  expect problem_among([ask(["Ann", "Bo"], 2, 6)] + promises)
+    == "2027-08-02 to 2027-08-06 is asked for, but is already promised to Ann and Bo"
+  expect problem_among([ask(["Bo"], 2, 6), promise(["Bo", "Ann"], 2, 4)])
+    == "2027-08-02 to 2027-08-06 is asked for, but is already promised to Bo"
+}
+
+test "other repeats are separate requests" {
+  second = each(ask(["Ann"], 2, 9), ask(["Ann", "Bo"], 2, 6), promise(["Ann"], 3, 4), plan.Request {
+    ..ask(["Ann"], 9, 13),
+    fallbacks: [dates(2, 6)],
+  })
+
+  expect problem_among([each(ask(["Ann"], 2, 6), promise(["Ann"], 2, 6)), second]) == "none"
+}
+
 test "a plan is rejected just if it has a repeat, whose people are then named" (seed: u64) {
   blank = Model { plan: unchecked_echoed_plan(seed) }
   var repeats = List<plan.Request>()

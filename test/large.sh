@@ -7,6 +7,10 @@ awk -v people="$people" '
 function dates(month, day) {
   return sprintf("{\"from\": \"2027-%02d-%02d\", \"to\": \"2027-%02d-%02d\"}", month, day, month, day + 11)
 }
+# Everyone asks for the peak weeks at rank 1, and may not ask for just those again.
+function other_dates(month, day) {
+  return dates(month, month == 8 && day <= 2 ? 3 : day)
+}
 BEGIN {
   print "{\"period\": {\"from\": \"2027-01-01\", \"to\": \"2027-12-31\"},"
   print "\"peak_weeks\": [" dates(8, 2) "], \"cover\": ["
@@ -21,7 +25,7 @@ BEGIN {
     for (rank = 1; rank <= 5; rank++)
       printf "%s{\"who\": [\"P%d\"%s], \"rank\": %d, \"dates\": %s, \"fallbacks\": [%s], \"shortest\": 5}\n",
         (p || rank > 1) ? "," : "", p, p % 20 == 1 ? ", \"P" (p - 1) "\"" : "", rank,
-        rank == 1 ? dates(8, 2) : dates(1 + (p + rank) % 12, 1 + p % 17),
+        rank == 1 ? dates(8, 2) : other_dates(1 + (p + rank) % 12, 1 + p % 17),
         dates(1 + (p * 7 + rank * 5) % 12, 1 + (p + rank) % 17)
   print "]}"
 }' > plan.json

@@ -31,11 +31,11 @@ fn main() {
   Console.print("{team.peak_weeks[0].overlaps(refusals[0].request.choices[0])}")
 
   one_day = vacation_rounds.Dates { from: team.days[0], to: team.days[0] }
-  wish = Request { who: ["Ann"], dates: one_day }
+  wish = Request { who: ["Ann"], dates: plan.period }
   booked = vacation_rounds.settle(Team(Plan {
     period: plan.period,
     people: [Person { name: "Ann", balance: 5 }],
-    requests: [wish, Request { ..wish, promised: true }],
+    requests: [wish, Request { ..wish, dates: one_day, promised: true }],
   }))
 
   for decision in booked.decisions {
