@@ -233,3 +233,135 @@ test "a promise with a shortest is rejected" {
 
   expect text == "rejected: a promise to Ann can't have a fallback or a shortest"
 }
+
+test "a promise skips the days of earlier ones, and is blocked if none is left" {
+  text = report_on([
+    `{"period": {"from": "2027-08-02", "to": "2027-08-13"},`,
+    ` "peak_weeks": [{"from": "2027-08-02", "to": "2027-08-06"}],`,
+    ` "cover": [{"skill": "nurse", "minimum": 1}],`,
+    ` "people": [`,
+    `  {"name": "Ann", "skills": ["nurse"], "balance": 10, "peak_years": [2020]},`,
+    `  {"name": "Bo", "skills": ["nurse"], "balance": 20, "peak_years": [2026]}],`,
+    ` "requests": [`,
+    `  {"who": ["Ann"], "dates": {"from": "2027-08-02", "to": "2027-08-09"}, "promised": true},`,
+    `  {"who": ["Ann"], "dates": {"from": "2027-08-09", "to": "2027-08-13"}, "promised": true},`,
+    `  {"who": ["Ann"], "dates": {"from": "2027-08-03", "to": "2027-08-04"}, "promised": true},`,
+    `  {"who": ["Bo"], "dates": {"from": "2027-08-10", "to": "2027-08-13"}}]}`,
+  ])
+
+  expect text == """
+    August 2027
+                 mo tu we th fr  mo tu we th fr
+                  2  3  4  5  6   9 10 11 12 13
+                  *  *  *  *  *
+    Ann           #  #  #  #  #   #  #  #  #  #
+    spare nurse   0  0  0  0  0   0  0  0  0  0
+
+    # on leave   . at work   * peak week   spare: how many more could be away
+
+    Promised
+      Ann: granted 2 Aug to 9 Aug (6 days)
+      Ann: granted 10 Aug to 13 Aug (4 days)
+      Ann: refused
+        3 Aug to 4 Aug was blocked:
+          Ann is already on leave on 3 Aug to 4 Aug
+
+    Round 1
+      Bo, rank 1: refused
+        10 Aug to 13 Aug was blocked:
+          too little nurse cover on 10 Aug to 13 Aug
+
+    Name  Waiting since  Days granted  Days left  Peak week in 2027
+    Ann   2020                     10          0  yes
+    Bo    2026                      0         20  no
+
+    """
+}
+
+test "a request skips a promised day, but leave from the rounds still blocks it" {
+  text = report_on([
+    `{"period": {"from": "2027-08-02", "to": "2027-08-13"},`,
+    ` "peak_weeks": [{"from": "2027-08-02", "to": "2027-08-06"}],`,
+    ` "cover": [{"skill": "nurse", "minimum": 1}],`,
+    ` "people": [`,
+    `  {"name": "Ann", "skills": ["nurse"], "balance": 10, "peak_years": [2020]},`,
+    `  {"name": "Bo", "skills": ["nurse"], "balance": 20, "peak_years": [2026]}],`,
+    ` "requests": [`,
+    `  {"who": ["Ann"], "dates": {"from": "2027-08-04", "to": "2027-08-04"}, "promised": true},`,
+    `  {"who": ["Ann"], "dates": {"from": "2027-08-02", "to": "2027-08-06"}, "shortest": 3},`,
+    `  {"who": ["Ann"], "dates": {"from": "2027-08-04", "to": "2027-08-10"}, "rank": 2}]}`,
+  ])
+
+  expect text == """
+    August 2027
+                 mo tu we th fr  mo tu we th fr
+                  2  3  4  5  6   9 10 11 12 13
+                  *  *  *  *  *
+    Ann           #  #  #  #  #   .  .  .  .  .
+    spare nurse   0  0  0  0  0   1  1  1  1  1
+
+    # on leave   . at work   * peak week   spare: how many more could be away
+
+    Promised
+      Ann: granted 4 Aug (1 day)
+
+    Round 1
+      Ann, rank 1: granted 2 Aug to 6 Aug (4 days)
+
+    Round 2
+      Ann, rank 2: refused
+        5 Aug to 10 Aug was blocked:
+          Ann is already on leave on 5 Aug to 6 Aug
+
+    Name  Waiting since  Days granted  Days left  Peak week in 2027
+    Ann   2020                      5          5  yes
+    Bo    2026                      0         20  no
+
+    """
+}
+
+test "a promised day is one of a request's days if a partner needs it" {
+  text = report_on([
+    `{"period": {"from": "2027-08-02", "to": "2027-08-13"},`,
+    ` "peak_weeks": [{"from": "2027-08-02", "to": "2027-08-06"}],`,
+    ` "cover": [{"skill": "nurse", "minimum": 1}],`,
+    ` "people": [`,
+    `  {"name": "Ann", "skills": ["nurse"], "balance": 5, "peak_years": [2020]},`,
+    `  {"name": "Bo", "skills": [], "balance": 10, "peak_years": [2021]},`,
+    `  {"name": "Cy", "skills": ["nurse"], "balance": 20, "peak_years": [2026]}],`,
+    ` "requests": [`,
+    `  {"who": ["Ann"], "dates": {"from": "2027-08-03", "to": "2027-08-04"}, "promised": true},`,
+    `  {"who": ["Cy"], "dates": {"from": "2027-08-09", "to": "2027-08-13"}, "promised": true},`,
+    `  {"who": ["Ann", "Bo"], "dates": {"from": "2027-08-02", "to": "2027-08-13"},`,
+    `   "shortest": 5}]}`,
+  ])
+
+  expect text == """
+    August 2027
+                 mo tu we th fr  mo tu we th fr
+                  2  3  4  5  6   9 10 11 12 13
+                  *  *  *  *  *
+    Ann           #  #  #  #  #   .  .  .  .  .
+    Bo            #  #  #  #  #   .  .  .  .  .
+    Cy            .  .  .  .  .   #  #  #  #  #
+    spare nurse   0  0  0  0  0   0  0  0  0  0
+
+    # on leave   . at work   * peak week   spare: how many more could be away
+
+    Promised
+      Ann: granted 3 Aug to 4 Aug (2 days)
+      Cy: granted 9 Aug to 13 Aug (5 days)
+
+    Round 1
+      Ann and Bo, rank 1: granted a shorter break, 2 Aug to 6 Aug (5 days: Ann 3, Bo 5)
+        2 Aug to 13 Aug was blocked:
+          too little nurse cover on 9 Aug to 13 Aug
+          Ann has too little balance for 9 Aug to 13 Aug
+
+    Name  Waiting since  Days granted  Days left  Peak week in 2027
+    Ann   2020                      5          0  yes
+    Bo    2021                      5          5  yes
+    Cy    2026                      5         15  no
+
+    """
+}
