@@ -82,7 +82,7 @@ fn Model.is_due(self, request: Request, open: [Request], round: Int) -> Bool {
 }
 
 fn Model.could_spoil(self, person: Person, own: Request, better: [Request]) -> Bool {
-  // `own` is unlinked, so all of its days are ones on which this person is due in.
+  // `own` is unlinked, so all of its days are ones that this person needs.
   wanted = better.flat_map(request => @choices(request).flat_map(days => days))
   if @choices(own).any(days => days.any(date => wanted.has(date))) { return true }
 
@@ -94,15 +94,33 @@ fn Model.could_spoil(self, person: Person, own: Request, better: [Request]) -> B
 }
 
 fn Model.choices(self, request: Request) -> List<List<Date>> {
-  ([request.dates] + request.fallbacks).map(dates => @days_of(request.who.map(name => name), dates))
+  ([request.dates] + request.fallbacks).map(
+    dates => @days_left(request.who.map(name => name), dates)
+  )
 }
 
 pub fn Model.days_of(self, who: List<Text>, dates: Dates) -> List<Date> {
   @working_days(dates).filter(date => who.any(name => is_due_in(@person(name), date)))
 }
 
+fn Model.days_left(self, who: List<Text>, dates: Dates) -> List<Date> {
+  @working_days(dates).filter(date => who.any(name => @needs(name, date)))
+}
+
+// Dates that have no days left are shown with the days that were promised.
+pub fn Model.days_shown(self, who: List<Text>, dates: Dates) -> List<Date> {
+  left = @days_left(who, dates)
+  if left.is_empty() { @days_of(who, dates) } else { left }
+}
+
 fn Model.own_days(self, name: Str, days: [Date]) -> List<Date> {
-  days.filter(date => is_due_in(@person(name), date))
+  days.filter(date => @needs(name, date))
+}
+
+fn Model.needs(self, name: Str, date: Date) -> Bool {
+  is_due_in(@person(name), date) and not @outcomes.any(outcome => {
+    outcome.round == 0 and outcome.who.any(named => named == name) and outcome.leave.has(date)
+  })
 }
 
 fn Model.person(self, name: Str) -> read Person {
@@ -167,8 +185,14 @@ fn Model.decide(self, request: Request, round: Int) -> Outcome {
   }
 
   choices = @choices(request)
-  for at, days in choices {
-    problems = @problems(request, days)
+  for at, dates in [request.dates] + request.fallbacks {
+    days = @days_shown(outcome.who, dates)
+    problems = if choices[at].is_empty() {
+      request.who.flat_map(name => @days_of([name], dates).map(date => "{date} away {name}"))
+    } else {
+      @problems(request, days)
+    }
+
     if problems.is_empty() {
       return Outcome {
         ..outcome,
@@ -201,7 +225,7 @@ fn Model.problems(self, request: Request, days: [Date]) -> List<Text> {
   var problems = List<Text>()
   for at, date in days {
     taken_off =
-      @plan.people.filter(person => request.who.has(person.name) and is_due_in(person, date))
+      @plan.people.filter(person => request.who.has(person.name) and @needs(person.name, date))
     for person in taken_off {
       leave = @leave_of(person.name)
       asked = @own_days(person.name, days[..at + 1])
@@ -247,9 +271,10 @@ pub fn Model.spare(self, skill: Str, date: Date, leaving: List<Text> = []) -> In
 pub fn Model.is_peak(self, date: Date) -> Bool { @plan.peak_weeks.any(week => within(week, date)) }
 
 pub fn Model.leave_of(self, name: Str) -> List<Date> {
-  @outcomes
+  granted = @outcomes
     .filter(outcome => outcome.who.any(named => named == name))
-    .flat_map(outcome => @own_days(name, outcome.leave))
+    .flat_map(outcome => outcome.leave)
+  Set.of(granted).keys().filter(date => is_due_in(@person(name), date))
 }
 
 pub fn Model.working_days(self, dates: Dates) -> List<Date> {

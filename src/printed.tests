@@ -2,26 +2,26 @@
 // A line that it doesn't expect is a panic.
 import time { Date }
 import ./model { Model, Outcome, Verdict }
-import ./plan { Dates }
+import ./plan { Dates, Plan }
 import ./samples { date }
 
 const months: List<Text> = [
   "Jan", "Feb", "Mar", "Apr", "May", "Jun", "Jul", "Aug", "Sep", "Oct", "Nov", "Dec",
 ]
 
-// The model is only used for the plan's year, its working days and who's due in on them.
-pub fn read_rounds(report: Str, model: Model) -> List<Outcome> {
-  var outcomes = List<Outcome>()
+// The model has just the answers that were read so far, and says which days a run of dates has.
+pub fn read_rounds(report: Str, plan: Plan) -> List<Outcome> {
+  var model = Model { plan }
   for section in report.split_text("\n\n") {
     lines = section.lines()
     round = round_of(lines[0]) else continue
     for line in lines[1..] {
       if not line.starts_with("    ") {
-        outcomes.push(read_answer(line.trim(), round, model))
+        model.outcomes.push(read_answer(line.trim(), round, model))
         continue
       }
 
-      edit outcome = outcomes.last() else panic("an answer comes first")
+      var outcome = model.outcomes.pop() else panic("an answer comes first")
       if line.strip_suffix(" was blocked:") is some(choice) {
         outcome.passed_over.push(read_request_days(choice.trim(), outcome.who, model))
       } else {
@@ -29,10 +29,12 @@ pub fn read_rounds(report: Str, model: Model) -> List<Outcome> {
         outcome.blocked += causes.map(cause => "{outcome.passed_over.size - 1} {cause}")
         outcome.blocked.sort()
       }
+
+      model.outcomes.push(outcome)
     }
   }
 
-  outcomes
+  model.outcomes
 }
 
 fn round_of(heading: Str) -> Int? {
@@ -72,7 +74,7 @@ fn read_paid(text: Str, who: [Text], length: Int) -> List<Int> {
 
 fn read_request_days(text: Str, who: List<Text>, model: Model) -> List<Date> {
   run = read_run(text, model)
-  days = model.days_of(who, Dates { from: run[0], to: run[run.size - 1] })
+  days = model.days_shown(who, Dates { from: run[0], to: run[run.size - 1] })
   if days.first() != run.first() or days.last() != run.last() {
     panic("{text} ends on a skipped day")
   }

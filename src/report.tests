@@ -93,8 +93,7 @@ test "a second fallback is called one, and each choice before it is explained" {
 
 test "the printed rounds give the model's answers, and name all of its blocked days" (seed: u64) {
   plan = each(random_plan(seed), patchy_plan(seed), promised_plan(seed))
-  expected = model.settle(plan)
-  expect printed.read_rounds(report_on(plan), expected) == expected.outcomes
+  expect printed.read_rounds(report_on(plan), plan) == model.settle(plan).outcomes
 }
 
 test "the days that are listed as short are the model's" (seed: u64) {

@@ -1,7 +1,7 @@
 // The library's entry point, which settles all of a team's requests.
 part proofs/turn_order
 
-import ./answers { Answer }
+import ./answers { Answer, BlockedChoice }
 import ./fairness { comes_in_turn, histories, standing, undecided }
 import ./roster { Roster }
 import ./rotation
@@ -78,6 +78,20 @@ spec fn has_just(roster: Roster, decisions: [Decision]) -> Bool {
 
 pub spec fn Decision.leave_for(self, member: Int) -> [Span] {
   if @answer.leave is some(span) and @serves(member) { [span] } else { [] }
+}
+
+// Says that after these decisions, someone is due in on a day and hasn't been granted it as a
+// promise.
+pub spec fn still_needs(team: Team, decisions: [Decision], member: Int, day: Int) -> Bool {
+  is_due_in(team.members, member, day)
+    and not any decision in decisions { decision.promises(member, day) }
+}
+
+spec fn Decision.promises(self, member: Int, day: Int) -> Bool {
+  @request.promised
+    and @serves(member)
+    and @answer.leave is some(span)
+    and span.start <= day < span.end
 }
 
 pub spec fn Decision.serves(self, member: Int) -> Bool {
@@ -244,5 +258,32 @@ pub proof fn a_promise_is_kept(settlement: Settlement, at: Size, before: Roster,
   if before.allows(promise.party, dates.start, dates.end) {
     prove answer.leave == dates
     prove every member in promise.party { settlement.roster.leave[member].has(dates) }
+  }
+}
+
+// The harm that a promise mustn't do to its own people. If dates are passed over that have any day
+// beyond their promises, then all that blocked them is such days.
+pub proof fn a_promise_blocks_nothing_around_it(
+  settlement: Settlement,
+  at: Size,
+  choice: BlockedChoice,
+) {
+  require at < settlement.decisions.size, settlement.decisions[at].answer.blocked.has(choice)
+
+  spec team = settlement.roster.team
+  spec party = settlement.decisions[at].request.party
+  spec earlier = settlement.decisions[..at]
+
+  require any day in choice.span.start..choice.span.end {
+    any member in party { still_needs(team, earlier, member, day) }
+  }
+
+  claim every blocker in choice.blockers {
+    every day in blocker.days {
+      match blocker.cause {
+        :short_of(_) => any member in party { still_needs(team, earlier, member, day) }
+        :already_away(member) | :over_balance(member) => still_needs(team, earlier, member, day)
+      }
+    }
   }
 }
