@@ -1,13 +1,7 @@
 # Notes
 
 ## Open questions
-- **What should happen to a promise that can't be kept?** The ticket grants every promise, but one may
-  take a day below its cover, or go beyond a balance, which rules 1 and 2 forbid. Here it's refused
-  whole, under "Promised", with the days that blocked it. Of two that clash, the one listed first is
-  kept. The rest of the plan is settled, with exit 0, and no days are held for the refused one. The
-  alternative is to reject the plan.
-- **May two promises to one person share a day?** Here the later one is refused, like any request that
-  overlaps one's own leave, so the day isn't charged twice. The alternative is to join them.
+None.
 
 ## Rules that must always hold
 1. Leave never takes a day below its minimum of people really at work, and never makes a short day
@@ -21,9 +15,10 @@
 6. Every request gets one answer, and is refused only if none of the dates that it accepts fit.
 7. A refusal names the days that blocked it.
 8. A request that's decided ahead of a better one never takes a day, or any balance, that the better
-   one could need. Only the days on which its person is due in count. A promise is better than any
-   ordinary request, whatever their ranks.
+   one could need. Only the days on which its person is due in count, apart from those that they've been
+   granted as a promise. A promise is better than any ordinary request, whatever their ranks.
 9. Nothing decided in the rounds takes promised leave away.
+10. Nobody is refused the days around their promise for overlapping it.
 
 ## Other rules
 - Someone with no `peak_years` and no `joined` has waited longest of all. A newcomer waits as if they'd
@@ -44,8 +39,10 @@
   no peak week.
 - A promise's people, `dates` and `rank` are checked like any request's. An empty `fallbacks` is no
   fallback, so a promise may have it.
-- A request that overlaps one's own leave can't be granted in full. A day on which they aren't due in is
-  no overlap.
+- A promise that would break the cover or a balance is refused whole under "Promised", and the rest of
+  the plan is settled, with exit 0. Of two that clash, the one that's listed first is kept.
+- A request that overlaps one's own leave from the rounds can't be granted in full. A day on which they
+  aren't due in is no overlap, and nor is a promised day that such leave runs over.
 - A full fallback beats a shorter break.
 - Requests of equal rank are taken as they're listed.
 - Going on past a linked request is the only way for someone's request to be decided before a better
@@ -59,8 +56,9 @@
   be cut short to fit a balance. `shortest` doesn't apply to dates that fit in full.
 - If the balance is too small, the days named are the last ones, which it doesn't reach. Days that
   someone already has off don't count against it again.
-- A request's dates are shown from the first of its days to the last. Days that are named as blocked or
-  short join into runs over the team's working days, so a part-timer's day off ends a run.
+- A request's dates are shown from the first of its days to the last, going by the promises before it.
+  Dates with no days left are shown by their promised days. Days that are named as blocked or short join
+  into runs over the team's working days, so a part-timer's day off ends a run, as a promised day does.
 - The calendar has only working days, and leaves out months with no leave. Someone has a row if they
   have leave in the month, or if they have a `-` and are on the team on one of its columns. The legend
   explains `-` only if a row has one. Short days are listed even in months that aren't shown.

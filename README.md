@@ -54,8 +54,15 @@ day, or by a person, the second may still get its fallback.
 ## How it's settled
 Promises are booked first, as they're listed, whatever their ranks and their people's waits. They use
 nobody's turn, and the report lists them under "Promised". **A promise can still be refused there,** with
-the days that blocked it, if it would break the cover, go beyond a balance or overlap an earlier promise
-to the same person. The other requests then go in rounds:
+the days that blocked it, if it would break the cover or go beyond a balance. It then holds no days.
+
+Once a promise is granted, later promises and requests treat its days, for its people, like days on which
+they aren't due in. So those days don't block or split a request, or cost that person again, and they're
+only among its days if a partner needs them. If Ann is promised the 4th and asks for 2 to 6, she's
+"granted 2 Aug to 6 Aug (4 days)". They're still leave in the calendar, the summary and the wait for a
+peak week. A promise or a fallback that has no days left is blocked as "already on leave".
+
+The other requests then go in rounds:
 
 1. Each round puts people in order, by how long ago their last peak week was. One that was granted
    as a promise, or in an earlier round, counts.
@@ -68,8 +75,8 @@ to the same person. The other requests then go in rounds:
 5. Someone whose best request is linked and isn't due keeps their place, and goes on to their best
    unlinked one, unless that could spoil a better linked request of theirs that's undecided. It could if
    any of their choices share a day, or if the balance can't pay for its longest choice plus the longest
-   of each of those, counting only that person's days due in. Then they wait, and don't skip to a later
-   request.
+   of each of those, counting only that person's days due in that aren't promised. Then they wait, and
+   don't skip to a later request.
 
 The report begins with any days that are short before any leave. Such a day blocks just the requests
 that would take off someone who has the skill and is due in. In the calendar, `-` means not due in, and
@@ -98,8 +105,9 @@ To make a promise, set `promised: true` in a `Request`. Promises come first in `
 `answer.leave` is none if it was refused.
 
 The spans in a settlement are dates, and can have days that a request skips, even at their ends.
-`team.days_of(party, span)` lists a request's days, `team.cost(member, span)` is what one person pays,
-and `roster.is_away(member, day)` says whether they're on leave.
+`answer.days` lists the days of a grant, `answer.costs` has what each of its people pays, and
+`roster.is_away(member, day)` says whether someone is on leave. `team.days_of(party, span)` and
+`team.cost(member, span)` take no account of promises, so they count too much if a span runs over one.
 
 ## What's proved, and what's tested
 Proved of every plan that's accepted (src/team.stet and src/team_specs.stet):
@@ -118,13 +126,14 @@ Proved of the leave in every settlement (src/roster.stet and src/rounds.stet):
 - Leave never takes a working day below its minimum for any skill, counting only those who are due in
   and not on leave. If a day was short before any leave, nobody with that skill has leave on it.
 - Each person pays once for each granted day on which they're due in, and for no other day. That's
-  never more than their balance.
+  never more than their balance. Two of their grants only share such a day if it was promised.
 - Everyone has exactly the dates that their requests were granted, so linked people get the same dates
   or none.
 - Every request is decided exactly once, and gets its first choice that *fits*: one that keeps the
-  cover, is within its people's balances, and doesn't overlap their leave so far. Failing that, it gets
-  the longest break that it accepts and that fits. It's refused only if there's neither, and then none of
-  its choices fits the finished calendar either.
+  cover, is within its people's balances, doesn't overlap their leave from the rounds, and has a day left
+  after their promises. Failing that, it gets the longest break that it accepts and that fits. It's refused
+  only if there's neither, and then none of its choices fits the finished calendar either.
+- A promised day blocks no choice that has a day left, unless it's blocked for a partner who needs it.
 - For each choice that's passed over, just the blocked days are named, with every cause. If a balance
   is too small, those are the last days, which it doesn't reach.
 - Promises are decided before round 1, as they're listed. One that fits beside the promises before it

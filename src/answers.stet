@@ -1,30 +1,59 @@
 // Answers one request, given the leave that has been granted so far.
 import ./blockers { Blocker }
-import ./roster { Roster, days_paid }
-import ./team {
-  Day, MemberId, Request, Span, Team, days_due, days_for, has_day, is_day_of, is_due_in,
-}
+import ./roster { Roster, days_needed, is_needed }
+import ./team { Day, MemberId, Request, Span }
 
-// A span may begin or end with days that its request skips, since none of its people is due in.
+// A span may begin or end with days that its request skips, since none of its people needs them.
+// Which those are depends on the promises before it, so an Answer lists the days that it has.
 pub data Answer {
   leave: Span?,                  // none if the request is refused
+  days: List<Day> = [],          // the request's days in `leave`
+  costs: List<Size> = [],        // how many of them each of its party pays for
   blocked: List<BlockedChoice>,  // the choices that were tried and didn't fit, best first
 }
 
-pub data BlockedChoice { span: Span, blockers: List<Blocker> }
+pub data BlockedChoice {
+  span: Span,
+  days: List<Day>,  // the request's days in it, or the promised ones if it has none left
+  blockers: List<Blocker>,
+}
 
 // Picks the first of the request's choices that fits in full, or failing that, a shorter break.
 pub fn answer(roster: Roster, request: Request) -> Answer {
   claim result.is_right(roster, request)
 
   var blocked = List<BlockedChoice>()
-  for span in request.choices {
+  for tried, span in request.choices {
+    invariant blocked.size == tried and every at, choice in blocked {
+      choice.span == request.choices[at] and choice.is_justified(roster, request)
+    }
+
     found = blockers.find(roster, request.party, span)
-    if found.is_empty() { return Answer { leave: span, blocked } }
-    blocked.push(BlockedChoice { span, blockers: found })
+    if found.is_empty() { return grant(roster, request.party, span, blocked) }
+    days = days_to_show(roster, request.party, span)
+    blocked.push(BlockedChoice { span, days, blockers: found })
   }
 
-  Answer { leave: shorter_break(roster, request), blocked }
+  span = shorter_break(roster, request) else return Answer { leave: none, blocked }
+  grant(roster, request.party, span, blocked)
+}
+
+fn grant(
+  roster: Roster,
+  party: [MemberId],
+  span: Span,
+  take blocked: List<BlockedChoice>,
+) -> Answer {
+  claim result.leave == span and result.blocked == old blocked
+  claim result.counts_what_is_needed(roster, party)
+
+  costs = party.map(member => roster.cost(member, span))
+  Answer { leave: span, days: roster.days_of(party, span), costs, blocked }
+}
+
+fn days_to_show(roster: Roster, party: [MemberId], span: Span) -> List<Day> {
+  left = roster.days_of(party, span)
+  if left.is_empty() { roster.team.days_of(party, span) } else { left }
 }
 
 pub spec fn Answer.is_right(self, roster: Roster, request: Request) -> Bool {
@@ -32,6 +61,18 @@ pub spec fn Answer.is_right(self, roster: Roster, request: Request) -> Bool {
   @grants_what_fits(roster, request)
     and @is_longest_break(roster, request)
     and @explains_each_choice(roster, request)
+    and @counts_what_is_needed(roster, request.party)
+}
+
+spec fn Answer.counts_what_is_needed(self, roster: Roster, party: [MemberId]) -> Bool {
+  opaque
+  if @leave is some(span) {
+    @days == range_list(span.start, span.end).filter(day => roster.is_day_of(party, day))
+      and @costs.size == party.size
+      and every at, member in party {
+        @costs[at] == days_needed(roster.needed, member, span.start, span.end)
+      }
+  }
 }
 
 // A grant is the first choice that wasn't passed over, or a shorter break if all of them were.
@@ -39,9 +80,9 @@ spec fn Answer.grants_what_fits(self, roster: Roster, request: Request) -> Bool 
   if @leave is some(span) {
     roster.allows(request.party, span.start, span.end)
       and if @blocked.size < request.choices.size {
-        span == request.choices[@blocked.size]
+        span == request.choices[@blocked.size] and not roster.is_all_promised(request.party, span)
       } else {
-        accepts_shorter(roster.team, request, span.start, span.end)
+        accepts_shorter(roster, request, span.start, span.end)
       }
   } else {
     @blocked.size == request.choices.size
@@ -52,10 +93,8 @@ spec fn Answer.grants_what_fits(self, roster: Roster, request: Request) -> Bool 
 spec fn Answer.is_longest_break(self, roster: Roster, request: Request) -> Bool {
   if @blocked.size == request.choices.size {
     every start: Int, end: Int {
-      if accepts_shorter(roster.team, request, start, end)
-          and roster.allows(request.party, start, end) {
-        days_in(roster.team, request.party, @leave)
-          >= days_for(roster.team.members, request.party, start, end)
+      if accepts_shorter(roster, request, start, end) and roster.allows(request.party, start, end) {
+        days_in(roster, request.party, @leave) >= roster.days_for(request.party, start, end)
       }
     }
   }
@@ -69,19 +108,20 @@ spec fn Answer.explains_each_choice(self, roster: Roster, request: Request) -> B
 }
 
 spec fn BlockedChoice.is_justified(self, roster: Roster, request: Request) -> Bool {
-  not roster.allows(request.party, @span.start, @span.end)
+  opaque
+  not roster.can_grant(request.party, @span)
     and any blocker in @blockers { not blocker.days.is_empty() }
     and blockers.are_exact(@blockers, roster, request.party, @span)
 }
 
-spec fn accepts_shorter(team: Team, request: Request, start: Int, end: Int) -> Bool {
+spec fn accepts_shorter(roster: Roster, request: Request, start: Int, end: Int) -> Bool {
   request.shortest is some(shortest)
-    and days_for(team.members, request.party, start, end) >= shortest
+    and roster.days_for(request.party, start, end) >= shortest
     and any choice in request.choices { choice.start <= start and end <= choice.end }
 }
 
-spec fn days_in(team: Team, party: [MemberId], leave: Span?) -> Int {
-  if leave is some(span) { days_for(team.members, party, span.start, span.end) } else { 0 }
+spec fn days_in(roster: Roster, party: [MemberId], leave: Span?) -> Int {
+  if leave is some(span) { roster.days_for(party, span.start, span.end) } else { 0 }
 }
 
 // `length` counts just the request's days.
@@ -114,7 +154,7 @@ fn longest_stretch(roster: Roster, party: [MemberId], choice: Span) -> Stretch? 
     // Nothing that fits in the days so far is longer than `best`.
     invariant none_is_longer(roster, party, choice.start, day, length_of(best))
 
-    tally.count(roster.team, party, day, 1)
+    tally.count(roster, party, day, 1)
     is_open = roster.is_open(party, day)
     while start <= day and not (is_open and tally.days_left.all(days => days >= 0)) {
       decreases day + 1 - start
@@ -123,7 +163,7 @@ fn longest_stretch(roster: Roster, party: [MemberId], choice: Span) -> Stretch? 
       invariant every open in start..day { roster.can_spare(party, open) }
       invariant every earlier in choice.start..start { not roster.allows(party, earlier, day + 1) }
 
-      tally.count(roster.team, party, start, -1)
+      tally.count(roster, party, start, -1)
       start += 1
     }
 
@@ -140,31 +180,31 @@ fn longest_stretch(roster: Roster, party: [MemberId], choice: Span) -> Stretch? 
 data Tally { length: Int, days_left: List<Int> }
 
 // Adds a day to the run if `times` is 1, and takes it out again if it's -1.
-fn Tally.count(edit self, team: Team, party: [MemberId], day: Day, times: Int) {
-  claim @length == old @length + if is_day_of(team.members, party, day) { times } else { 0 }
+fn Tally.count(edit self, roster: Roster, party: [MemberId], day: Day, times: Int) {
+  claim @length == old @length + if roster.is_day_of(party, day) { times } else { 0 }
   claim @days_left.size == (old @days_left).size
   claim every at, member in party {
     if at < @days_left.size {
       @days_left[at]
-        == (old @days_left)[at] - if is_due_in(team.members, member, day) { times } else { 0 }
+        == (old @days_left)[at] - if is_needed(roster.needed, member, day) { times } else { 0 }
     }
   }
 
-  if has_day(team.members, party, day) { @length += times }
+  if roster.has_day(party, day) { @length += times }
   for at, member in party {
-    if team.members[member].due_in[day] { @days_left[at] -= times }
+    if roster.needed[member][day] { @days_left[at] -= times }
   }
 }
 
 spec fn Tally.is_of(self, roster: Roster, party: [MemberId], start: Int, end: Int) -> Bool {
-  @length == days_for(roster.team.members, party, start, end)
+  @length == roster.days_for(party, start, end)
     and @days_left.size == party.size
     and every at, member in party {
       member < roster.leave.size
         and @days_left[at]
           == roster.team.members[member].balance
-            - days_paid(roster.team.members, member, roster.leave[member])
-            - days_due(roster.team.members, member, start, end)
+            - roster.paid[member]
+            - days_needed(roster.needed, member, start, end)
     }
 }
 
@@ -172,7 +212,7 @@ spec fn Stretch.fits_in(self, choice: Span, roster: Roster, party: [MemberId]) -
   choice.start <= @span.start
     and @span.end <= choice.end
     and roster.allows(party, @span.start, @span.end)
-    and @length == days_for(roster.team.members, party, @span.start, @span.end)
+    and @length == roster.days_for(party, @span.start, @span.end)
 }
 
 spec fn length_of(stretch: Stretch?) -> Int { stretch?.length else 0 }
@@ -180,7 +220,7 @@ spec fn length_of(stretch: Stretch?) -> Int { stretch?.length else 0 }
 spec fn none_is_longer(roster: Roster, party: [MemberId], from: Int, to: Int, length: Int) -> Bool {
   every start: Int, end: Int {
     if from <= start < end <= to and roster.allows(party, start, end) {
-      days_for(roster.team.members, party, start, end) <= length
+      roster.days_for(party, start, end) <= length
     }
   }
 }

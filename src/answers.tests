@@ -23,7 +23,8 @@ fn ann_asks(choices: List<Span>) -> Request { Request { party: [ann], rank: 1, c
 
 test "the first choice that fits is granted" {
   request = ann_asks([days(0, 5), days(5, 10), days(10, 15)])
-  expect answer(with_bo_away([]), request) == Answer { leave: days(0, 5), blocked: [] }
+  expect answer(with_bo_away([]), request)
+    == Answer { leave: days(0, 5), days: [0, 1, 2, 3, 4], costs: [5], blocked: [] }
 
   second = answer(with_bo_away([days(4, 5)]), request)
   expect second.leave == days(5, 10)
@@ -34,9 +35,14 @@ test "a refusal says what blocked each choice" {
   refusal = answer(with_bo_away([days(3, 5)]), ann_asks([days(0, 5), days(5, 15)]))
   expect refusal.leave is none
   expect refusal.blocked == [
-    BlockedChoice { span: days(0, 5), blockers: [Blocker { cause: :short_of(0), days: [3, 4] }] },
+    BlockedChoice {
+      span: days(0, 5),
+      days: [0, 1, 2, 3, 4],
+      blockers: [Blocker { cause: :short_of(0), days: [3, 4] }],
+    },
     BlockedChoice {
       span: days(5, 15),
+      days: [5, 6, 7, 8, 9, 10, 11, 12, 13, 14],
       blockers: [Blocker { cause: :over_balance(ann), days: [13, 14] }],
     },
   ]

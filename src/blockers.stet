@@ -1,6 +1,6 @@
 // Explains why some dates can't be granted.
-import ./roster { Roster }
-import ./team { Day, MemberId, Span, days_due, is_due_in }
+import ./roster { Roster, days_needed, is_needed }
+import ./team { Day, MemberId, Span }
 
 pub type Cause =
   | short_of(skill: Size)  // a position in Team.skills
@@ -30,9 +30,15 @@ spec fn blocks(cause: Cause, roster: Roster, party: [MemberId], span: Span, day:
   match cause {
     :short_of(at) =>
       at < roster.team.skills.size and not roster.keeps_cover(roster.team.skills[at], party, day)
-    :already_away(member) => party.has(member) and roster.is_on_leave(member, day)
+    :already_away(member) => party.has(member) and overlaps(roster, party, span, member, day)
     :over_balance(member) => party.has(member) and is_unpaid(roster, member, span, day)
   }
+}
+
+// A promised day only blocks dates that have no other days left.
+spec fn overlaps(roster: Roster, party: [MemberId], span: Span, member: Int, day: Int) -> Bool {
+  roster.has_from_a_round(member, day)
+    or (roster.is_on_leave(member, day) and not roster.has_days_left(party, span))
 }
 
 spec fn is_unpaid(roster: Roster, member: Int, span: Span, day: Int) -> Bool {
@@ -42,7 +48,7 @@ spec fn is_unpaid(roster: Roster, member: Int, span: Span, day: Int) -> Bool {
 
 // A day that someone already has off has been paid for, and one when they aren't due in is free.
 spec fn is_charged(roster: Roster, member: Int, day: Int) -> Bool {
-  is_due_in(roster.team.members, member, day) and not roster.is_on_leave(member, day)
+  is_needed(roster.needed, member, day) and not roster.is_on_leave(member, day)
 }
 
 spec fn cost_of(roster: Roster, member: Int, start: Int, end: Int) -> Int {
@@ -57,7 +63,7 @@ spec fn names(found: [Blocker], cause: Cause, day: Int) -> Bool {
 
 // Lists all that stops `party` from taking the whole of `span`.
 pub fn find(roster: Roster, party: [MemberId], span: Span) -> List<Blocker> {
-  claim result.is_empty() == roster.allows(party, span.start, span.end)
+  claim result.is_empty() == roster.can_grant(party, span)
   claim every blocker in result { not blocker.days.is_empty() }
   claim are_exact(result, roster, party, span)
 
@@ -83,11 +89,13 @@ pub fn find(roster: Roster, party: [MemberId], span: Span) -> List<Blocker> {
   }
 
   spec has_cover = found.is_empty()
+  has_days_left = any day in span.start..span.end { roster.has_day(party, day) }
+  prove has_days_left == roster.has_days_left(party, span)
   for at, member in party {
     invariant found.is_empty()
       == (has_cover and every earlier in party[..at] {
-        roster.can_pay(earlier, days_due(roster.team.members, earlier, span.start, span.end))
-          and every day in span.start..span.end { not roster.is_on_leave(earlier, day) }
+        roster.can_pay(earlier, days_needed(roster.needed, earlier, span.start, span.end))
+          and every day in span.start..span.end { not overlaps(roster, party, span, earlier, day) }
       })
 
     invariant every cause: Cause {
@@ -98,7 +106,10 @@ pub fn find(roster: Roster, party: [MemberId], span: Span) -> List<Blocker> {
       }
     }
 
-    away = days_where(span, day => roster.is_away(member, day))
+    away = days_where(span, day => {
+      roster.is_away(member, day) and (roster.needed[member][day] or not has_days_left)
+    })
+
     if not away.is_empty() {
       found.push(Blocker { cause: :already_away(member), days: away })
     }
@@ -130,9 +141,9 @@ fn unpaid_days(roster: Roster, member: MemberId, span: Span) -> List<Day> {
     if is_unpaid(roster, member, span, day) { result.has(day) }
   }
 
-  claim if every day in span.start..span.end { not roster.is_on_leave(member, day) } {
+  claim if every day in span.start..span.end { not roster.has_from_a_round(member, day) } {
     result.is_empty()
-      == roster.can_pay(member, days_due(roster.team.members, member, span.start, span.end))
+      == roster.can_pay(member, days_needed(roster.needed, member, span.start, span.end))
   }
 
   days_left = roster.days_left(member)
@@ -140,7 +151,7 @@ fn unpaid_days(roster: Roster, member: MemberId, span: Span) -> List<Day> {
   for day in span.start..span.end {
     invariant cost == cost_of(roster, member, span.start, day)
 
-    if not roster.team.members[member].due_in[day] or roster.is_away(member, day) { continue }
+    if not roster.needed[member][day] or roster.is_away(member, day) { continue }
     cost += 1
     if cost > days_left { unpaid.push(day) }
   }

@@ -1,8 +1,8 @@
 // Says what a fair order of decisions is. It has no code, and speaks only of a team's history and
 // of the decisions, so it doesn't depend on how the rounds work out whose turn it is.
-import ./roster { days_paid }
-import ./rounds { Decision, Settlement, was_served }
-import ./team { Member, MemberId, Request, Span, Team, are_apart, days_due }
+import ./roster { days_needed, days_off, is_needed }
+import ./rounds { Decision, Settlement, still_needs, was_served }
+import ./team { MemberId, Request, Span, Team, are_apart }
 
 // Says that deciding `request` in `round`, after the `earlier` decisions, wrongs nobody. It's
 // ready, it doesn't jump the queue, and no round has ended while someone could still choose.
@@ -21,7 +21,8 @@ pub spec fn comes_in_turn(request: Request, round: Int, earlier: [Decision], tea
 
 // How things stand partway through a round.
 pub spec data Standing {
-  members: List<Member>,
+  // for each member and day, whether they're due in and weren't promised it
+  needed: List<List<Bool>>,
   open: List<Request>,   // the undecided requests, best first
   served: List<Bool>,    // who has had a grant in this round
   days_left: List<Int>,  // each member's remaining balance
@@ -30,13 +31,21 @@ pub spec data Standing {
 pub spec fn standing(team: Team, decisions: [Decision], round: Int) -> Standing {
   members = range_list(0, team.members.size)
   Standing {
-    members: team.members,
+    needed: needed_after(team, decisions),
     open: undecided(team.requests, decisions),
     served: members.map(member => was_served(decisions, round, member)),
     days_left: members.map(
       member => team.members[member].balance - days_granted(team, member, decisions)
     ),
   }
+}
+
+pub spec fn needed_after(team: Team, decisions: [Decision]) -> [[Bool]] {
+  opaque
+  range_list(0, team.members.size).map(member => {
+    range_list(0, team.members[member].due_in.size)
+      .map(day => still_needs(team, decisions, member, day))
+  })
 }
 
 pub spec fn undecided(requests: [Request], decisions: [Decision]) -> [Request] {
@@ -48,7 +57,7 @@ pub spec fn undecided(requests: [Request], decisions: [Decision]) -> [Request] {
 }
 
 pub spec fn days_granted(team: Team, member: Int, decisions: [Decision]) -> Int {
-  days_paid(team.members, member, decisions.flat_map(decision => decision.leave_for(member)))
+  days_off(team.members, member, decisions.flat_map(decision => decision.leave_for(member)))
 }
 
 pub spec fn Standing.is_over(self) -> Bool {
@@ -70,7 +79,7 @@ pub spec fn Standing.may_go_on(self, at: Int) -> Bool {
     and @open[at].party is [member]
     and @can_pass(member, at)
     and @days_left.get(member) is some(days_left)
-    and not could_spoil(@members, member, @open[at], @better_than(at, member), days_left)
+    and not could_spoil(@needed, member, @open[at], @better_than(at, member), days_left)
 }
 
 // They've had no grant in the round, and their requests before `end` are all linked and not due.
@@ -84,27 +93,31 @@ pub spec fn Standing.better_than(self, at: Int, member: MemberId) -> [Request] {
   if 0 <= at <= @open.size { @open[..at].filter(request => request.party.has(member)) } else { [] }
 }
 
-// Only the days on which this member is due in count, both as shared and as paid for.
+// Only the days that this member needs count, both as shared and as paid for.
 pub spec fn could_spoil(
-  members: [Member],
+  needed: [[Bool]],
   member: Int,
   request: Request,
   better: [Request],
   days_left: Int,
 ) -> Bool {
-  (any other in better { share_a_day(members, member, request, other) })
-    or most_days(members, member, request) + better.sum(other => most_days(members, member, other))
+  (any other in better { share_a_day(needed, member, request, other) })
+    or most_days(needed, member, request) + better.sum(other => most_days(needed, member, other))
       > days_left
 }
 
-pub spec fn share_a_day(members: [Member], member: Int, a: Request, b: Request) -> Bool {
+pub spec fn share_a_day(needed: [[Bool]], member: Int, a: Request, b: Request) -> Bool {
   any mine in a.choices {
-    any theirs in b.choices { not are_apart(members, member, mine, theirs) }
+    any theirs in b.choices { compete(needed, member, mine, theirs) }
   }
 }
 
-pub spec fn most_days(members: [Member], member: Int, request: Request) -> Int {
-  request.choices.map(choice => days_due(members, member, choice.start, choice.end)).max() else 0
+pub spec fn compete(needed: [[Bool]], member: Int, a: Span, b: Span) -> Bool {
+  any day in a.start..a.end { b.start <= day < b.end and is_needed(needed, member, day) }
+}
+
+pub spec fn most_days(needed: [[Bool]], member: Int, request: Request) -> Int {
+  request.choices.map(choice => days_needed(needed, member, choice.start, choice.end)).max() else 0
 }
 
 // Someone in `party` has waited less than all of `others`.
@@ -216,7 +229,7 @@ pub proof fn only_a_link_costs_a_place(
     now.open[better].party.has(member)
       and (now.is_due(better)
         or could_spoil(
-          team.members,
+          now.needed,
           member,
           now.open[own],
           now.better_than(own, member),
@@ -233,7 +246,8 @@ pub proof fn only_a_link_costs_a_place(
 }
 
 // The harm that going on mustn't do. Leave that's granted ahead of someone's better requests has no
-// day of theirs, and leaves the balance to pay for all of them, whichever dates each is to `get`.
+// day that they need, and leaves the balance to pay for all of them, whichever dates each is to
+// `get`.
 pub proof fn going_on_takes_nothing(
   settlement: Settlement,
   at: Int,
@@ -253,9 +267,9 @@ pub proof fn going_on_takes_nothing(
   require now.open.find(decision.request) == own, not better.is_empty()
   require get.size == better.size and every i, span in get { better[i].choices.has(span) }
 
-  claim every span in get { are_apart(team.members, member, leave, span) }
-  claim days_due(team.members, member, leave.start, leave.end)
-      + days_paid(team.members, member, get)
+  claim every span in get { not compete(now.needed, member, leave, span) }
+  claim days_needed(now.needed, member, leave.start, leave.end)
+      + get.sum(span => days_needed(now.needed, member, span.start, span.end))
     <= now.days_left[member]
 
   prove comes_in_turn(decision.request, decision.round, settlement.decisions[..at], team)
@@ -264,12 +278,13 @@ pub proof fn going_on_takes_nothing(
     choice.start <= leave.start and leave.end <= choice.end
   }
 
-  spec members = team.members
-  prove days_due(members, member, leave.start, leave.end)
-    <= most_days(members, member, decision.request)
+  spec needed = now.needed
+  prove days_needed(needed, member, leave.start, leave.end)
+    <= most_days(needed, member, decision.request)
   prove every i, span in get {
-    days_due(members, member, span.start, span.end) <= most_days(members, member, better[i])
+    days_needed(needed, member, span.start, span.end) <= most_days(needed, member, better[i])
   }
 
-  prove days_paid(members, member, get) <= better.sum(other => most_days(members, member, other))
+  prove get.sum(span => days_needed(needed, member, span.start, span.end))
+    <= better.sum(other => most_days(needed, member, other))
 }

@@ -7,7 +7,7 @@ import ./calendar
 import ./roster { Roster }
 import ./rotation
 import ./rounds { Decision, Settlement }
-import ./team { Day, MemberId, Request, Span, Team }
+import ./team { Day, Request, Span, Team }
 
 pub fn report(settlement: Settlement) -> Text {
   sections = short_section(settlement.roster.team)
@@ -50,7 +50,7 @@ fn decision_lines(team: Team, decision: Decision) -> List<Text> {
   rank = if decision.request.promised { "" } else { ", rank {decision.request.rank}" }
   var lines: List<Text> = ["{who}{rank}: {outcome(team, decision)}"]
   for blocked in decision.answer.blocked {
-    lines.push("  {dates_text(team, party, blocked.span)} was blocked:")
+    lines.push("  {dates_text(team, blocked.days)} was blocked:")
     for blocker in blocked.blockers { lines.push("    {blocker_text(team, blocker)}") }
   }
 
@@ -65,23 +65,22 @@ fn outcome(team: Team, decision: Decision) -> Text {
     none => "granted a shorter break,"
   }
 
-  party = decision.request.party
-  "{kind} {dates_text(team, party, span)} ({length_text(team, party, span)})"
+  "{kind} {dates_text(team, decision.answer.days)} ({length_text(team, decision)})"
 }
 
 // A request's dates are shown from the first of its days to the last.
-fn dates_text(team: Team, party: [MemberId], span: Span) -> Text {
-  days = team.days_of(party, span)
+fn dates_text(team: Team, days: [Day]) -> Text {
   span_text(team, Span { start: days[0], end: days[days.size - 1] + 1 })
 }
 
 // Says what each person pays, unless they all pay for every day.
-fn length_text(team: Team, party: [MemberId], span: Span) -> Text {
-  length = team.days_of(party, span).size
-  text = length.with_noun("day", "days")
-  if party.all(member => team.cost(member, span) == length) { return text }
+fn length_text(team: Team, decision: Decision) -> Text {
+  answer = decision.answer
+  text = answer.days.size.with_noun("day", "days")
+  if answer.costs.all(cost => cost == answer.days.size) { return text }
 
-  costs = party.map(member => "{team.members[member].name} {team.cost(member, span)}")
+  party = decision.request.party
+  costs = List.filled_by(party.size, at => "{team.members[party[at]].name} {answer.costs[at]}")
   "{text}: {costs.join(", ")}"
 }
 

@@ -53,11 +53,45 @@ test "a promise that can't be kept is refused among the promises, with the days 
       Ann and Bo: refused
         6 Aug to 10 Aug was blocked:
           too little nurse cover on 6 Aug to 10 Aug
-          Ann is already on leave on 6 Aug
           Bo has too little balance for 10 Aug
 
     Round 1
       Bo, rank 1: granted 10 Aug to 11 Aug (2 days)
+
+    """)
+}
+
+test "a fallback with no days left is blocked, and the next one is tried" {
+  request = plan.Request { ..ask(["Ann"], 2, 13), fallbacks: [dates(16, 17), dates(16, 20)] }
+  expect report_on(ward([nurse("Ann", balance: 5)], 0, [promise(["Ann"], 16, 18), request]))
+    .contains("""
+        Ann, rank 1: granted a fallback, 19 Aug to 20 Aug (2 days)
+          2 Aug to 13 Aug was blocked:
+            Ann has too little balance for 4 Aug to 13 Aug
+          16 Aug to 17 Aug was blocked:
+            Ann is already on leave on 16 Aug to 17 Aug
+
+      """)
+}
+
+test "a promised day doesn't split a shorter break, or count toward its length" {
+  var requests = [promise(["Ann"], 4, 4), plan.Request { ..ask(["Ann"], 2, 13), shortest: 4 }]
+  expect report_on(ward([nurse("Ann", balance: 5)], 0, requests))
+    .contains("granted a shorter break, 2 Aug to 6 Aug (4 days)\n")
+
+  requests[1].shortest = 5
+  expect report_on(ward([nurse("Ann", balance: 5)], 0, requests))
+    .contains("no break of 5 days fits")
+}
+
+test "a refused promise holds no days, and a later promise doesn't change how it's shown" {
+  requests = [promise(["Ann"], 2, 6), promise(["Ann"], 2, 3)]
+  expect report_on(ward([nurse("Ann", balance: 4)], 0, requests)).contains("""
+    Promised
+      Ann: refused
+        2 Aug to 6 Aug was blocked:
+          Ann has too little balance for 6 Aug
+      Ann: granted 2 Aug to 3 Aug (2 days)
 
     """)
 }

@@ -1,30 +1,75 @@
 // Who is away when. Leave can only be added through `book`, so the rules about cover and balances
 // hold whatever order the requests are taken in.
-part proofs/paid_days
+part proofs/less_room, proofs/paid_days
 
-import ./team { Day, Member, MemberId, Request, Skill, Span, Team, are_apart, days_due, is_due_in }
+import ./team { Day, Member, MemberId, Request, Skill, Span, Team, is_due_in }
 
 pub type Roster {
   pub readonly team: Team,
 
   // The dates that each MemberId was granted. Only the days on which they're due in are leave.
   pub readonly leave: List<List<Span>>,
+
+  // For each MemberId and Day, whether a request would need that day for them. It doesn't if they
+  // aren't due in, or have been granted it as a promise.
+  pub readonly needed: List<List<Bool>>,
+  pub readonly paid: List<Int>,  // how much of their balance each MemberId has spent
 }
-  claim @leave.size == @team.members.size
+  claim @leave.size == @team.members.size and @paid.size == @team.members.size
+  claim lacks_only_leave(@needed, @team.members, @leave)
 
   // Every working day has its cover for every skill, or else all of its holders who are due in.
   claim every skill in @team.skills { is_covered(skill, @team.members, @leave) }
 
-  // Nobody has more days of leave than their balance.
-  claim every member, spans in @leave {
-    days_paid(@team.members, member, spans) <= @team.members[member].balance
+  // Nobody pays more than their balance.
+  claim every member, days in @paid { days <= @team.members[member].balance }
+
+  // Each person has paid once for each day of their leave, even one that's in two of their grants,
+  // and for no other day.
+  claim every member, spans in @leave { @paid[member] == days_off(@team.members, member, spans) }
+
+// Counts the days on which someone is due in, and which are in any of the spans.
+pub spec fn days_off(members: [Member], member: Int, spans: [Span]) -> Int {
+  opaque
+  if not 0 <= member < members.size { return 0 }
+  range_list(0, members[member].due_in.size).count(day => is_day_off(members, member, spans, day))
+}
+
+spec fn is_day_off(members: [Member], member: Int, spans: [Span], day: Int) -> Bool {
+  is_due_in(members, member, day) and any span in spans { span.start <= day < span.end }
+}
+
+// Says that `needed` has the days on which people are due in, apart from some that they've been
+// granted.
+spec fn lacks_only_leave(needed: [[Bool]], members: [Member], leave: [List<Span>]) -> Bool {
+  needed.size == members.size and every member, days in needed {
+    days.size == members[member].due_in.size and every day, needs_it in days {
+      if needs_it {
+        is_due_in(members, member, day)
+      } else {
+        not is_at_work(members, leave, member, day)
+      }
+    }
   }
+}
 
-  // Nobody is charged for a day twice.
-  claim every member, spans in @leave { never_overlap(@team.members, member, spans) }
+pub spec fn is_needed(needed: [[Bool]], member: Int, day: Int) -> Bool {
+  0 <= member < needed.size and 0 <= day < needed[member].size and needed[member][day]
+}
 
-pub spec fn days_paid(members: [Member], member: Int, spans: [Span]) -> Int {
-  spans.sum(span => days_due(members, member, span.start, span.end))
+// Counts the days from `start` up to `end` that someone needs, which is what they'd pay.
+pub spec fn days_needed(needed: [[Bool]], member: Int, start: Int, end: Int) -> Int {
+  range_list(start, end).count(day => is_needed(needed, member, day))
+}
+
+// A request's days are those that at least one of its people needs.
+pub spec fn Roster.is_day_of(self, party: [MemberId], day: Int) -> Bool {
+  any member in party { is_needed(@needed, member, day) }
+}
+
+// Counts a request's days from `start` up to `end`.
+pub spec fn Roster.days_for(self, party: [MemberId], start: Int, end: Int) -> Int {
+  range_list(start, end).count(day => @is_day_of(party, day))
 }
 
 pub spec fn Roster.is_on_leave(self, member: Int, day: Int) -> Bool {
@@ -46,27 +91,39 @@ spec fn is_covered(skill: Skill, members: [Member], leave: [List<Span>]) -> Bool
   }
 }
 
-spec fn never_overlap(members: [Member], member: Int, spans: [Span]) -> Bool {
-  every i in 0..spans.size {
-    every j in 0..i { are_apart(members, member, spans[i], spans[j]) }
+// These say when leave has to be allowed. The code's own tests are proved to agree with them.
+pub spec fn Roster.can_grant(self, party: [MemberId], span: Span) -> Bool {
+  opaque
+  @allows(party, span.start, span.end) and not @is_all_promised(party, span)
+}
+
+// Says that promises have left these dates with no days.
+pub spec fn Roster.is_all_promised(self, party: [MemberId], span: Span) -> Bool {
+  not @has_days_left(party, span) and any member in party {
+    any day in span.start..span.end { @is_on_leave(member, day) }
   }
 }
 
-// These say when leave has to be allowed. The code's own tests are proved to agree with them.
+pub spec fn Roster.has_days_left(self, party: [MemberId], span: Span) -> Bool {
+  any day in span.start..span.end { @is_day_of(party, day) }
+}
+
 pub spec fn Roster.allows(self, party: [MemberId], start: Int, end: Int) -> Bool {
-  every member in party {
-    @can_pay(member, days_due(@team.members, member, start, end))
-  } and every day in start..end { @can_spare(party, day) }
+  every member in party { @can_pay(member, days_needed(@needed, member, start, end)) }
+    and every day in start..end { @can_spare(party, day) }
 }
 
 pub spec fn Roster.can_pay(self, member: Int, length: Int) -> Bool {
-  0 <= member < @leave.size
-    and days_paid(@team.members, member, @leave[member]) + length <= @team.members[member].balance
+  0 <= member < @leave.size and @paid[member] + length <= @team.members[member].balance
 }
 
 pub spec fn Roster.can_spare(self, party: [MemberId], day: Int) -> Bool {
-  every member in party { not @is_on_leave(member, day) }
+  every member in party { not @has_from_a_round(member, day) }
     and every skill in @team.skills { @keeps_cover(skill, party, day) }
+}
+
+pub spec fn Roster.has_from_a_round(self, member: Int, day: Int) -> Bool {
+  @is_on_leave(member, day) and is_needed(@needed, member, day)
 }
 
 // A day that's already short only blocks those who have the skill and are due in.
@@ -83,18 +140,19 @@ pub spec fn Roster.keeps_cover(self, skill: Skill, party: [MemberId], day: Int) 
 
 pub spec fn Roster.is_no_roomier_than(self, other: Roster) -> Bool {
   every request: Request, span: Span {
-    if @allows(request.party, span.start, span.end) {
-      other.allows(request.party, span.start, span.end)
-    }
+    if @can_grant(request.party, span) { other.can_grant(request.party, span) }
   }
 }
 
 internal fn Roster.new(take team: Team) -> Roster {
   claim result.team == old team
   claim every spans in result.leave { spans.is_empty() }
+  claim result.needed == result.team.members.map(member => member.due_in)
 
   leave = List.filled(team.members.size, List<Span>())
-  Roster { team, leave }
+  needed = team.members.map(member => member.due_in)
+  paid = List.filled(team.members.size, 0)
+  Roster { team, leave, needed, paid }
 }
 
 pub fn Roster.is_away(self, member: MemberId, day: Day) -> Bool {
@@ -106,7 +164,26 @@ pub fn Roster.is_away(self, member: MemberId, day: Day) -> Bool {
 pub fn Roster.days_left(self, member: MemberId) -> Int {
   claim every length: Int { @can_pay(member, length) == (length <= result) }
 
-  @team.members[member].balance - @leave[member].sum(span => @team.cost(member, span))
+  @team.members[member].balance - @paid[member]
+}
+
+// Returns how much of their balance someone would pay for `span`.
+internal fn Roster.cost(self, member: MemberId, span: Span) -> Size {
+  claim result == days_needed(@needed, member, span.start, span.end)
+
+  @needed[member][span.start..span.end].count(needs_it => needs_it)
+}
+
+internal fn Roster.has_day(self, party: [MemberId], day: Day) -> Bool {
+  claim result == @is_day_of(party, day)
+
+  party.any(member => @needed[member][day])
+}
+
+internal fn Roster.days_of(self, party: [MemberId], span: Span) -> List<Day> {
+  claim result == range_list(span.start, span.end).filter(day => @is_day_of(party, day))
+
+  span.days().filter(day => @has_day(party, day))
 }
 
 // Counts the people with this skill who'd be at work on `day`, if `party` were away too.
@@ -128,44 +205,91 @@ internal fn Roster.would_be_short(self, skill: Skill, day: Day, party: [MemberId
 internal fn Roster.is_open(self, party: [MemberId], day: Day) -> Bool {
   claim result == @can_spare(party, day)
 
-  party.all(member => not @is_away(member, day))
+  party.all(member => not (@needed[member][day] and @is_away(member, day)))
     and @team.skills.all(skill => not @would_be_short(skill, day, party))
 }
 
 internal fn Roster.fits(self, party: [MemberId], span: Span) -> Bool {
   claim result == @allows(party, span.start, span.end)
 
-  party.all(member => @team.cost(member, span) <= @days_left(member))
+  party.all(member => @cost(member, span) <= @days_left(member))
     and every day in span.start..span.end { @is_open(party, day) }
 }
 
-internal fn Roster.book(edit self, party: [MemberId], span: Span) {
+internal fn Roster.book(edit self, party: [MemberId], span: Span, is_promise: Bool = false) {
   proved require @allows(party, span.start, span.end)
-  claim @team == old @team
-
-  // All of the party get these dates, and nobody else's leave changes.
-  claim every member, before in old @leave {
-    @leave[member] == if party.has(member) { before + [span] } else { before }
-  }
+  claim @is_after_booking(old self, party, span, is_promise)
 
   // It never makes room for anything that didn't fit before.
   claim @is_no_roomier_than(old self)
 
   spec before = self
-  for member, edit spans in @leave {
+  @paid = List.filled_by(@paid.size, member => {
+    @paid[member] + if party.has(member) { @cost(member, span) } else { 0 }
+  })
+
+  add_leave(edit @leave, party, span)
+  if is_promise { mark_promised(edit @needed, party, span) }
+
+  prove every member, spans in @leave {
+    @paid[member] == days_off(@team.members, member, spans)
+  } by {
+    each_day_is_paid_once(before, party, span, member)
+  }
+
+  prove @is_after_booking(before, party, span, is_promise)
+  proof booking_makes_no_room(before, self, party, span, is_promise)
+}
+
+// All of the party get these dates and pay for the days that they needed, and nothing else changes.
+pub spec fn Roster.is_after_booking(
+  self,
+  before: Roster,
+  party: [MemberId],
+  span: Span,
+  is_promise: Bool,
+) -> Bool {
+  @team == before.team
+    and (every member, spans in before.leave {
+      @leave[member] == if party.has(member) { spans + [span] } else { spans }
+    })
+    and (every member, days in before.paid {
+      @paid[member]
+        == days
+          + if party.has(member) {
+            days_needed(before.needed, member, span.start, span.end)
+          } else {
+            0
+          }
+    })
+    and every member, days in before.needed {
+      every day, needed_it in days {
+        @needed[member][day]
+          == (needed_it and not (is_promise and party.has(member) and span.start <= day < span.end))
+      }
+    }
+}
+
+fn add_leave(edit leave: [List<Span>], party: [MemberId], span: Span) {
+  claim every member, spans in old leave {
+    leave[member] == if party.has(member) { spans + [span] } else { spans }
+  }
+
+  for member, edit spans in leave {
     if party.has(member) { spans.push(span) }
   }
+}
 
-  prove every member, spans in @leave { never_overlap(@team.members, member, spans) } by {
-    if party.has(member) { stays_apart(before, party, span, member) }
+fn mark_promised(edit needed: [List<Bool>], party: [MemberId], span: Span) {
+  claim every member, days in old needed {
+    needed[member].size == days.size and every day, needed_it in days {
+      needed[member][day]
+        == (needed_it and not (party.has(member) and span.start <= day < span.end))
+    }
   }
 
-  prove every request: Request, wanted: Span {
-    if @allows(request.party, wanted.start, wanted.end) {
-      before.allows(request.party, wanted.start, wanted.end)
-    }
-  } by {
-    fitted_before(before, self, party, span, request.party, wanted)
+  for member, edit days in needed {
+    if party.has(member) { days[span.start..span.end].fill(false) }
   }
 }
 
@@ -180,43 +304,23 @@ pub proof fn a_short_day_gets_no_shorter(roster: Roster, skill: Skill, day: Day)
   claim every holder in skill.holders { not roster.is_on_leave(holder, day) }
 }
 
-// The harm to a balance. What someone has paid is just the number of days on which they're due in
-// and have been let off, so no other day is charged, and none is charged twice.
-pub proof fn only_leave_is_paid_for(roster: Roster, member: MemberId) {
-  spec members = roster.team.members
-
-  require member < members.size
-
-  claim days_paid(members, member, roster.leave[member])
-    == range_list(0, members[member].due_in.size).count(day => roster.is_on_leave(member, day))
-
-  each_day_is_paid_once(members, member, roster.leave[member])
-}
-
-proof fn fitted_before(
-  before: Roster,
-  after: Roster,
-  booked: [MemberId],
-  span: Span,
+// Says that taking people off on a day that they already have off can't break the cover.
+pub proof fn a_day_nobody_needs_keeps_cover(
+  roster: Roster,
+  skill: Skill,
   party: [MemberId],
-  wanted: Span,
+  day: Day,
 ) {
-  require after.team == before.team
-  require every member, spans in before.leave {
-    after.leave[member] == if booked.has(member) { spans + [span] } else { spans }
+  require roster.team.skills.has(skill), not roster.is_day_of(party, day)
+  claim roster.keeps_cover(skill, party, day)
+
+  spec members = roster.team.members
+  prove every member in party { not is_at_work(members, roster.leave, member, day) }
+  prove skill.holders.count(
+    holder => is_at_work(members, roster.leave, holder, day) and not party.has(holder)
+  ) == skill.holders.count(holder => is_at_work(members, roster.leave, holder, day))
+  if day < skill.minimums.size
+      and skill.holders.count(holder => is_due_in(members, holder, day)) <= skill.minimums[day] {
+    a_short_day_gets_no_shorter(roster, skill, day)
   }
-
-  require after.allows(party, wanted.start, wanted.end)
-  claim before.allows(party, wanted.start, wanted.end)
-
-  prove every day in wanted.start..wanted.end { before.can_spare(party, day) } by {
-    prove every member: MemberId {
-      if is_granted(before.leave, member, day) { is_granted(after.leave, member, day) }
-    }
-  }
-}
-
-proof fn stays_apart(roster: Roster, party: [MemberId], span: Span, member: MemberId) {
-  require roster.allows(party, span.start, span.end), party.has(member), member < roster.leave.size
-  claim never_overlap(roster.team.members, member, roster.leave[member] + [span])
 }

@@ -1,9 +1,10 @@
 // The library's entry point, which settles all of a team's requests.
-part proofs/turn_order
+part proofs/promised_days, proofs/turn_order
 
 import ./answers { Answer, BlockedChoice }
+import ./blockers
 import ./fairness { comes_in_turn, histories, standing, undecided }
-import ./roster { Roster }
+import ./roster { Roster, a_day_nobody_needs_keeps_cover, is_needed }
 import ./rotation
 import ./team { MemberId, Request, Span, Team, is_due_in }
 import ./turns
@@ -60,7 +61,7 @@ pub type Settlement {
   }
 
 spec fn has_no_room_for(roster: Roster, request: Request) -> Bool {
-  every choice in request.choices { not roster.allows(request.party, choice.start, choice.end) }
+  every choice in request.choices { not roster.can_grant(request.party, choice) }
 }
 
 spec fn Decision.follows_from(self, earlier: [Decision], team: Team) -> Bool {
@@ -71,8 +72,15 @@ spec fn Decision.follows_from(self, earlier: [Decision], team: Team) -> Bool {
 }
 
 spec fn has_just(roster: Roster, decisions: [Decision]) -> Bool {
-  every member, spans in roster.leave {
+  has_promises_of(roster, decisions) and every member, spans in roster.leave {
     spans == decisions.flat_map(decision => decision.leave_for(member))
+  }
+}
+
+spec fn has_promises_of(roster: Roster, decisions: [Decision]) -> Bool {
+  opaque
+  every member, days in roster.needed {
+    every day, needs_it in days { needs_it == still_needs(roster.team, decisions, member, day) }
   }
 }
 
@@ -84,14 +92,11 @@ pub spec fn Decision.leave_for(self, member: Int) -> [Span] {
 // promise.
 pub spec fn still_needs(team: Team, decisions: [Decision], member: Int, day: Int) -> Bool {
   is_due_in(team.members, member, day)
-    and not any decision in decisions { decision.promises(member, day) }
+    and not any decision in decisions { decision.request.promised and decision.grants(member, day) }
 }
 
-spec fn Decision.promises(self, member: Int, day: Int) -> Bool {
-  @request.promised
-    and @serves(member)
-    and @answer.leave is some(span)
-    and span.start <= day < span.end
+spec fn Decision.grants(self, member: Int, day: Int) -> Bool {
+  @serves(member) and @answer.leave is some(span) and span.start <= day < span.end
 }
 
 pub spec fn Decision.serves(self, member: Int) -> Bool {
@@ -220,7 +225,7 @@ fn Settlement.decide(edit self, round: Int, request: Request) -> Bool {
     and result == (last.answer.leave is not none)
 
   answer = answers.answer(@roster, request)
-  if answer.leave is some(span) { @roster.book(request.party, span) }
+  if answer.leave is some(span) { @roster.book(request.party, span, request.promised) }
   @decisions.push(Decision { round, request, answer })
   answer.leave is not none
 }
@@ -255,9 +260,17 @@ pub proof fn a_promise_is_kept(settlement: Settlement, at: Size, before: Roster,
 
   prove answer.is_right(before, promise)
   prove promise.choices == [dates]
-  if before.allows(promise.party, dates.start, dates.end) {
+  if before.can_grant(promise.party, dates) {
     prove answer.leave == dates
     prove every member in promise.party { settlement.roster.leave[member].has(dates) }
+  } else if before.allows(promise.party, dates.start, dates.end) {
+    // Earlier promises have given them all of its days.
+    prove every member in promise.party {
+      every day in dates.start..dates.end { not is_needed(settlement.roster.needed, member, day) }
+    } by {
+      needs_agree(before, earlier, member, day)
+      needs_agree(settlement.roster, settlement.decisions, member, day)
+    }
   }
 }
 
@@ -278,12 +291,71 @@ pub proof fn a_promise_blocks_nothing_around_it(
     any member in party { still_needs(team, earlier, member, day) }
   }
 
-  claim every blocker in choice.blockers {
+  claim names_only_needed_days(choice, party, team, earlier)
+
+  spec decision = settlement.decisions[at]
+  prove decision.follows_from(earlier, team)
+  prove every before: Roster {
+    if before.team == team
+        and has_just(before, earlier)
+        and decision.answer.is_right(before, decision.request) {
+      names_only_needed_days(choice, party, team, earlier)
+    }
+  } by {
+    prove blockers.are_exact(choice.blockers, before, party, choice.span)
+    exact_blockers_are_needed(choice, party, before, earlier)
+  }
+}
+
+spec fn names_only_needed_days(
+  choice: BlockedChoice,
+  party: [MemberId],
+  team: Team,
+  earlier: [Decision],
+) -> Bool {
+  opaque
+  every blocker in choice.blockers {
     every day in blocker.days {
       match blocker.cause {
         :short_of(_) => any member in party { still_needs(team, earlier, member, day) }
         :already_away(member) | :over_balance(member) => still_needs(team, earlier, member, day)
       }
+    }
+  }
+}
+
+// The harm that grants which overlap mustn't do. If two have a day on which someone is due in, then
+// it was promised before the second, which therefore doesn't charge them for it.
+pub proof fn no_day_is_charged_twice(
+  settlement: Settlement,
+  first: Size,
+  second: Size,
+  member: MemberId,
+  day: Int,
+) {
+  spec team = settlement.roster.team
+  spec decisions = settlement.decisions
+
+  require first < second < decisions.size
+  require decisions[first].grants(member, day), decisions[second].grants(member, day)
+
+  claim not still_needs(team, decisions[..second], member, day)
+
+  spec decision = decisions[second]
+  prove decision.follows_from(decisions[..second], team)
+  prove every before: Roster {
+    if before.team == team
+        and has_just(before, decisions[..second])
+        and decision.answer.is_right(before, decision.request) {
+      not still_needs(team, decisions[..second], member, day)
+    }
+  } by {
+    needs_agree(before, decisions[..second], member, day)
+    prove before.can_spare(decision.request.party, day)
+    if is_due_in(team.members, member, day) and decisions[first].answer.leave is some(span) {
+      prove decisions[..second][first].leave_for(member) == [span]
+      prove before.leave[member].has(span)
+      prove before.is_on_leave(member, day)
     }
   }
 }

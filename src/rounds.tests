@@ -259,7 +259,19 @@ test "going on counts the balance that a promise has spent" {
   expect outline(rivals(10, requests))[1] == "1 Cy 2-6"
 }
 
-test "a promise is refused if it would break the cover, overspend or charge a day twice" {
+test "going on doesn't count a promised day, as shared or as paid for" {
+  requests = [
+    promise(["Ann"], 9, 9),
+    ask(["Bo"], 16, 17),
+    ask(["Ann", "Bo"], 9, 13, rank: 2),
+    ask(["Ann"], 2, 9, rank: 3),
+  ]
+  expect outline(rivals(10, requests))
+    == ["0 Ann 9-9", "1 Ann 2-9", "1 Cy refused", "1 Bo 16-17", "2 Ann+Bo 9-13"]
+  expect outline(rivals(9, requests))[1] == "1 Cy 2-6"
+}
+
+test "a promise is refused if it would break the cover or overspend, or has no day left" {
   people: List<Person> = [nurse("Ann", balance: 6), nurse("Bo"), nurse("Cy")]
   for (second, refusal) in [
     (promise(["Bo", "Cy"], 6, 9), "0 Bo+Cy refused"),
@@ -285,10 +297,6 @@ fn verdict_of(decision: Decision) -> Verdict {
   if passed_over == 0 { :first_choice } else { :fallback }
 }
 
-fn dates_in(team: Team, party: [MemberId], span: Span) -> List<Date> {
-  team.days_of(party, span).map(day => team.days[day])
-}
-
 fn outcome_of(team: Team, decision: Decision) -> Outcome {
   var blocked = List<Text>()
   for at, choice in decision.answer.blocked {
@@ -309,10 +317,9 @@ fn outcome_of(team: Team, decision: Decision) -> Outcome {
     who: party.map(member => team.members[member].name),
     rank: if decision.request.promised { none } else { decision.request.rank },
     verdict: verdict_of(decision),
-    leave: decision.answer.leave.map(span => dates_in(team, party, span)) else [],
-    paid: decision.answer.leave.map(span => party.map(member => Int(team.cost(member, span))))
-      else [],
-    passed_over: decision.answer.blocked.map(choice => dates_in(team, party, choice.span)),
+    leave: decision.answer.days.map(day => team.days[day]),
+    paid: decision.answer.costs.map(cost => Int(cost)),
+    passed_over: decision.answer.blocked.map(choice => choice.days.map(day => team.days[day])),
     blocked: blocked.sorted(),
   }
 }

@@ -57,6 +57,7 @@ pub type Team {
 }
   claim every skill in @skills { skill.has_enough_holders(@days.size) }
   claim every member in @members { member.has_history_before(@year) }
+  claim every member in @members { member.due_in.size == @days.size }
   claim every request in @requests { request.names_only(@members.size) }
   claim every request in @requests { request.is_for_days_at_work(@members) }
   claim every request in @requests { request.is_fixed_if_promised() }
@@ -72,7 +73,7 @@ pub spec fn is_due_in(members: [Member], member: Int, day: Int) -> Bool {
     and members[member].due_in[day]
 }
 
-// A request's days are those on which at least one of its people is due in.
+// Before any promise, a request's days are those on which at least one of its people is due in.
 pub spec fn is_day_of(members: [Member], party: [MemberId], day: Int) -> Bool {
   any member in party { is_due_in(members, member, day) }
 }
@@ -89,23 +90,18 @@ fn days_of_party(members: [Member], party: [MemberId], span: Span) -> List<Day> 
   span.days().filter(day => has_day(members, party, day))
 }
 
-pub fn has_day(members: [Member], party: [MemberId], day: Day) -> Bool {
+fn has_day(members: [Member], party: [MemberId], day: Day) -> Bool {
   claim result == is_day_of(members, party, day)
 
   party.any(member => members[member].due_in[day])
 }
 
-// Counts the days from `start` up to `end` on which someone is due in, which is what they'd pay.
-pub spec fn days_due(members: [Member], member: Int, start: Int, end: Int) -> Int {
+// Counts the days from `start` up to `end` on which someone is due in.
+spec fn days_due(members: [Member], member: Int, start: Int, end: Int) -> Int {
   range_list(start, end).count(day => is_due_in(members, member, day))
 }
 
-// Counts a request's days from `start` up to `end`.
-pub spec fn days_for(members: [Member], party: [MemberId], start: Int, end: Int) -> Int {
-  range_list(start, end).count(day => is_day_of(members, party, day))
-}
-
-// Returns how much of their balance someone would pay for `span`.
+// Returns how much of their balance someone would pay for `span`, if none of it were promised.
 pub fn Team.cost(self, member: MemberId, span: Span) -> Size {
   claim result == days_due(@members, member, span.start, span.end)
 

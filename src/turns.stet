@@ -1,8 +1,8 @@
 // Decides whose request comes next within a round.
 import ./fairness { Standing }
-import ./roster { Roster, days_paid }
+import ./roster { Roster }
 import ./rotation { Wait }
-import ./team { MemberId, Request, Team }
+import ./team { MemberId, Request, Span }
 
 // Returns the position in `open` of the next request to decide, or none if the round is over.
 // `open` is in order of rank, and `served` says who has been granted something in this round.
@@ -23,12 +23,9 @@ pub fn next(open: [Request], served: [Bool], roster: Roster, waits: [Wait]) -> S
 }
 
 pub spec fn standing_of(open: [Request], served: [Bool], roster: Roster) -> Standing {
-  days_left = range_list(0, roster.leave.size).map(member => {
-    roster.team.members[member].balance
-      - days_paid(roster.team.members, member, roster.leave[member])
-  })
-
-  Standing { members: roster.team.members, open, served, days_left }
+  days_left = range_list(0, roster.leave.size)
+    .map(member => roster.team.members[member].balance - roster.paid[member])
+  Standing { needed: roster.needed, open, served, days_left }
 }
 
 pub spec fn jumps_ahead(party: [MemberId], others: [MemberId], waits: [Wait]) -> Bool {
@@ -67,7 +64,7 @@ fn ready_requests(open: [Request], served: [Bool], roster: Roster) -> List<Size>
     goes_on = not is_due
       and request.party is [member]
       and not has_stopped[member]
-      and spares(roster.team, member, request, passed[member], roster.days_left(member))
+      and spares(roster, member, request, passed[member], roster.days_left(member))
     prove if not is_due and request.party is [member] and not has_stopped[member] {
       now.days_left.get(member) == roster.days_left(member)
         and now.can_pass(member, at)
@@ -100,31 +97,37 @@ fn note_passed(edit passed: [List<read Request>], request: Request) {
 // Says whether, whatever `request` is granted, the `better` ones keep all the days and the balance
 // of this member's that they could need.
 fn spares(
-  team: Team,
+  roster: Roster,
   member: MemberId,
   request: Request,
   better: [read Request],
   days_left: Int,
 ) -> Bool {
-  claim result == not fairness.could_spoil(team.members, member, request, better, days_left)
+  claim result == not fairness.could_spoil(roster.needed, member, request, better, days_left)
 
-  highest_cost(team, member, request) + better.sum(other => highest_cost(team, member, other))
+  highest_cost(roster, member, request) + better.sum(other => highest_cost(roster, member, other))
       <= days_left
-    and not better.any(other => overlap(team, member, request, other))
+    and not better.any(other => overlap(roster, member, request, other))
 }
 
-fn highest_cost(team: Team, member: MemberId, request: Request) -> Int {
-  claim result == fairness.most_days(team.members, member, request)
+fn highest_cost(roster: Roster, member: MemberId, request: Request) -> Int {
+  claim result == fairness.most_days(roster.needed, member, request)
 
   var highest = 0
-  for choice in request.choices { highest = max(highest, team.cost(member, choice)) }
+  for choice in request.choices { highest = max(highest, roster.cost(member, choice)) }
   highest
 }
 
-fn overlap(team: Team, member: MemberId, a: Request, b: Request) -> Bool {
-  claim result == fairness.share_a_day(team.members, member, a, b)
+fn overlap(roster: Roster, member: MemberId, a: Request, b: Request) -> Bool {
+  claim result == fairness.share_a_day(roster.needed, member, a, b)
 
-  a.choices.any(mine => b.choices.any(theirs => team.is_due_in_both(member, mine, theirs)))
+  a.choices.any(mine => b.choices.any(theirs => needs_a_day_of_both(roster, member, mine, theirs)))
+}
+
+fn needs_a_day_of_both(roster: Roster, member: MemberId, a: Span, b: Span) -> Bool {
+  claim result == fairness.compete(roster.needed, member, a, b)
+
+  any day in max(a.start, b.start)..min(a.end, b.end) { roster.needed[member][day] }
 }
 
 // Linked people go at the turn of the last of them, so that a link is no way to jump the queue.

@@ -31,7 +31,7 @@ fn main() {
   Console.print("{team.peak_weeks[0].overlaps(refusals[0].request.choices[0])}")
 
   one_day = vacation_rounds.Dates { from: team.days[0], to: team.days[0] }
-  wish = Request { who: ["Ann"], dates: plan.period }
+  wish = Request { who: ["Ann"], dates: vacation_rounds.Dates { ..one_day, to: team.days[2] } }
   booked = vacation_rounds.settle(Team(Plan {
     period: plan.period,
     people: [Person { name: "Ann", balance: 5 }],
@@ -41,6 +41,7 @@ fn main() {
   for decision in booked.decisions {
     is_granted = decision.answer.leave is not none
     Console.print("round {decision.round}: promised {decision.request.promised}, granted {is_granted}")
+    Console.print("days {decision.answer.days}, costs {decision.answer.costs}")
   }
 
   _ = Team(Plan {
@@ -57,6 +58,8 @@ Bo Cy Di Flo
 reception 2027-08-09
 true
 round 0: promised true, granted true
-round 1: promised false, granted false
+days [0], costs [1]
+round 1: promised false, granted true
+days [1, 2], costs [2]
 a request names Bo, who isn't on the team
 END

@@ -1,40 +1,42 @@
 // The lemmas which show that adding up what each grant costs counts each day of leave once.
 part of roster
 
-spec fn is_paid_day(members: [Member], member: Int, spans: [Span], day: Int) -> Bool {
-  is_due_in(members, member, day) and any span in spans { span.start <= day < span.end }
-}
+proof fn each_day_is_paid_once(roster: Roster, party: [MemberId], span: Span, member: MemberId) {
+  require roster.allows(party, span.start, span.end), member < roster.leave.size
 
-proof fn each_day_is_paid_once(members: [Member], member: MemberId, spans: [Span]) {
-  require member < members.size, never_overlap(members, member, spans)
-  claim days_paid(members, member, spans) == range_list(0, members[member].due_in.size)
-    .count(day => is_paid_day(members, member, spans, day))
-  decreases spans.size
+  spec members = roster.team.members
+  spec spans = roster.leave[member]
 
-  if spans.last() is some(last) {
-    each_day_is_paid_once(members, member, spans[..spans.size - 1])
-    last_span_adds_its_days(members, member, spans, members[member].due_in.size)
-    prove days_due(members, member, last.start, last.end)
-      == days_due(members, member, last.start, min(last.end, members[member].due_in.size))
+  claim if party.has(member) {
+    days_off(members, member, spans + [span])
+      == days_off(members, member, spans) + days_needed(roster.needed, member, span.start, span.end)
+  }
+
+  if party.has(member) {
+    adds_its_needed_days(roster, member, span, members[member].due_in.size)
+    prove days_needed(roster.needed, member, span.start, span.end)
+      == days_needed(roster.needed, member, span.start, min(span.end, members[member].due_in.size))
   }
 }
 
-proof fn last_span_adds_its_days(members: [Member], member: Int, spans: [Span], end: Int) {
-  require spans.size > 0, end >= 0, never_overlap(members, member, spans)
+proof fn adds_its_needed_days(roster: Roster, member: MemberId, span: Span, end: Int) {
+  require member < roster.leave.size, end >= 0
+  require every day in span.start..span.end { not roster.has_from_a_round(member, day) }
 
-  spec last = spans[spans.size - 1]
-  spec earlier = spans[..spans.size - 1]
+  spec members = roster.team.members
+  spec spans = roster.leave[member]
 
-  claim range_list(0, end).count(day => is_paid_day(members, member, spans, day))
-    == range_list(0, end).count(day => is_paid_day(members, member, earlier, day))
-      + days_due(members, member, last.start, min(last.end, end))
+  claim range_list(0, end).count(day => is_day_off(members, member, spans + [span], day))
+    == range_list(0, end).count(day => is_day_off(members, member, spans, day))
+      + days_needed(roster.needed, member, span.start, min(span.end, end))
 
   decreases end
 
   if end > 0 {
-    last_span_adds_its_days(members, member, spans, end - 1)
-    prove is_paid_day(members, member, spans, end - 1)
-      == (is_paid_day(members, member, earlier, end - 1)
-        or (is_due_in(members, member, end - 1) and last.start < end <= last.end))
+    adds_its_needed_days(roster, member, span, end - 1)
+    is_new = is_needed(roster.needed, member, end - 1) and span.start < end <= span.end
+    prove not (is_new and is_day_off(members, member, spans, end - 1))
+    prove is_day_off(members, member, spans + [span], end - 1)
+      == (is_day_off(members, member, spans, end - 1) or is_new)
   }
 }
