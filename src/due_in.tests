@@ -281,3 +281,90 @@ test "a request that runs past someone's last day is rejected" {
 
   expect text == "rejected: Bo asks for leave on 2027-08-12, after their last day"
 }
+
+test "a couple is refused a shorter break that falls in one partner's absence" {
+  text = report_on([
+    `{"period": {"from": "2027-08-02", "to": "2027-08-13"},`,
+    ` "peak_weeks": [{"from": "2027-08-02", "to": "2027-08-06"}],`,
+    ` "cover": [{"skill": "nurse", "minimum": 1}],`,
+    ` "people": [`,
+    `  {"name": "Ann", "skills": ["nurse"], "balance": 20, "peak_years": [2020],`,
+    `   "away": [{"from": "2027-08-02", "to": "2027-08-06"}]},`,
+    `  {"name": "Bo", "skills": [], "balance": 20, "peak_years": [2021]},`,
+    `  {"name": "Cy", "skills": ["nurse"], "balance": 20, "peak_years": [2026]}],`,
+    ` "requests": [`,
+    `  {"who": ["Cy"], "dates": {"from": "2027-08-09", "to": "2027-08-13"}, "promised": true},`,
+    `  {"who": ["Ann", "Bo"], "dates": {"from": "2027-08-02", "to": "2027-08-13"},`,
+    `   "shortest": 5}]}`,
+  ])
+
+  expect text == """
+    August 2027
+                 mo tu we th fr  mo tu we th fr
+                  2  3  4  5  6   9 10 11 12 13
+                  *  *  *  *  *
+    Ann           -  -  -  -  -   .  .  .  .  .
+    Cy            .  .  .  .  .   #  #  #  #  #
+    spare nurse   0  0  0  0  0   0  0  0  0  0
+
+    # on leave   . at work   - not due in   * peak week   spare: how many more could be away
+
+    Promised
+      Cy: granted 9 Aug to 13 Aug (5 days)
+
+    Round 1
+      Ann and Bo, rank 1: refused, and no break of 5 days fits either
+        2 Aug to 13 Aug was blocked:
+          too little nurse cover on 9 Aug to 13 Aug
+
+    Name  Waiting since  Days granted  Days left  Peak week in 2027
+    Ann   2020                      0         20  no
+    Bo    2021                      0         20  no
+    Cy    2026                      5         15  no
+
+    """
+}
+
+test "a couple's shorter break is the longest with enough days on which neither is away" {
+  text = report_on([
+    `{"period": {"from": "2027-08-02", "to": "2027-08-20"},`,
+    ` "peak_weeks": [{"from": "2027-08-02", "to": "2027-08-06"}],`,
+    ` "cover": [{"skill": "nurse", "minimum": 1}],`,
+    ` "people": [`,
+    `  {"name": "Ann", "skills": ["nurse"], "balance": 20, "peak_years": [2020],`,
+    `   "away": [{"from": "2027-08-02", "to": "2027-08-06"}, {"from": "2027-08-18", "to": "2027-08-18"}]},`,
+    `  {"name": "Bo", "skills": [], "balance": 20, "peak_years": [2021]},`,
+    `  {"name": "Cy", "skills": ["nurse"], "balance": 20, "peak_years": [2026]}],`,
+    ` "requests": [`,
+    `  {"who": ["Cy"], "dates": {"from": "2027-08-11", "to": "2027-08-13"}, "promised": true},`,
+    `  {"who": ["Ann", "Bo"], "dates": {"from": "2027-08-02", "to": "2027-08-20"},`,
+    `   "shortest": 4}]}`,
+  ])
+
+  expect text == """
+    August 2027
+                 mo tu we th fr  mo tu we th fr  mo tu we th fr
+                  2  3  4  5  6   9 10 11 12 13  16 17 18 19 20
+                  *  *  *  *  *
+    Ann           -  -  -  -  -   .  .  .  .  .   #  #  -  #  #
+    Bo            .  .  .  .  .   .  .  .  .  .   #  #  #  #  #
+    Cy            .  .  .  .  .   .  .  #  #  #   .  .  .  .  .
+    spare nurse   0  0  0  0  0   1  1  0  0  0   0  0  0  0  0
+
+    # on leave   . at work   - not due in   * peak week   spare: how many more could be away
+
+    Promised
+      Cy: granted 11 Aug to 13 Aug (3 days)
+
+    Round 1
+      Ann and Bo, rank 1: granted a shorter break, 16 Aug to 20 Aug (5 days: Ann 4, Bo 5)
+        2 Aug to 20 Aug was blocked:
+          too little nurse cover on 11 Aug to 13 Aug
+
+    Name  Waiting since  Days granted  Days left  Peak week in 2027
+    Ann   2020                      4         16  no
+    Bo    2021                      5         15  no
+    Cy    2026                      3         17  no
+
+    """
+}
