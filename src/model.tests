@@ -136,8 +136,10 @@ pub fn is_on_team(person: Person, date: Date) -> Bool {
 // `date` is a working day.
 pub fn is_due_in(person: Person, date: Date) -> Bool {
   works = person.works.map(days => days.any(day => Int(day) + 1 == date.weekday())) else true
-  works and is_on_team(person, date) and not person.away.any(dates => within(dates, date))
+  works and is_on_team(person, date) and not is_away(person, date)
 }
+
+fn is_away(person: Person, date: Date) -> Bool { person.away.any(dates => within(dates, date)) }
 
 // Says whether these people may ask for these dates.
 pub fn Model.may_ask(self, who: List<Text>, dates: Dates) -> Bool {
@@ -206,11 +208,13 @@ fn Model.decide(self, request: Request, round: Int) -> Outcome {
     outcome.blocked = (outcome.blocked + problems.map(problem => "{at} {problem}")).sorted()
   }
 
-  for length in reverse (request.shortest else 99)..99 {
+  shortest = request.shortest else return outcome
+  for length in reverse shortest..99 {
     for days in choices {
       for start in 0..days.size - length + 1 {
         part = copy days[start..start + length]
-        if @problems(request, part).is_empty() {
+        together = part.count(date => request.who.all(name => not is_away(@person(name), date)))
+        if together >= shortest and @problems(request, part).is_empty() {
           paid = request.who.map(name => @own_days(name, part).size)
           return Outcome { ..outcome, verdict: :shorter_break, leave: part, paid }
         }

@@ -76,8 +76,10 @@ pub fn Person.leaves_before(self, date: Date) -> Bool { @last_day is some(last) 
 pub fn Person.is_due_on(self, date: Date) -> Bool {
   if @joins_after(date) or @leaves_before(date) { return false }
   if @works is some(weekdays) and not weekdays.has(Weekday.of(date)) { return false }
-  not @away.any(dates => dates.has(date))
+  not @is_absent_on(date)
 }
+
+pub fn Person.is_absent_on(self, date: Date) -> Bool { @away.any(dates => dates.has(date)) }
 
 pub fn Cover.applies_on(self, date: Date) -> Bool {
   if @dates is some(dates) and not dates.has(date) { return false }

@@ -6,7 +6,7 @@ import ./blockers
 import ./fairness { comes_in_turn, histories, standing, undecided }
 import ./roster { Roster, a_day_nobody_needs_keeps_cover, is_needed }
 import ./rotation
-import ./team { MemberId, Request, Span, Team, is_due_in }
+import ./team { MemberId, Request, Span, Team, is_absent, is_due_in }
 import ./turns
 
 // Promises are decided before round 1, and their Decisions have this as their `round`.
@@ -358,4 +358,22 @@ pub proof fn no_day_is_charged_twice(
       prove before.is_on_leave(member, day)
     }
   }
+}
+
+// The harm that a shorter break mustn't do, which is to have people pay for too few days together.
+pub proof fn a_shorter_break_is_spent_together(settlement: Settlement, at: Size) {
+  require at < settlement.decisions.size
+
+  spec team = settlement.roster.team
+  spec request = settlement.decisions[at].request
+  spec answer = settlement.decisions[at].answer
+
+  require answer.leave is some(span) and not request.choices.has(span)
+
+  claim request.shortest is some(shortest)
+    and answer.days.count(day => every member in request.party {
+      not is_absent(team.members, member, day)
+    }) >= shortest
+
+  prove settlement.decisions[at].follows_from(settlement.decisions[..at], team)
 }

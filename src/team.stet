@@ -32,6 +32,7 @@ pub data Member {
   first_day: Day,          // the first on which they're on the team
   end_day: Day,            // the one after their last
   due_in: List<Bool>,      // for each Day, whether they'd be at work if they had no leave
+  absent: List<Bool>,      // for each Day, whether it's in their `away`, even if they never work it
   wait_starts: List<Int>,  // each earlier year after which they began to wait, latest first
 }
 
@@ -71,6 +72,12 @@ pub spec fn is_due_in(members: [Member], member: Int, day: Int) -> Bool {
   0 <= member < members.size
     and 0 <= day < members[member].due_in.size
     and members[member].due_in[day]
+}
+
+pub spec fn is_absent(members: [Member], member: Int, day: Int) -> Bool {
+  0 <= member < members.size
+    and 0 <= day < members[member].absent.size
+    and members[member].absent[day]
 }
 
 // Before any promise, a request's days are those on which at least one of its people is due in.
@@ -357,6 +364,7 @@ fn member_of(person: Person, period: Dates, days: [Date]) -> Member {
     first_day: first_day_of(person, days),
     end_day: end_day_of(person, days),
     due_in: due_in_of(person, days),
+    absent: absences_of(person, days),
     wait_starts: years,
   }
 }
@@ -379,6 +387,12 @@ fn due_in_of(person: Person, days: [Date]) -> List<Bool> {
   claim are_days_due(result, person, days)
 
   days.map(date => person.is_due_on(date))
+}
+
+fn absences_of(person: Person, days: [Date]) -> List<Bool> {
+  claim are_days_absent(result, person, days)
+
+  days.map(date => person.is_absent_on(date))
 }
 
 fn covered_skills(plan: Plan, days: [Date]) -> List<Skill> {

@@ -14,6 +14,7 @@ spec fn Member.stands_for(self, person: Person, plan_year: Int, days: [Date]) ->
     and is_first_day(@first_day, person, days)
     and is_end_day(@end_day, person, days)
     and are_days_due(@due_in, person, days)
+    and are_days_absent(@absent, person, days)
     and every year: Int {
       @wait_starts.has(year) == began_waiting_after(person, year, plan_year)
     }
@@ -39,6 +40,13 @@ spec fn are_days_due(due_in: [Bool], person: Person, days: [Date]) -> Bool {
         and has_started(person, date)
         and has_not_left(person, date)
         and every dates in person.away { not is_within(date, dates) })
+  }
+}
+
+spec fn are_days_absent(absent: [Bool], person: Person, days: [Date]) -> Bool {
+  opaque
+  absent.size == days.size and every day, date in days {
+    absent[day] == any dates in person.away { is_within(date, dates) }
   }
 }
 
