@@ -19,6 +19,7 @@ None.
    granted as a promise. A promise is better than any ordinary request, whatever their ranks.
 9. Nothing decided in the rounds takes promised leave away.
 10. Nobody is refused the days around their promise for overlapping it.
+11. A shorter break has at least `shortest` days on which none of its people is `away`.
 
 ## Other rules
 - Someone with no `peak_years` and no `joined` has waited longest of all. A newcomer waits as if they'd
@@ -53,7 +54,8 @@ None.
 - Someone whose place has passed goes next once they can choose, as when a linked request that they
   were waiting for is refused. Several such people go in the round's order.
 - Among shorter breaks of equal length, the better choice wins, and then the earlier days. A break may
-  be cut short to fit a balance. `shortest` doesn't apply to dates that fit in full.
+  be cut short to fit a balance. `shortest` doesn't apply to dates that fit in full. A day on which
+  none of a request's people works doesn't count toward it.
 - If the balance is too small, the days named are the last ones, which it doesn't reach. Days that
   someone already has off don't count against it again.
 - A request's dates are shown from the first of its days to the last, going by the promises before it.

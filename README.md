@@ -68,6 +68,8 @@ The other requests then go in rounds:
    as a promise, or in an earlier round, counts.
 2. At their turn, a person gets their best remaining request's dates, or else its first fallback that
    fits. Failing those, if it has a `shortest`, they get the longest unbroken part of any of them.
+   At least `shortest` of its days must have none of its people `away`, whether or not they work that
+   weekday. A part-timer's ordinary day off still counts, if a partner needs it.
 3. If it's refused, they go on to their next request. Once one is granted, their round is over.
 4. A linked request is *due* while it's the best remaining request of all its people, and none of them
    has had a grant in the round. They then wait for it. It goes at the turn of the last of them, and is
@@ -111,8 +113,8 @@ The spans in a settlement are dates, and can have days that a request skips, eve
 
 ## What's proved, and what's tested
 Proved of every plan that's accepted (src/team.stet and src/team_specs.stet):
-- The rounds work from the plan's own working days, peak weeks, balances, skills, daily minimums and
-  requests. Each person's wait comes from their `peak_years` and the year that they joined.
+- The rounds work from the plan's own working days, peak weeks, balances, skills, daily minimums,
+  absences and requests. Each person's wait comes from their `peak_years` and the year that they joined.
 - Each person is due in on just the days that their `works`, joining, `last_day` and `away` give.
   Nobody works outside `workdays`, or leaves before joining.
 - A request's people are on the team on every working day of its *choices*, which are its dates and
@@ -133,6 +135,7 @@ Proved of the leave in every settlement (src/roster.stet and src/rounds.stet):
   cover, is within its people's balances, doesn't overlap their leave from the rounds, and has a day left
   after their promises. Failing that, it gets the longest break that it accepts and that fits. It's refused
   only if there's neither, and then none of its choices fits the finished calendar either.
+- A shorter break has at least `shortest` days on which none of its people is `away`.
 - A promised day blocks no choice that has a day left, unless it's blocked for a partner who needs it.
 - For each choice that's passed over, just the blocked days are named, with every cause. If a balance
   is too small, those are the last days, which it doesn't reach.

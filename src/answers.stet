@@ -1,7 +1,8 @@
 // Answers one request, given the leave that has been granted so far.
 import ./blockers { Blocker }
+import ./plan { Positive }
 import ./roster { Roster, days_needed, is_needed }
-import ./team { Day, MemberId, Request, Span }
+import ./team { Day, MemberId, Request, Span, is_absent }
 
 // A span may begin or end with days that its request skips, since none of its people needs them.
 // Which those are depends on the promises before it, so an Answer lists the days that it has.
@@ -116,8 +117,18 @@ spec fn BlockedChoice.is_justified(self, roster: Roster, request: Request) -> Bo
 
 spec fn accepts_shorter(roster: Roster, request: Request, start: Int, end: Int) -> Bool {
   request.shortest is some(shortest)
-    and roster.days_for(request.party, start, end) >= shortest
+    and days_together(roster, request.party, start, end) >= shortest
     and any choice in request.choices { choice.start <= start and end <= choice.end }
+}
+
+// Counts a request's days from `start` up to `end` on which none of its people is `away`.
+spec fn days_together(roster: Roster, party: [MemberId], start: Int, end: Int) -> Int {
+  range_list(start, end).count(day => is_day_together(roster, party, day))
+}
+
+spec fn is_day_together(roster: Roster, party: [MemberId], day: Int) -> Bool {
+  roster.is_day_of(party, day)
+    and every member in party { not is_absent(roster.team.members, member, day) }
 }
 
 spec fn days_in(roster: Roster, party: [MemberId], leave: Span?) -> Int {
@@ -130,29 +141,40 @@ data Stretch { span: Span, length: Int }
 // Of two breaks that are equally long, this takes the one from the better choice.
 fn shorter_break(roster: Roster, request: Request) -> Span? {
   shortest = try request.shortest
-  stretches = request.choices.filter_map(choice => longest_stretch(roster, request.party, choice))
-  longest = try stretches.min_by(stretch => -stretch.length)
-  if longest.length >= shortest { longest.span } else { none }
+  stretches =
+    request.choices.filter_map(choice => longest_stretch(roster, request.party, choice, shortest))
+  stretches.min_by(stretch => -stretch.length)?.span
 }
 
-// Returns the longest unbroken part of `choice` that fits, and the earliest if there are several.
-fn longest_stretch(roster: Roster, party: [MemberId], choice: Span) -> Stretch? {
-  claim if result is some(found) { found.fits_in(choice, roster, party) }
-  claim none_is_longer(roster, party, choice.start, choice.end, length_of(result))
+// Returns the longest unbroken part of `choice` that fits and has at least `shortest` days
+// together, and the earliest if there are several.
+fn longest_stretch(
+  roster: Roster,
+  party: [MemberId],
+  choice: Span,
+  shortest: Positive,
+) -> Stretch? {
+  claim if result is some(found) { found.fits_in(choice, roster, party, shortest) }
+  claim none_is_longer(roster, party, shortest, choice.start, choice.end, length_of(result))
 
   // `start` begins the longest run that fits and that ends at the day in hand. People pay for
   // different days, so the longest part needn't start where the open days do.
   var best: Stretch? = none, start = choice.start
-  var tally = Tally { length: 0, days_left: party.map(member => roster.days_left(member)) }
+  var tally = Tally {
+    length: 0,
+    together: 0,
+    days_left: party.map(member => roster.days_left(member)),
+  }
+
   for day in choice.start..choice.end {
     invariant choice.start <= start <= day
     invariant tally.is_of(roster, party, start, day)
     invariant every open in start..day { roster.can_spare(party, open) }
     invariant every earlier in choice.start..start { not roster.allows(party, earlier, day) }
-    invariant if best is some(found) { found.fits_in(choice, roster, party) }
+    invariant if best is some(found) { found.fits_in(choice, roster, party, shortest) }
 
-    // Nothing that fits in the days so far is longer than `best`.
-    invariant none_is_longer(roster, party, choice.start, day, length_of(best))
+    // No break in the days so far is longer than `best`.
+    invariant none_is_longer(roster, party, shortest, choice.start, day, length_of(best))
 
     tally.count(roster, party, day, 1)
     is_open = roster.is_open(party, day)
@@ -167,7 +189,13 @@ fn longest_stretch(roster: Roster, party: [MemberId], choice: Span) -> Stretch? 
       start += 1
     }
 
-    if tally.length > (best?.length else 0) {
+    // No run that starts later and ends here is longer than this one, or has more days together.
+    prove every later in start..day + 1 {
+      roster.days_for(party, later, day + 1) <= tally.length
+        and days_together(roster, party, later, day + 1) <= tally.together
+    }
+
+    if tally.together >= shortest and tally.length > (best?.length else 0) {
       best = Stretch { span: Span { start, end: day + 1 }, length: tally.length }
     }
   }
@@ -175,13 +203,14 @@ fn longest_stretch(roster: Roster, party: [MemberId], choice: Span) -> Stretch? 
   best
 }
 
-// How many of a request's days are in a run, and what it would leave of each of its people's
-// balances.
-data Tally { length: Int, days_left: List<Int> }
+// How many of a request's days are in a run, on how many of those none of its people is `away`, and
+// what the run would leave of each of their balances.
+data Tally { length: Int, together: Int, days_left: List<Int> }
 
 // Adds a day to the run if `times` is 1, and takes it out again if it's -1.
 fn Tally.count(edit self, roster: Roster, party: [MemberId], day: Day, times: Int) {
   claim @length == old @length + if roster.is_day_of(party, day) { times } else { 0 }
+  claim @together == old @together + if is_day_together(roster, party, day) { times } else { 0 }
   claim @days_left.size == (old @days_left).size
   claim every at, member in party {
     if at < @days_left.size {
@@ -190,7 +219,11 @@ fn Tally.count(edit self, roster: Roster, party: [MemberId], day: Day, times: In
     }
   }
 
-  if roster.has_day(party, day) { @length += times }
+  if roster.has_day(party, day) {
+    @length += times
+    if not party.any(member => roster.team.members[member].absent[day]) { @together += times }
+  }
+
   for at, member in party {
     if roster.needed[member][day] { @days_left[at] -= times }
   }
@@ -198,6 +231,7 @@ fn Tally.count(edit self, roster: Roster, party: [MemberId], day: Day, times: In
 
 spec fn Tally.is_of(self, roster: Roster, party: [MemberId], start: Int, end: Int) -> Bool {
   @length == roster.days_for(party, start, end)
+    and @together == days_together(roster, party, start, end)
     and @days_left.size == party.size
     and every at, member in party {
       member < roster.leave.size
@@ -208,18 +242,34 @@ spec fn Tally.is_of(self, roster: Roster, party: [MemberId], start: Int, end: In
     }
 }
 
-spec fn Stretch.fits_in(self, choice: Span, roster: Roster, party: [MemberId]) -> Bool {
+spec fn Stretch.fits_in(
+  self,
+  choice: Span,
+  roster: Roster,
+  party: [MemberId],
+  shortest: Int,
+) -> Bool {
   choice.start <= @span.start
     and @span.end <= choice.end
     and roster.allows(party, @span.start, @span.end)
     and @length == roster.days_for(party, @span.start, @span.end)
+    and days_together(roster, party, @span.start, @span.end) >= shortest
 }
 
 spec fn length_of(stretch: Stretch?) -> Int { stretch?.length else 0 }
 
-spec fn none_is_longer(roster: Roster, party: [MemberId], from: Int, to: Int, length: Int) -> Bool {
+spec fn none_is_longer(
+  roster: Roster,
+  party: [MemberId],
+  shortest: Int,
+  from: Int,
+  to: Int,
+  length: Int,
+) -> Bool {
   every start: Int, end: Int {
-    if from <= start < end <= to and roster.allows(party, start, end) {
+    if from <= start < end <= to
+        and roster.allows(party, start, end)
+        and days_together(roster, party, start, end) >= shortest {
       roster.days_for(party, start, end) <= length
     }
   }

@@ -1,5 +1,5 @@
-import ./plan { Positive }
-import ./samples { nurse, part_timer, ward }
+import ./plan { Person }
+import ./samples { dates, nurse, part_timer, ward }
 import ./team { Day, Team }
 
 const ann = 0
@@ -87,4 +87,30 @@ test "a couple's break is the longest that each can pay for, wherever it starts"
   roster = Roster(Team(ward([part_timer("Ann", balance: each(0, 1)), nurse("Bo")], 0)))
   request = Request { party: [ann, bo], rank: 1, choices: [days(0, 10)], shortest: 1 }
   expect answer(roster, request).leave == days(3 - roster.days_left(ann), 5)
+}
+
+// They ask for two weeks, and Bo can only pay for one.
+fn couple_gets(partner: Person, shortest: Positive) -> Span? {
+  roster = Roster(Team(ward([partner, nurse("Bo", balance: 5)], 0)))
+  answer(roster, Request { party: [ann, bo], rank: 1, choices: [days(0, 10)], shortest }).leave
+}
+
+test "a part-timer's day off is a day together, unless they're away on it" {
+  expect couple_gets(part_timer("Ann"), 5) == days(0, 5)
+
+  away_on_fridays = Person { ..part_timer("Ann"), away: [dates(6, 6), dates(13, 13)] }
+  expect couple_gets(away_on_fridays, 5) is none
+  expect couple_gets(away_on_fridays, 4) == days(0, 5)
+}
+
+test "of equal breaks with enough days together, the earliest wins, not the one with the most" {
+  shortest = each(1, 2, 3, 4, 5)
+  expect couple_gets(Person { ..nurse("Ann"), away: [dates(2, 6)] }, shortest)
+    == days(shortest, shortest + 5)
+}
+
+test "dates that fit in full are granted, even with no day together" {
+  roster = Roster(Team(ward([Person { ..nurse("Ann"), away: [dates(2, 6)] }, nurse("Bo")], 0)))
+  request = Request { party: [ann, bo], rank: 1, choices: [days(0, 5)], shortest: 5 }
+  expect answer(roster, request).leave == days(0, 5)
 }

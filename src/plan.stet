@@ -44,7 +44,7 @@ pub data Request {
   rank: Positive = 1,  // each person's lowest number is decided first
   dates: Dates,
   fallbacks: List<Dates> = [],  // best first
-  shortest: Positive? = none,   // the fewest working days they'd accept, if no choice fits in full
+  shortest: Positive? = none,   // the fewest days together they'd accept, if no choice fits in full
   promised: Bool = false,       // booked before round 1, whatever its rank
 }
 
