@@ -1,3 +1,4 @@
+import ./due_in { report_on }
 import ./model { Model }
 import ./plan { Cover, Dates, Name, Person }
 import ./random_plans { random_plan, unchecked_echoed_plan, unchecked_patchy_plan }
@@ -102,6 +103,22 @@ test "a history is put latest first, and has to be in the past" {
     2027,
   )
   expect Team(ward([Person { ..ann, joined: 2028 }], 0)) fails :joins_after_period("Ann")
+}
+
+test "a peak year in two digits is rejected" {
+  text = report_on([
+    `{"period": {"from": "2027-08-02", "to": "2027-08-27"},`,
+    ` "peak_weeks": [{"from": "2027-08-02", "to": "2027-08-06"}],`,
+    ` "cover": [{"skill": "nurse", "minimum": 1}],`,
+    ` "people": [`,
+    `  {"name": "Ann", "skills": ["nurse"], "balance": 20, "peak_years": [26]},`,
+    `  {"name": "Bo", "skills": ["nurse"], "balance": 20, "peak_years": [2015]}],`,
+    ` "requests": [`,
+    `  {"who": ["Ann"], "dates": {"from": "2027-08-02", "to": "2027-08-06"}},`,
+    `  {"who": ["Bo"], "dates": {"from": "2027-08-02", "to": "2027-08-06"}}]}`,
+  ])
+
+  expect text == "rejected: Ann's peak_years has 26, which isn't a four-digit year"
 }
 
 fn in_winter(person: Person) -> Team { Team(Plan { period: winter(), people: [person] }) }
