@@ -248,6 +248,10 @@ pub fn Team.new(plan: Plan) -> Team fails PlanError {
     every person in plan.people { has_sound_terms(person, plan.workdays) }
   }
 
+  claim if succeeds {
+    every person in plan.people { has_four_digit_years(person) }
+  }
+
   claim if succeeds { are_working_days(result.days, plan) }
   claim if succeeds {
     are_spans_of(result.peak_weeks, plan.peak_weeks, result.days)

@@ -121,6 +121,21 @@ test "a peak year in two digits is rejected" {
   expect text == "rejected: Ann's peak_years has 26, which isn't a four-digit year"
 }
 
+test "a past year is rejected just if it's below 1000, whether of a peak week or of joining" {
+  year = each(0, 1, 26, 99, 202, 999, 1000, 1926, 2026)
+  (field, ann) = each(
+    ("peak_years", Person { ..nurse("Ann"), peak_years: [2020, year, 2010] }),
+    ("joined", Person { ..nurse("Ann"), peak_years: [2020], joined: year }),
+  )
+  expected = if year < 1000 {
+    "Ann's {field} has {year}, which isn't a four-digit year"
+  } else {
+    "none"
+  }
+
+  expect problem_with(ward([nurse("Bo"), ann], 0)) == expected
+}
+
 fn in_winter(person: Person) -> Team { Team(Plan { period: winter(), people: [person] }) }
 
 test "a period that runs over New Year belongs to the year in which it starts" {

@@ -67,6 +67,11 @@ spec fn has_sound_terms(person: Person, workdays: [Weekday]) -> Bool {
     and (if person.last_day is some(last) { has_started(person, last) })
 }
 
+spec fn has_four_digit_years(person: Person) -> Bool {
+  (every year in person.peak_years { year >= 1000 })
+    and (if person.joined is some(year) { year >= 1000 })
+}
+
 spec fn joining_year(person: Person) -> Year? {
   if person.first_day is some(first) { first.year } else { person.joined }
 }
