@@ -27,7 +27,7 @@ A plan is JSON, as in [examples/clinic.json](examples/clinic.json). A run of dat
 | `workdays?`, `holidays?` | The team works `["mon", "tue", "wed", "thu", "fri"]` unless you list other days, and not on the dates in `holidays`. Only working days need cover or cost leave. |
 | `peak_weeks?` | The popular runs of dates. |
 | `cover?` | Each has a `skill`, and the `minimum` who have to be at work. `dates?` and `weekdays?` narrow it to some days, and a plan is rejected unless each of the `weekdays` is in `workdays`. Where several apply, the highest counts. |
-| `people` | Each has a `name`, a `balance` in whole days, `skills?`, and the earlier `peak_years?` in which they got a peak week. The table below has the fields that say when they're at work. |
+| `people` | Each has a `name`, a `balance` in whole days, `skills?`, and the earlier `peak_years?` in which they got a peak week. A plan is rejected if one of those, or `joined`, is below 1000. The table below has the fields that say when they're at work. |
 | `requests?` | Each has `who` it's for, its `dates`, a `rank?` (1 is best, and the default), `fallbacks?` in order, and the `shortest?` break that would do, in the request's days. Several names in `who` make it a linked request. `promised?` is `true` for leave that's already promised, and a plan is rejected if such a request has a fallback or a `shortest`. |
 
 | A person's field | Meaning |
@@ -115,6 +115,7 @@ The spans in a settlement are dates, and can have days that a request skips, eve
 Proved of every plan that's accepted (src/team.stet and src/team_specs.stet):
 - The rounds work from the plan's own working days, peak weeks, balances, skills, daily minimums,
   absences and requests. Each person's wait comes from their `peak_years` and the year that they joined.
+  Neither `peak_years` nor `joined` has a year below 1000.
 - Each person is due in on just the days that their `works`, joining, `last_day` and `away` give.
   Nobody works outside `workdays`, or leaves before joining.
 - A request's people are on the team on every working day of its *choices*, which are its dates and

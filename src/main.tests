@@ -39,6 +39,9 @@ test "each way for a plan to disagree with itself has its own message" with scen
     for (right, wrong, message) in [
       (`"name": "Cy"`, `"name": " ann"`, "two people are named  ann"),
       ("[2025]", "[2027]", "Cy's peak_years has 2027, which isn't an earlier year"),
+      ("[2025]", "[25]", "Cy's peak_years has 25, which isn't a four-digit year"),
+      (`"joined": 2025`, `"joined": -2`, "Di's joined has -2, which isn't a four-digit year"),
+      (`"joined": 2025`, `"joined": 20250`, "Di joins after the period has ended"),
       (`"joined": 2025`, `"joined": 2028`, "Di joins after the period has ended"),
       (`"joined"`, `"first_day": "2025-03-01", "joined"`, "Di has both joined and first_day"),
       (`"joined"`, `"last_day": "2024-12-31", "joined"`, "Di's last_day is before joining"),

@@ -1,7 +1,7 @@
 // What a manager supplies, in the manager's terms: names and dates. The team module checks that a
 // plan's parts agree with each other.
 import json { Json }
-import time { Date, Year }
+import time { Date }
 import unicode
 
 pub type Name = Text where not unicode.trim(it).is_empty(), "can't be blank"
@@ -26,12 +26,13 @@ pub data Plan {
 // or `weekdays` narrows it.
 pub data Cover { skill: Name, minimum: Count, dates: Dates?, weekdays: List<Weekday>? }
 
+// The team module checks a person's years, since it can name them in its message.
 pub data Person {
   name: Name,
   skills: List<Name> = [],
-  balance: Count,               // in working days
-  peak_years: List<Year> = [],  // the earlier years in which they got a peak week
-  joined: Year? = none,
+  balance: Count,              // in working days
+  peak_years: List<Int> = [],  // the earlier years in which they got a peak week
+  joined: Int? = none,
   first_day: Date? = none,  // in place of `joined`
   last_day: Date? = none,
   works: List<Weekday>? = none,  // none means all of the plan's workdays
@@ -63,7 +64,9 @@ pub fn Weekday.of(date: Date) -> Weekday {
 
 pub fn Dates.has(self, date: Date) -> Bool { @from <= date <= @to }
 
-pub fn Person.year_joined(self) -> Year? { @first_day?.year else @joined }
+pub fn Person.year_joined(self) -> Int? {
+  if @first_day is some(first) { first.year } else { @joined }
+}
 
 // Someone with only the year that they `joined` is on the team from the start of it.
 pub fn Person.joins_after(self, date: Date) -> Bool {

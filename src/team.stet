@@ -8,6 +8,8 @@ import ./plan { Count, Cover, Dates, Person, Plan, Positive, Weekday }
 
 type AskedFor = plan.Request
 
+const earliest_year = 1000
+
 pub type Day = Size       // a position in Team.days
 pub type MemberId = Size  // a position in Team.members
 
@@ -189,6 +191,8 @@ spec fn Skill.has_enough_holders(self, day_count: Int) -> Bool {
 
 pub type PlanError =
   | repeated_name(name: Text)
+  | short_peak_year(name: Text, year: Int)
+  | short_joining_year(name: Text, year: Int)
   | peak_year_not_past(name: Text, year: Int)
   | joins_after_period(name: Text)
   | joins_twice(name: Text)
@@ -212,6 +216,8 @@ pub type PlanError =
 pub fn PlanError.message(self) -> Text {
   match self {
     :repeated_name(name) => "two people are named {name}"
+    :short_peak_year(name, year) => "{name}'s peak_years has {year}, which isn't a four-digit year"
+    :short_joining_year(name, year) => "{name}'s joined has {year}, which isn't a four-digit year"
     :peak_year_not_past(name, year) => "{name}'s peak_years has {year}, which isn't an earlier year"
     :joins_after_period(name) => "{name} joins after the period has ended"
     :joins_twice(name) => "{name} has both joined and first_day"
@@ -266,6 +272,7 @@ pub fn Team.new(plan: Plan) -> Team fails PlanError {
   days = working_days(plan)
   peak_weeks = spans_of(plan.peak_weeks, plan.period, days)
   for person in plan.people { check_terms(person, plan.workdays) }
+  for person in plan.people { check_years(person) }
   members = plan.people.map(person => member_of(person, plan.period, days))
   skills = covered_skills(plan, days)
   requests = ranked_requests(plan, ids, days)
@@ -332,8 +339,21 @@ fn check_terms(person: Person, workdays: [Weekday]) {
   }
 }
 
+// A year such as 26 would be a wait of two thousand years, which puts someone ahead of everyone.
+fn check_years(person: Person) {
+  claim succeeds == has_four_digit_years(person)
+
+  for year in person.peak_years {
+    if year < earliest_year { fail PlanError.short_peak_year(person.name, year) }
+  }
+
+  if person.joined is some(year) and year < earliest_year {
+    fail PlanError.short_joining_year(person.name, year)
+  }
+}
+
 fn member_of(person: Person, period: Dates, days: [Date]) -> Member {
-  proved require are_in_order(days)
+  proved require are_in_order(days), has_four_digit_years(person)
   claim fails
     == (person.peak_years.any(year => year >= period.from.year)
       or (joining_year(person) is some(joined) and joined > period.to.year))

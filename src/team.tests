@@ -122,7 +122,7 @@ test "a peak year in two digits is rejected" {
 }
 
 test "a past year is rejected just if it's below 1000, whether of a peak week or of joining" {
-  year = each(0, 1, 26, 99, 202, 999, 1000, 1926, 2026)
+  year = each(-26, 0, 1, 26, 99, 202, 999, 1000, 1926, 2026)
   (field, ann) = each(
     ("peak_years", Person { ..nurse("Ann"), peak_years: [2020, year, 2010] }),
     ("joined", Person { ..nurse("Ann"), peak_years: [2020], joined: year }),

@@ -72,7 +72,7 @@ spec fn has_four_digit_years(person: Person) -> Bool {
     and (if person.joined is some(year) { year >= 1000 })
 }
 
-spec fn joining_year(person: Person) -> Year? {
+spec fn joining_year(person: Person) -> Int? {
   if person.first_day is some(first) { first.year } else { person.joined }
 }
 
