@@ -272,7 +272,6 @@ pub proof fn going_on_takes_nothing(
       + get.sum(span => days_needed(now.needed, member, span.start, span.end))
     <= now.days_left[member]
 
-  prove comes_in_turn(decision.request, decision.round, settlement.decisions[..at], team)
   prove now.may_go_on(own) and decision.request.party == [member]
   prove any choice in decision.request.choices {
     choice.start <= leave.start and leave.end <= choice.end

@@ -315,12 +315,7 @@ pub proof fn a_day_nobody_needs_keeps_cover(
   claim roster.keeps_cover(skill, party, day)
 
   spec members = roster.team.members
-  prove every member in party { not is_at_work(members, roster.leave, member, day) }
   prove skill.holders.count(
     holder => is_at_work(members, roster.leave, holder, day) and not party.has(holder)
   ) == skill.holders.count(holder => is_at_work(members, roster.leave, holder, day))
-  if day < skill.minimums.size
-      and skill.holders.count(holder => is_due_in(members, holder, day)) <= skill.minimums[day] {
-    a_short_day_gets_no_shorter(roster, skill, day)
-  }
 }

@@ -294,7 +294,6 @@ pub proof fn a_promise_blocks_nothing_around_it(
   claim names_only_needed_days(choice, party, team, earlier)
 
   spec decision = settlement.decisions[at]
-  prove decision.follows_from(earlier, team)
   prove every before: Roster {
     if before.team == team
         and has_just(before, earlier)
@@ -302,7 +301,6 @@ pub proof fn a_promise_blocks_nothing_around_it(
       names_only_needed_days(choice, party, team, earlier)
     }
   } by {
-    prove blockers.are_exact(choice.blockers, before, party, choice.span)
     exact_blockers_are_needed(choice, party, before, earlier)
   }
 }
@@ -350,12 +348,10 @@ pub proof fn no_day_is_charged_twice(
       not still_needs(team, decisions[..second], member, day)
     }
   } by {
-    needs_agree(before, decisions[..second], member, day)
     prove before.can_spare(decision.request.party, day)
     if is_due_in(team.members, member, day) and decisions[first].answer.leave is some(span) {
       prove decisions[..second][first].leave_for(member) == [span]
       prove before.leave[member].has(span)
-      prove before.is_on_leave(member, day)
     }
   }
 }

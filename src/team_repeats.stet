@@ -9,6 +9,7 @@ fn check_none_is_doubled(requests: [Request], members: [Member], days: [Date]) {
 
   var seen = Set<RequestKey>()
   for at, request in requests {
+    // There's no double so far, and `seen` has just the keys of those requests.
     invariant has_no_doubles(requests[..at], members)
     invariant every earlier in requests[..at] {
       any key in seen { earlier.has_key(key, members) }
@@ -24,7 +25,6 @@ fn check_none_is_doubled(requests: [Request], members: [Member], days: [Date]) {
       days: days_of_party(members, request.party, span),
     }
 
-    prove request.has_key(key, members)
     prove every other in seen {
       every earlier in requests[..at] {
         if earlier.has_key(other, members) {
@@ -142,7 +142,6 @@ proof fn keys_tell_doubles(
   claim a.is_double_of(b, members) == (a_key == b_key)
 
   if a.is_double_of(b, members) {
-    prove is_permutation(a_key.party, b_key.party)
     permutation_sorted(a_key.party, b_key.party, (x, y) => x < y)
   }
 }

@@ -60,7 +60,7 @@ fn ready_requests(open: [Request], served: [Bool], roster: Roster) -> List<Size>
     }
 
     is_due = request.party.all(member => not has_stopped[member] and passed[member].is_empty())
-    prove is_due == now.is_due(at) by { due_when_none_is_passed(now, at) }
+    prove is_due == now.is_due(at)
     goes_on = not is_due
       and request.party is [member]
       and not has_stopped[member]
@@ -133,11 +133,4 @@ fn needs_a_day_of_both(roster: Roster, member: MemberId, a: Span, b: Span) -> Bo
 // Linked people go at the turn of the last of them, so that a link is no way to jump the queue.
 fn turn_of(party: [MemberId], waits: [Wait]) -> read Wait {
   waits[party.max_by(member => waits[member]) else panic("a request names someone")]
-}
-
-proof fn due_when_none_is_passed(now: Standing, at: Int) {
-  require 0 <= at < now.open.size
-  claim now.is_due(at) == every member in now.open[at].party {
-    now.can_pass(member, at) and now.better_than(at, member).is_empty()
-  }
 }

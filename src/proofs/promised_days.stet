@@ -19,14 +19,6 @@ proof fn exact_blockers_are_needed(
 
   claim names_only_needed_days(choice, party, roster.team, earlier)
 
-  prove every member in party {
-    every day in choice.span.start..choice.span.end {
-      is_needed(roster.needed, member, day) == still_needs(roster.team, earlier, member, day)
-    }
-  } by {
-    needs_agree(roster, earlier, member, day)
-  }
-
   prove roster.has_days_left(party, choice.span)
   prove every skill in roster.team.skills {
     every day in choice.span.start..choice.span.end {
