@@ -1,7 +1,8 @@
 # Notes
 
 ## Open questions
-None.
+- **Should a `first_day` before the year 1000 be rejected, as such a `joined` is?** Here it's accepted.
+  `26-03-01` isn't a date, but `0026-03-01` is, and puts someone with no `peak_years` ahead of the rest.
 
 ## Rules that must always hold
 1. Leave never takes a day below its minimum of people really at work, and never makes a short day

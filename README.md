@@ -112,7 +112,7 @@ The spans in a settlement are dates, and can have days that a request skips, eve
 `team.cost(member, span)` take no account of promises, so they count too much if a span runs over one.
 
 ## What's proved, and what's tested
-Proved of every plan that's accepted (src/team.stet and src/team_specs.stet):
+Proved of every plan that's accepted (src/team.stet, src/team_specs.stet and src/team_repeats.stet):
 - The rounds work from the plan's own working days, peak weeks, balances, skills, daily minimums,
   absences and requests. Each person's wait comes from their `peak_years` and the year that they joined.
   Neither `peak_years` nor `joined` has a year below 1000.
@@ -137,7 +137,8 @@ Proved of the leave in every settlement (src/roster.stet and src/rounds.stet):
   after their promises. Failing that, it gets the longest break that it accepts and that fits. It's refused
   only if there's neither, and then none of its choices fits the finished calendar either.
 - A shorter break has at least `shortest` days on which none of its people is `away`.
-- A promised day blocks no choice that has a day left, unless it's blocked for a partner who needs it.
+- If a choice has a day left, a day that someone was granted as a promise never blocks it on their
+  account. That day can still be blocked for a partner who needs it.
 - For each choice that's passed over, just the blocked days are named, with every cause. If a balance
   is too small, those are the last days, which it doesn't reach.
 - Promises are decided before round 1, as they're listed. One that fits beside the promises before it
@@ -148,7 +149,8 @@ Proved of the order in the rounds (src/rounds.stet and src/fairness.stet):
 - Nobody is granted two requests in one round, and a promise uses no turn.
 - Each person's requests are decided in order of rank, except by going on, as in step 5 above.
 - Going on never takes a day that the person's better requests ask for, or the balance that they need.
-  It can put one off to a later round, though, and a colleague may take its days meanwhile.
+  Promised days don't count, since those requests skip them. It can put one off to a later round, though,
+  and a colleague may take its days meanwhile.
 - Of those who can choose, whoever has waited the most years for a peak week goes first. Linked people
   go by the shortest of their waits. A peak week from a promise or an earlier round counts as this year's.
 - So someone with an unlinked request left never has their turn after a colleague who has waited fewer
@@ -162,12 +164,14 @@ rule out a panic: indexes and sums are checked as the program runs.
 Only tested, against a separate, plain model on random plans, half of which run over New Year, with
 and without part-timers, starters, leavers, absences and promises:
 - That a valid plan is accepted, and settled without a panic.
+- That a near repeat is accepted, and that the right people are named for a real one.
+- The `days` of a blocked choice, from which its dates are printed.
 - How ties are broken: between equal waits, between equal ranks, and between breaks of equal length.
 - The printed report. Its short days, answers, costs and blocked days, every cell of its calendar and
   its summary are read back and compared with the model.
 
-Only tested on examples: reading the JSON, rejecting a plan that has a mistake, the report's layout,
-the exit codes, and using the library from another project.
+Only tested on examples: reading the JSON, rejecting a plan that has any other mistake, the report's
+layout, the exit codes, and using the library from another project.
 
 A year for 1,000 people with 5,000 requests takes about half a second if each has two of 20 skills, and
 about 8 seconds if each has all 20. The time grows with the square of the team's size.

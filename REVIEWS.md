@@ -1,4 +1,6 @@
 # Reviews
+The owner has since decided points 1 to 16. Points 2, 3, 10, 11 and 14 have been fixed, and the others
+stay as built.
 
 ## 2027-01-06, of commit 16ff7e7
 **No bug was found.**
