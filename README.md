@@ -33,7 +33,7 @@ A plan is JSON, as in [examples/clinic.json](examples/clinic.json). A run of dat
 | A person's field | Meaning |
 |-|-|
 | `works?` | The weekdays that they work, which have to be in `workdays`. By default it's all of those. |
-| `first_day?`, `last_day?` | They're on the team from one to the other, both included. Either may be outside the period, but they can't join in a year after it. |
+| `first_day?`, `last_day?` | They're on the team from one to the other, both included. Either may be outside the period, but they can't join in a year after it. A `first_day` is taken as written, even before the year 1000. |
 | `joined?` | Just the year that they joined, in place of `first_day`. They count from 1 January. |
 | `away?` | Runs of dates for known absences, which cost no balance. They may overlap, or go outside the period. |
 
