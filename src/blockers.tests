@@ -1,6 +1,7 @@
+import ./plan { Person, Plan, Request }
 import ./random_plans { patchy_plan, random_plan }
 import ./rounds
-import ./samples { nurse, part_timer, ward }
+import ./samples { ask, cover, dates, nurse, part_timer, promise, report_on, ward }
 import ./team { Team }
 
 const ann = 0
@@ -46,4 +47,97 @@ test "a balance is blamed for just as many days as it would be overdrawn by" (se
       expect blamed.sum(blocker => blocker.days.size) == max(days_off - member.balance, 0)
     }
   }
+}
+
+test "three linked people are blocked by each skill's cover, and by any one balance" {
+  plan = Plan {
+    period: dates(2, 13),
+    peak_weeks: [dates(2, 6)],
+    cover: [cover("nurse", 1), cover("desk", 1)],
+    people: [
+      Person { name: "Ann", skills: ["nurse", "desk"], balance: 20, peak_years: [2020] },
+      Person { ..nurse("Bo", balance: 4), peak_years: [2021] },
+      Person { name: "Cy", skills: ["desk"], balance: 20, peak_years: [2022] },
+      Person { name: "Di", skills: ["nurse", "desk"], balance: 20, peak_years: [2019] },
+    ],
+    requests: [
+      ask(["Di"], 2, 3),
+      Request { ..ask(["Cy", "Ann", "Bo"], 2, 5), fallbacks: [dates(9, 13), dates(10, 13)] },
+    ],
+  }
+
+  expect report_on(plan) == """
+    August 2027
+                 mo tu we th fr  mo tu we th fr
+                  2  3  4  5  6   9 10 11 12 13
+                  *  *  *  *  *
+    Ann           .  .  .  .  .   .  #  #  #  #
+    Bo            .  .  .  .  .   .  #  #  #  #
+    Cy            .  .  .  .  .   .  #  #  #  #
+    Di            #  #  .  .  .   .  .  .  .  .
+    spare nurse   1  1  2  2  2   2  0  0  0  0
+    spare desk    1  1  2  2  2   2  0  0  0  0
+
+    # on leave   . at work   * peak week   spare: how many more could be away
+
+    Round 1
+      Di, rank 1: granted 2 Aug to 3 Aug (2 days)
+      Cy and Ann and Bo, rank 1: granted a fallback, 10 Aug to 13 Aug (4 days)
+        2 Aug to 5 Aug was blocked:
+          too little nurse cover on 2 Aug to 3 Aug
+          too little desk cover on 2 Aug to 3 Aug
+        9 Aug to 13 Aug was blocked:
+          Bo has too little balance for 13 Aug
+
+    Name  Waiting since  Days granted  Days left  Peak week in 2027
+    Ann   2020                      4         16  no
+    Bo    2021                      4          0  no
+    Cy    2022                      4         16  no
+    Di    2019                      2         18  yes
+
+    """
+}
+
+test "the days that a round granted beside a promise block a later request" {
+  plan = Plan {
+    period: dates(2, 13),
+    peak_weeks: [dates(2, 6)],
+    cover: [cover("nurse", 1)],
+    people: [
+      Person { ..nurse("Ann"), peak_years: [2020] },
+      Person { ..nurse("Bo"), peak_years: [2026] },
+    ],
+    requests: [
+      promise(["Ann"], 2, 2),
+      ask(["Ann"], 2, 6),
+      Request { ..ask(["Ann"], 3, 6, rank: 2), fallbacks: [dates(10, 13)] },
+    ],
+  }
+
+  expect report_on(plan) == """
+    August 2027
+                 mo tu we th fr  mo tu we th fr
+                  2  3  4  5  6   9 10 11 12 13
+                  *  *  *  *  *
+    Ann           #  #  #  #  #   .  #  #  #  #
+    spare nurse   0  0  0  0  0   1  0  0  0  0
+
+    # on leave   . at work   * peak week   spare: how many more could be away
+
+    Promised
+      Ann: granted 2 Aug (1 day)
+
+    Round 1
+      Ann, rank 1: granted 3 Aug to 6 Aug (4 days)
+
+    Round 2
+      Ann, rank 2: granted a fallback, 10 Aug to 13 Aug (4 days)
+        3 Aug to 6 Aug was blocked:
+          Ann is already on leave on 3 Aug to 6 Aug
+
+    Name  Waiting since  Days granted  Days left  Peak week in 2027
+    Ann   2020                      9         11  yes
+    Bo    2026                      0         20  no
+
+    """
 }

@@ -1,7 +1,10 @@
 // These tests run the real main on a simulated machine.
+import json
 import system { FakeEnv, FakeLog, FakeStdin, FakeStdout }
 import tasks
 import server/scenarios { CommandResult, run_command, start_command }
+import ./plan { Person }
+import ./samples { ask, cover, dates, nurse, promise }
 
 const clinic: Str = embed "../examples/clinic.json"
 const clinic_report: Str = embed "../examples/clinic.txt"
@@ -126,10 +129,76 @@ test "a plan that needs someone before they join says when" with scenarios {
   })
 }
 
+test "refused promises are reported, and still exit with 0" with scenarios {
+  plan = Plan {
+    period: dates(2, 13),
+    peak_weeks: [dates(2, 6)],
+    cover: [cover("nurse", 1)],
+    people: [
+      Person { ..nurse("Ann"), peak_years: [2020] },
+      Person { ..nurse("Bo"), peak_years: [2026], away: [dates(4, 4)] },
+      Person { name: "Cy", balance: 4, peak_years: [2025] },
+    ],
+    requests: [promise(["Ann"], 2, 6), promise(["Cy"], 9, 13), ask(["Bo"], 2, 6)],
+  }
+
+  expected = """
+    August 2027
+                 mo tu we th fr  mo tu we th fr
+                  2  3  4  5  6   9 10 11 12 13
+                  *  *  *  *  *
+    Bo            #  #  -  #  #   .  .  .  .  .
+    spare nurse   0  0  0  0  0   1  1  1  1  1
+
+    # on leave   . at work   - not due in   * peak week   spare: how many more could be away
+
+    Promised
+      Ann: refused
+        2 Aug to 6 Aug was blocked:
+          too little nurse cover on 4 Aug
+      Cy: refused
+        9 Aug to 13 Aug was blocked:
+          Cy has too little balance for 13 Aug
+
+    Round 1
+      Bo, rank 1: granted 2 Aug to 6 Aug (4 days)
+
+    Name  Waiting since  Days granted  Days left  Peak week in 2027
+    Ann   2020                      0         20  no
+    Bo    2026                      4         16  yes
+    Cy    2025                      0          4  no
+
+    """
+  with_tool(() => {
+    expect run_command("", input: json.encode(plan)) == CommandResult { stdout: expected }
+  })
+}
+
+test "of several mistakes, only one is reported" with scenarios {
+  plan = Plan {
+    period: dates(2, 13),
+    peak_weeks: [dates(2, 6)],
+    cover: [cover("nurse", 1)],
+    people: [
+      Person { ..nurse("Ann"), peak_years: [2027] },
+      Person { ..nurse("Bo"), peak_years: [26] },
+      Person { ..nurse("Cy"), peak_years: [2020], works: [] },
+    ],
+    requests: [ask(["Ed"], 2, 6)],
+  }
+
+  with_tool(() => {
+    expect run_command("", input: json.encode(plan)) == rejected("Cy's works has no days")
+  })
+}
+
 test "a missing file, and help" with scenarios {
   with_tool(() => {
-    expect run_command("x")
-      == CommandResult { exit_code: 2, stderr: "vacation-rounds: \"x\": no such file or folder\n" }
+    expect run_command("missing.json") == CommandResult {
+      exit_code: 2,
+      stderr: "vacation-rounds: \"missing.json\": no such file or folder\n",
+    }
+
     help = run_command("--help")
     expect help.exit_code == 0 and help.stdout.starts_with("usage: vacation-rounds [PLAN]\n")
   })

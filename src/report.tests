@@ -2,9 +2,9 @@ import ./model { Model }
 import ./plan { Dates, Name, Person, Plan }
 import ./printed
 import ./random_plans { patchy_plan, promised_plan, random_plan }
-import ./samples { ask, august, cover, date, dates, nurse, part_timer, promise, ward, winter }
-
-fn report_on(plan: Plan) -> Text { report(rounds.settle(Team(plan))) }
+import ./samples {
+  ask, august, cover, date, dates, nurse, part_timer, promise, report_on, ward, winter,
+}
 
 test "each kind of answer is reported, with the days that blocked it" {
   people: List<Person> = [nurse("Ann"), Person { ..nurse("Bo", balance: 9), peak_years: [2026] }]
@@ -233,4 +233,50 @@ test "a name can't forge a line or control the terminal" {
   name: Name = "Ann\n\u{1b}[2J"
   text = report_on(ward([nurse(name)], 0, [ask([name], 2, 2)]))
   expect not text.contains("\u{1b}") and not text.contains("Ann\n")
+}
+
+test "a plan over New Year is reported under the year in which it starts" {
+  new_year = Plan {
+    period: Dates { from: date(2027, 12, 27), to: date(2028, 1, 7) },
+    holidays: [date(2027, 12, 27), date(2028, 1, 3)],
+    peak_weeks: [Dates { from: date(2027, 12, 27), to: date(2027, 12, 31) }],
+    cover: [cover("nurse", 1)],
+    people: [Person { ..nurse("Ann"), peak_years: [2024] }, Person { ..nurse("Bo"), joined: 2028 }],
+    requests: [
+      plan.Request {
+        who: ["Ann"],
+        dates: Dates { from: date(2027, 12, 30), to: date(2028, 1, 5) },
+        shortest: 2,
+      },
+      plan.Request {
+        who: ["Bo"],
+        dates: Dates { from: date(2028, 1, 5), to: date(2028, 1, 7) },
+        fallbacks: [Dates { from: date(2028, 1, 6), to: date(2028, 1, 7) }],
+      },
+    ],
+  }
+
+  expect report_on(new_year) == """
+    January 2028
+                 tu we th fr
+                  4  5  6  7
+    Ann           #  #  .  .
+    Bo            .  .  #  #
+    spare nurse   0  0  0  0
+
+    # on leave   . at work   * peak week   spare: how many more could be away
+
+    Round 1
+      Ann, rank 1: granted a shorter break, 4 Jan 2028 to 5 Jan 2028 (2 days)
+        30 Dec to 5 Jan 2028 was blocked:
+          too little nurse cover on 30 Dec to 31 Dec
+      Bo, rank 1: granted a fallback, 6 Jan 2028 to 7 Jan 2028 (2 days)
+        5 Jan 2028 to 7 Jan 2028 was blocked:
+          too little nurse cover on 5 Jan 2028
+
+    Name  Waiting since  Days granted  Days left  Peak week in 2027
+    Ann   2024                      2         18  no
+    Bo    2026                      2         18  no
+
+    """
 }

@@ -2,6 +2,9 @@
 // 16th, 23rd and 30th.
 import time { Date }
 import ./plan { Count, Cover, Dates, Name, Names, Person, Plan, Positive, Request }
+import ./report
+import ./rounds
+import ./team { Team }
 
 pub fn date(year: Int, month: Int, day: Int) -> Date {
   Date.of(year, month, day) else panic("that isn't a date")
@@ -39,3 +42,5 @@ pub fn winter() -> Dates { Dates { from: date(2027, 12, 20), to: date(2028, 1, 1
 pub fn ward(people: List<Person>, minimum: Count, requests: List<Request> = []) -> Plan {
   Plan { period: dates(1, 31), cover: [cover("nurse", minimum)], people, requests }
 }
+
+pub fn report_on(plan: Plan) -> Text { report.report(rounds.settle(Team(plan))) }
