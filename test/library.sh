@@ -44,11 +44,29 @@ fn main() {
     Console.print("days {decision.answer.days}, costs {decision.answer.costs}")
   }
 
+  print_queries(booked)
+
   _ = Team(Plan {
     period: plan.period,
     people: [Person { name: "Ann", balance: 5 }],
     requests: [Request { who: ["Bo"], dates: plan.period }],
   }) catch PlanError(e) { Console.print(e.message()) }
+}
+
+// Other projects rely on these names, whatever the library calls such things inside.
+fn print_queries(booked: vacation_rounds.Settlement) {
+  roster = booked.roster
+  team = roster.team
+  wish: vacation_rounds.TeamRequest = booked.decisions[1].request
+  span = wish.choices[0]
+  promised = booked.decisions[0].request.choices[0]
+
+  Console.print("before promises: days {team.days_of(wish.party, span)}, cost {team.cost(0, span)}")
+  Console.print("due in on the promised day {team.is_due_in_both(0, span, promised)}")
+  Console.print("needed {roster.needed[0][0]} {roster.needed[0][1]}")
+  Console.print("on leave {roster.is_away(0, 0)} {roster.is_away(0, 3)}")
+  Console.print("absent {team.members[0].absent[0]}")
+  Console.print("{vacation_rounds.Cause.already_away(0) is :already_away(_)}")
 }
 END
 
@@ -61,5 +79,11 @@ round 0: promised true, granted true
 days [0], costs [1]
 round 1: promised false, granted true
 days [1, 2], costs [2]
+before promises: days [0, 1, 2], cost 3
+due in on the promised day true
+needed false true
+on leave true false
+absent false
+true
 a request names Bo, who isn't on the team
 END
