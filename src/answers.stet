@@ -2,7 +2,7 @@
 import ./blockers { Blocker }
 import ./plan { Positive }
 import ./roster { Roster, days_needed, is_needed }
-import ./team { Day, MemberId, Request, Span, is_absent }
+import ./team { Day, MemberId, Request, Span, days_before_promises, is_absent }
 
 // A span may begin or end with days that its request skips, since none of its people needs them.
 // Which those are depends on the promises before it, so an Answer lists the days that it has.
@@ -48,13 +48,13 @@ fn grant(
   claim result.leave == span and result.blocked == old blocked
   claim result.counts_what_is_needed(roster, party)
 
-  costs = party.map(member => roster.cost(member, span))
-  Answer { leave: span, days: roster.days_of(party, span), costs, blocked }
+  costs = party.map(member => roster.cost_after_promises(member, span))
+  Answer { leave: span, days: roster.days_after_promises(party, span), costs, blocked }
 }
 
 fn days_to_show(roster: Roster, party: [MemberId], span: Span) -> List<Day> {
-  left = roster.days_of(party, span)
-  if left.is_empty() { roster.team.days_of(party, span) } else { left }
+  left = roster.days_after_promises(party, span)
+  if left.is_empty() { days_before_promises(roster.team.members, party, span) } else { left }
 }
 
 pub spec fn Answer.is_right(self, roster: Roster, request: Request) -> Bool {
@@ -68,7 +68,8 @@ pub spec fn Answer.is_right(self, roster: Roster, request: Request) -> Bool {
 spec fn Answer.counts_what_is_needed(self, roster: Roster, party: [MemberId]) -> Bool {
   opaque
   if @leave is some(span) {
-    @days == range_list(span.start, span.end).filter(day => roster.is_day_of(party, day))
+    @days
+        == range_list(span.start, span.end).filter(day => roster.is_day_after_promises(party, day))
       and @costs.size == party.size
       and every at, member in party {
         @costs[at] == days_needed(roster.needed, member, span.start, span.end)
@@ -127,7 +128,7 @@ spec fn days_together(roster: Roster, party: [MemberId], start: Int, end: Int) -
 }
 
 spec fn is_day_together(roster: Roster, party: [MemberId], day: Int) -> Bool {
-  roster.is_day_of(party, day)
+  roster.is_day_after_promises(party, day)
     and every member in party { not is_absent(roster.team.members, member, day) }
 }
 
@@ -209,7 +210,7 @@ data Tally { length: Int, together: Int, days_left: List<Int> }
 
 // Adds a day to the run if `times` is 1, and takes it out again if it's -1.
 fn Tally.count(edit self, roster: Roster, party: [MemberId], day: Day, times: Int) {
-  claim @length == old @length + if roster.is_day_of(party, day) { times } else { 0 }
+  claim @length == old @length + if roster.is_day_after_promises(party, day) { times } else { 0 }
   claim @together == old @together + if is_day_together(roster, party, day) { times } else { 0 }
   claim @days_left.size == (old @days_left).size
   claim every at, member in party {
@@ -219,7 +220,7 @@ fn Tally.count(edit self, roster: Roster, party: [MemberId], day: Day, times: In
     }
   }
 
-  if roster.has_day(party, day) {
+  if roster.has_day_after_promises(party, day) {
     @length += times
     if not party.any(member => roster.team.members[member].absent[day]) { @together += times }
   }

@@ -89,7 +89,7 @@ pub fn find(roster: Roster, party: [MemberId], span: Span) -> List<Blocker> {
   }
 
   spec has_cover = found.is_empty()
-  has_days_left = any day in span.start..span.end { roster.has_day(party, day) }
+  has_days_left = any day in span.start..span.end { roster.has_day_after_promises(party, day) }
   prove has_days_left == roster.has_days_left(party, span)
   for at, member in party {
     invariant found.is_empty()

@@ -62,14 +62,19 @@ pub spec fn days_needed(needed: [[Bool]], member: Int, start: Int, end: Int) -> 
   range_list(start, end).count(day => is_needed(needed, member, day))
 }
 
-// A request's days are those that at least one of its people needs.
-pub spec fn Roster.is_day_of(self, party: [MemberId], day: Int) -> Bool {
+// After the promises so far, a request's days are those that at least one of its people needs.
+internal spec fn Roster.is_day_after_promises(self, party: [MemberId], day: Int) -> Bool {
   any member in party { is_needed(@needed, member, day) }
+}
+
+// This is the name by which other projects' claims know `is_day_after_promises`.
+pub spec fn Roster.is_day_of(self, party: [MemberId], day: Int) -> Bool {
+  @is_day_after_promises(party, day)
 }
 
 // Counts a request's days from `start` up to `end`.
 pub spec fn Roster.days_for(self, party: [MemberId], start: Int, end: Int) -> Int {
-  range_list(start, end).count(day => @is_day_of(party, day))
+  range_list(start, end).count(day => @is_day_after_promises(party, day))
 }
 
 pub spec fn Roster.is_on_leave(self, member: Int, day: Int) -> Bool {
@@ -105,7 +110,7 @@ pub spec fn Roster.is_all_promised(self, party: [MemberId], span: Span) -> Bool 
 }
 
 pub spec fn Roster.has_days_left(self, party: [MemberId], span: Span) -> Bool {
-  any day in span.start..span.end { @is_day_of(party, day) }
+  any day in span.start..span.end { @is_day_after_promises(party, day) }
 }
 
 pub spec fn Roster.allows(self, party: [MemberId], start: Int, end: Int) -> Bool {
@@ -168,22 +173,22 @@ pub fn Roster.days_left(self, member: MemberId) -> Int {
 }
 
 // Returns how much of their balance someone would pay for `span`.
-internal fn Roster.cost(self, member: MemberId, span: Span) -> Size {
+internal fn Roster.cost_after_promises(self, member: MemberId, span: Span) -> Size {
   claim result == days_needed(@needed, member, span.start, span.end)
 
   @needed[member][span.start..span.end].count(needs_it => needs_it)
 }
 
-internal fn Roster.has_day(self, party: [MemberId], day: Day) -> Bool {
-  claim result == @is_day_of(party, day)
+internal fn Roster.has_day_after_promises(self, party: [MemberId], day: Day) -> Bool {
+  claim result == @is_day_after_promises(party, day)
 
   party.any(member => @needed[member][day])
 }
 
-internal fn Roster.days_of(self, party: [MemberId], span: Span) -> List<Day> {
-  claim result == range_list(span.start, span.end).filter(day => @is_day_of(party, day))
+internal fn Roster.days_after_promises(self, party: [MemberId], span: Span) -> List<Day> {
+  claim result == range_list(span.start, span.end).filter(day => @is_day_after_promises(party, day))
 
-  span.days().filter(day => @has_day(party, day))
+  span.days().filter(day => @has_day_after_promises(party, day))
 }
 
 // Counts the people with this skill who'd be at work on `day`, if `party` were away too.
@@ -212,7 +217,7 @@ internal fn Roster.is_open(self, party: [MemberId], day: Day) -> Bool {
 internal fn Roster.fits(self, party: [MemberId], span: Span) -> Bool {
   claim result == @allows(party, span.start, span.end)
 
-  party.all(member => @cost(member, span) <= @days_left(member))
+  party.all(member => @cost_after_promises(member, span) <= @days_left(member))
     and every day in span.start..span.end { @is_open(party, day) }
 }
 
@@ -225,7 +230,7 @@ internal fn Roster.book(edit self, party: [MemberId], span: Span, is_promise: Bo
 
   spec before = self
   @paid = List.filled_by(@paid.size, member => {
-    @paid[member] + if party.has(member) { @cost(member, span) } else { 0 }
+    @paid[member] + if party.has(member) { @cost_after_promises(member, span) } else { 0 }
   })
 
   add_leave(edit @leave, party, span)
@@ -311,7 +316,7 @@ pub proof fn a_day_nobody_needs_keeps_cover(
   party: [MemberId],
   day: Day,
 ) {
-  require roster.team.skills.has(skill), not roster.is_day_of(party, day)
+  require roster.team.skills.has(skill), not roster.is_day_after_promises(party, day)
   claim roster.keeps_cover(skill, party, day)
 
   spec members = roster.team.members

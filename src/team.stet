@@ -83,24 +83,26 @@ pub spec fn is_absent(members: [Member], member: Int, day: Int) -> Bool {
 }
 
 // Before any promise, a request's days are those on which at least one of its people is due in.
-pub spec fn is_day_of(members: [Member], party: [MemberId], day: Int) -> Bool {
+pub spec fn is_day_before_promises(members: [Member], party: [MemberId], day: Int) -> Bool {
   any member in party { is_due_in(members, member, day) }
 }
 
 pub fn Team.days_of(self, party: [MemberId], span: Span) -> List<Day> {
-  claim result == range_list(span.start, span.end).filter(day => is_day_of(@members, party, day))
+  claim result
+    == range_list(span.start, span.end).filter(day => is_day_before_promises(@members, party, day))
 
-  days_of_party(@members, party, span)
+  days_before_promises(@members, party, span)
 }
 
-fn days_of_party(members: [Member], party: [MemberId], span: Span) -> List<Day> {
-  claim result == range_list(span.start, span.end).filter(day => is_day_of(members, party, day))
+internal fn days_before_promises(members: [Member], party: [MemberId], span: Span) -> List<Day> {
+  claim result
+    == range_list(span.start, span.end).filter(day => is_day_before_promises(members, party, day))
 
-  span.days().filter(day => has_day(members, party, day))
+  span.days().filter(day => has_day_before_promises(members, party, day))
 }
 
-fn has_day(members: [Member], party: [MemberId], day: Day) -> Bool {
-  claim result == is_day_of(members, party, day)
+fn has_day_before_promises(members: [Member], party: [MemberId], day: Day) -> Bool {
+  claim result == is_day_before_promises(members, party, day)
 
   party.any(member => members[member].due_in[day])
 }
@@ -124,6 +126,8 @@ pub spec fn are_apart(members: [Member], member: Int, a: Span, b: Span) -> Bool 
   }
 }
 
+// Says whether two spans share a day on which someone is due in. That's before promises, so a day
+// counts even if it's promised to them.
 pub fn Team.is_due_in_both(self, member: MemberId, a: Span, b: Span) -> Bool {
   claim result == not are_apart(@members, member, a, b)
 
@@ -150,7 +154,7 @@ pub fn Team.short_days(self, skill: Skill) -> List<Day> {
 spec fn Request.is_for_days_at_work(self, members: [Member]) -> Bool {
   every choice in @choices {
     (every member in @party { is_on_team(members, member, choice) })
-      and any day in choice.start..choice.end { is_day_of(members, @party, day) }
+      and any day in choice.start..choice.end { is_day_before_promises(members, @party, day) }
   }
 }
 
@@ -538,7 +542,9 @@ fn check_choices(request: Request, members: [Member], days: [Date]) {
   }
 
   for choice in request.choices {
-    if not any day in choice.start..choice.end { has_day(members, request.party, day) } {
+    if not any day in choice.start..choice.end {
+      has_day_before_promises(members, request.party, day)
+    } {
       fail PlanError.nobody_due_in(request.names(members), choice.dates(days))
     }
   }

@@ -22,7 +22,7 @@ fn check_none_is_doubled(requests: [Request], members: [Member], days: [Date]) {
     span = request.choices[0]
     key = RequestKey {
       party: request.party.sorted(),
-      days: days_of_party(members, request.party, span),
+      days: days_before_promises(members, request.party, span),
     }
 
     prove every other in seen {
@@ -121,7 +121,7 @@ spec fn Request.promises(self, member: MemberId, day: Int) -> Bool {
 
 spec fn Request.days_asked(self, members: [Member]) -> [Int] {
   dates = @choices.first() else return []
-  range_list(dates.start, dates.end).filter(day => is_day_of(members, @party, day))
+  range_list(dates.start, dates.end).filter(day => is_day_before_promises(members, @party, day))
 }
 
 spec fn Request.has_key(self, key: RequestKey, members: [Member]) -> Bool {

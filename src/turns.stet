@@ -114,17 +114,22 @@ fn highest_cost(roster: Roster, member: MemberId, request: Request) -> Int {
   claim result == fairness.most_days(roster.needed, member, request)
 
   var highest = 0
-  for choice in request.choices { highest = max(highest, roster.cost(member, choice)) }
+  for choice in request.choices {
+    highest = max(highest, roster.cost_after_promises(member, choice))
+  }
+
   highest
 }
 
 fn overlap(roster: Roster, member: MemberId, a: Request, b: Request) -> Bool {
   claim result == fairness.share_a_day(roster.needed, member, a, b)
 
-  a.choices.any(mine => b.choices.any(theirs => needs_a_day_of_both(roster, member, mine, theirs)))
+  a.choices.any(
+    mine => b.choices.any(theirs => is_due_in_both_after_promises(roster, member, mine, theirs))
+  )
 }
 
-fn needs_a_day_of_both(roster: Roster, member: MemberId, a: Span, b: Span) -> Bool {
+fn is_due_in_both_after_promises(roster: Roster, member: MemberId, a: Span, b: Span) -> Bool {
   claim result == fairness.compete(roster.needed, member, a, b)
 
   any day in max(a.start, b.start)..min(a.end, b.end) { roster.needed[member][day] }

@@ -22,7 +22,7 @@ proof fn exact_blockers_are_needed(
   prove roster.has_days_left(party, choice.span)
   prove every skill in roster.team.skills {
     every day in choice.span.start..choice.span.end {
-      if not roster.is_day_of(party, day) { roster.keeps_cover(skill, party, day) }
+      if not roster.is_day_after_promises(party, day) { roster.keeps_cover(skill, party, day) }
     }
   } by {
     a_day_nobody_needs_keeps_cover(roster, skill, party, day)
