@@ -53,8 +53,11 @@ fn grant(
 }
 
 fn days_to_show(roster: Roster, party: [MemberId], span: Span) -> List<Day> {
-  left = roster.days_after_promises(party, span)
-  if left.is_empty() { days_before_promises(roster.team.members, party, span) } else { left }
+  if roster.has_no_day_left(party, span) {
+    days_before_promises(roster.team.members, party, span)
+  } else {
+    roster.days_after_promises(party, span)
+  }
 }
 
 pub spec fn Answer.is_right(self, roster: Roster, request: Request) -> Bool {
@@ -226,7 +229,7 @@ fn Tally.count(edit self, roster: Roster, party: [MemberId], day: Day, times: In
   }
 
   for at, member in party {
-    if roster.needed[member][day] { @days_left[at] -= times }
+    if roster.is_due_in_after_promises(member, day) { @days_left[at] -= times }
   }
 }
 

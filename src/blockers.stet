@@ -89,8 +89,7 @@ pub fn find(roster: Roster, party: [MemberId], span: Span) -> List<Blocker> {
   }
 
   spec has_cover = found.is_empty()
-  has_days_left = any day in span.start..span.end { roster.has_day_after_promises(party, day) }
-  prove has_days_left == roster.has_days_left(party, span)
+  has_no_day_left = roster.has_no_day_left(party, span)
   for at, member in party {
     invariant found.is_empty()
       == (has_cover and every earlier in party[..at] {
@@ -107,7 +106,11 @@ pub fn find(roster: Roster, party: [MemberId], span: Span) -> List<Blocker> {
     }
 
     away = days_where(span, day => {
-      roster.is_away(member, day) and (roster.needed[member][day] or not has_days_left)
+      if has_no_day_left {
+        roster.is_away(member, day)
+      } else {
+        roster.has_leave_from_a_round(member, day)
+      }
     })
 
     if not away.is_empty() {
@@ -151,7 +154,7 @@ fn unpaid_days(roster: Roster, member: MemberId, span: Span) -> List<Day> {
   for day in span.start..span.end {
     invariant cost == cost_of(roster, member, span.start, day)
 
-    if not roster.needed[member][day] or roster.is_away(member, day) { continue }
+    if not roster.is_due_in_after_promises(member, day) or roster.is_away(member, day) { continue }
     cost += 1
     if cost > days_left { unpaid.push(day) }
   }

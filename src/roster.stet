@@ -10,8 +10,8 @@ pub type Roster {
   // The dates that each MemberId was granted. Only the days on which they're due in are leave.
   pub readonly leave: List<List<Span>>,
 
-  // For each MemberId and Day, whether a request would need that day for them. It doesn't if they
-  // aren't due in, or have been granted it as a promise.
+  // For each MemberId and Day, whether they're still due in after the promises that were granted,
+  // so that a request would need that day for them. Leave from the rounds doesn't change it.
   pub readonly needed: List<List<Bool>>,
   pub readonly paid: List<Int>,  // how much of their balance each MemberId has spent
 }
@@ -166,6 +166,19 @@ pub fn Roster.is_away(self, member: MemberId, day: Day) -> Bool {
   @team.members[member].due_in[day] and @leave[member].any(span => span.has(day))
 }
 
+internal fn Roster.is_due_in_after_promises(self, member: MemberId, day: Day) -> Bool {
+  claim result == is_needed(@needed, member, day)
+
+  @needed[member][day]
+}
+
+// A later request skips the leave that was promised, but it can't overlap this.
+internal fn Roster.has_leave_from_a_round(self, member: MemberId, day: Day) -> Bool {
+  claim result == @has_from_a_round(member, day)
+
+  @is_due_in_after_promises(member, day) and @is_away(member, day)
+}
+
 pub fn Roster.days_left(self, member: MemberId) -> Int {
   claim every length: Int { @can_pay(member, length) == (length <= result) }
 
@@ -182,13 +195,21 @@ internal fn Roster.cost_after_promises(self, member: MemberId, span: Span) -> Si
 internal fn Roster.has_day_after_promises(self, party: [MemberId], day: Day) -> Bool {
   claim result == @is_day_after_promises(party, day)
 
-  party.any(member => @needed[member][day])
+  party.any(member => @is_due_in_after_promises(member, day))
 }
 
 internal fn Roster.days_after_promises(self, party: [MemberId], span: Span) -> List<Day> {
   claim result == range_list(span.start, span.end).filter(day => @is_day_after_promises(party, day))
 
   span.days().filter(day => @has_day_after_promises(party, day))
+}
+
+// Says whether each of the party's days in `span` has already been granted as a promise. Such dates
+// are blocked by their promised days, and are shown by them.
+internal fn Roster.has_no_day_left(self, party: [MemberId], span: Span) -> Bool {
+  claim result == not @has_days_left(party, span)
+
+  not any day in span.start..span.end { @has_day_after_promises(party, day) }
 }
 
 // Counts the people with this skill who'd be at work on `day`, if `party` were away too.
@@ -210,7 +231,7 @@ internal fn Roster.would_be_short(self, skill: Skill, day: Day, party: [MemberId
 internal fn Roster.is_open(self, party: [MemberId], day: Day) -> Bool {
   claim result == @can_spare(party, day)
 
-  party.all(member => not (@needed[member][day] and @is_away(member, day)))
+  party.all(member => not @has_leave_from_a_round(member, day))
     and @team.skills.all(skill => not @would_be_short(skill, day, party))
 }
 

@@ -132,7 +132,9 @@ fn overlap(roster: Roster, member: MemberId, a: Request, b: Request) -> Bool {
 fn is_due_in_both_after_promises(roster: Roster, member: MemberId, a: Span, b: Span) -> Bool {
   claim result == fairness.compete(roster.needed, member, a, b)
 
-  any day in max(a.start, b.start)..min(a.end, b.end) { roster.needed[member][day] }
+  any day in max(a.start, b.start)..min(a.end, b.end) {
+    roster.is_due_in_after_promises(member, day)
+  }
 }
 
 // Linked people go at the turn of the last of them, so that a link is no way to jump the queue.
