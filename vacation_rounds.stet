@@ -31,7 +31,7 @@ pub type Member = teams.Member
 pub type PlanError = teams.PlanError
 pub type Skill = teams.Skill
 pub type Span = teams.Span
-pub type TeamRequest = teams.Request
+pub type TeamRequest = teams.TeamRequest
 
 // How it was settled.
 pub type Settlement = rounds.Settlement

@@ -2,7 +2,7 @@
 import ./blockers { Blocker }
 import ./plan { Positive }
 import ./roster { Roster, days_needed, is_needed }
-import ./team { Day, MemberId, Request, Span, days_before_promises, is_absent }
+import ./team { Day, MemberId, TeamRequest, Span, days_before_promises, is_absent }
 
 // A span may begin or end with days that its request skips, since none of its people needs them.
 // Which those are depends on the promises before it, so an Answer lists the days that it has.
@@ -20,7 +20,7 @@ pub data BlockedChoice {
 }
 
 // Picks the first of the request's choices that fits in full, or failing that, a shorter break.
-pub fn answer(roster: Roster, request: Request) -> Answer {
+pub fn answer(roster: Roster, request: TeamRequest) -> Answer {
   claim result.is_right(roster, request)
 
   var blocked = List<BlockedChoice>()
@@ -60,7 +60,7 @@ fn days_to_show(roster: Roster, party: [MemberId], span: Span) -> List<Day> {
   }
 }
 
-pub spec fn Answer.is_right(self, roster: Roster, request: Request) -> Bool {
+pub spec fn Answer.is_right(self, roster: Roster, request: TeamRequest) -> Bool {
   opaque
   @grants_what_fits(roster, request)
     and @is_longest_break(roster, request)
@@ -81,7 +81,7 @@ spec fn Answer.counts_what_is_needed(self, roster: Roster, party: [MemberId]) ->
 }
 
 // A grant is the first choice that wasn't passed over, or a shorter break if all of them were.
-spec fn Answer.grants_what_fits(self, roster: Roster, request: Request) -> Bool {
+spec fn Answer.grants_what_fits(self, roster: Roster, request: TeamRequest) -> Bool {
   if @leave is some(span) {
     roster.allows(request.party, span.start, span.end)
       and if @blocked.size < request.choices.size {
@@ -95,7 +95,7 @@ spec fn Answer.grants_what_fits(self, roster: Roster, request: Request) -> Bool 
 }
 
 // If no choice fits in full, the answer is the longest acceptable break that does fit.
-spec fn Answer.is_longest_break(self, roster: Roster, request: Request) -> Bool {
+spec fn Answer.is_longest_break(self, roster: Roster, request: TeamRequest) -> Bool {
   if @blocked.size == request.choices.size {
     every start: Int, end: Int {
       if accepts_shorter(roster, request, start, end) and roster.allows(request.party, start, end) {
@@ -106,20 +106,20 @@ spec fn Answer.is_longest_break(self, roster: Roster, request: Request) -> Bool 
 }
 
 // A choice is passed over only if it doesn't fit, and then just the blocked days are named.
-spec fn Answer.explains_each_choice(self, roster: Roster, request: Request) -> Bool {
+spec fn Answer.explains_each_choice(self, roster: Roster, request: TeamRequest) -> Bool {
   @blocked.size <= request.choices.size and every at, blocked in @blocked {
     blocked.span == request.choices[at] and blocked.is_justified(roster, request)
   }
 }
 
-spec fn BlockedChoice.is_justified(self, roster: Roster, request: Request) -> Bool {
+spec fn BlockedChoice.is_justified(self, roster: Roster, request: TeamRequest) -> Bool {
   opaque
   not roster.can_grant(request.party, @span)
     and any blocker in @blockers { not blocker.days.is_empty() }
     and blockers.are_exact(@blockers, roster, request.party, @span)
 }
 
-spec fn accepts_shorter(roster: Roster, request: Request, start: Int, end: Int) -> Bool {
+spec fn accepts_shorter(roster: Roster, request: TeamRequest, start: Int, end: Int) -> Bool {
   request.shortest is some(shortest)
     and days_together(roster, request.party, start, end) >= shortest
     and any choice in request.choices { choice.start <= start and end <= choice.end }
@@ -143,7 +143,7 @@ spec fn days_in(roster: Roster, party: [MemberId], leave: Span?) -> Int {
 data Stretch { span: Span, length: Int }
 
 // Of two breaks that are equally long, this takes the one from the better choice.
-fn shorter_break(roster: Roster, request: Request) -> Span? {
+fn shorter_break(roster: Roster, request: TeamRequest) -> Span? {
   shortest = try request.shortest
   stretches =
     request.choices.filter_map(choice => longest_stretch(roster, request.party, choice, shortest))

@@ -19,7 +19,7 @@ fn with_bo_away(spans: List<Span>) -> Roster {
   roster
 }
 
-fn ann_asks(choices: List<Span>) -> Request { Request { party: [ann], rank: 1, choices } }
+fn ann_asks(choices: List<Span>) -> TeamRequest { TeamRequest { party: [ann], rank: 1, choices } }
 
 test "the first choice that fits is granted" {
   request = ann_asks([days(0, 5), days(5, 10), days(10, 15)])
@@ -49,7 +49,7 @@ test "a refusal says what blocked each choice" {
 }
 
 fn ann_gets(bo_away: List<Span>, choices: List<Span>, shortest: Positive) -> Span? {
-  answer(with_bo_away(bo_away), Request { ..ann_asks(choices), shortest }).leave
+  answer(with_bo_away(bo_away), TeamRequest { ..ann_asks(choices), shortest }).leave
 }
 
 test "a fallback in full is better than a shorter break" {
@@ -79,20 +79,20 @@ test "a break is cut to fit the balance" {
 test "days that a request skips don't break it, or count toward its length" {
   roster = Roster(Team(ward([part_timer("Ann", balance: 4), nurse("Bo")], 1)))
   request = ann_asks([days(1, 15)])
-  expect answer(roster, Request { ..request, shortest: 4 }).leave == days(1, 7)
-  expect answer(roster, Request { ..request, shortest: 5 }).leave is none
+  expect answer(roster, TeamRequest { ..request, shortest: 4 }).leave == days(1, 7)
+  expect answer(roster, TeamRequest { ..request, shortest: 5 }).leave is none
 }
 
 test "a couple's break is the longest that each can pay for, wherever it starts" {
   roster = Roster(Team(ward([part_timer("Ann", balance: each(0, 1)), nurse("Bo")], 0)))
-  request = Request { party: [ann, bo], rank: 1, choices: [days(0, 10)], shortest: 1 }
+  request = TeamRequest { party: [ann, bo], rank: 1, choices: [days(0, 10)], shortest: 1 }
   expect answer(roster, request).leave == days(3 - roster.days_left(ann), 5)
 }
 
 // They ask for two weeks, and Bo can only pay for one.
 fn couple_gets(partner: Person, shortest: Positive) -> Span? {
   roster = Roster(Team(ward([partner, nurse("Bo", balance: 5)], 0)))
-  answer(roster, Request { party: [ann, bo], rank: 1, choices: [days(0, 10)], shortest }).leave
+  answer(roster, TeamRequest { party: [ann, bo], rank: 1, choices: [days(0, 10)], shortest }).leave
 }
 
 test "a part-timer's day off is a day together, unless they're away on it" {
@@ -111,6 +111,6 @@ test "of equal breaks with enough days together, the earliest wins, not the one 
 
 test "dates that fit in full are granted, even with no day together" {
   roster = Roster(Team(ward([Person { ..nurse("Ann"), away: [dates(2, 6)] }, nurse("Bo")], 0)))
-  request = Request { party: [ann, bo], rank: 1, choices: [days(0, 5)], shortest: 5 }
+  request = TeamRequest { party: [ann, bo], rank: 1, choices: [days(0, 5)], shortest: 5 }
   expect answer(roster, request).leave == days(0, 5)
 }

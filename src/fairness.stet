@@ -2,11 +2,16 @@
 // of the decisions, so it doesn't depend on how the rounds work out whose turn it is.
 import ./roster { days_needed, days_off, is_needed }
 import ./rounds { Decision, Settlement, still_needs, was_served }
-import ./team { MemberId, Request, Span, Team, are_apart }
+import ./team { MemberId, TeamRequest, Span, Team, are_apart }
 
 // Says that deciding `request` in `round`, after the `earlier` decisions, wrongs nobody. It's
 // ready, it doesn't jump the queue, and no round has ended while someone could still choose.
-pub spec fn comes_in_turn(request: Request, round: Int, earlier: [Decision], team: Team) -> Bool {
+pub spec fn comes_in_turn(
+  request: TeamRequest,
+  round: Int,
+  earlier: [Decision],
+  team: Team,
+) -> Bool {
   opaque
   now = standing(team, earlier, round)
   (now.open.find(request) is some(chosen) and now.is_ready(chosen))
@@ -23,9 +28,9 @@ pub spec fn comes_in_turn(request: Request, round: Int, earlier: [Decision], tea
 pub spec data Standing {
   // for each member and day, whether they're due in and weren't promised it
   needed: List<List<Bool>>,
-  open: List<Request>,   // the undecided requests, best first
-  served: List<Bool>,    // who has had a grant in this round
-  days_left: List<Int>,  // each member's remaining balance
+  open: List<TeamRequest>,  // the undecided requests, best first
+  served: List<Bool>,       // who has had a grant in this round
+  days_left: List<Int>,     // each member's remaining balance
 }
 
 pub spec fn standing(team: Team, decisions: [Decision], round: Int) -> Standing {
@@ -48,7 +53,7 @@ pub spec fn needed_after(team: Team, decisions: [Decision]) -> [[Bool]] {
   })
 }
 
-pub spec fn undecided(requests: [Request], decisions: [Decision]) -> [Request] {
+pub spec fn undecided(requests: [TeamRequest], decisions: [Decision]) -> [TeamRequest] {
   claim every request in result { requests.has(request) }
 
   last = decisions.last() else return requests
@@ -89,7 +94,7 @@ pub spec fn Standing.can_pass(self, member: MemberId, end: Int) -> Bool {
   }
 }
 
-pub spec fn Standing.better_than(self, at: Int, member: MemberId) -> [Request] {
+pub spec fn Standing.better_than(self, at: Int, member: MemberId) -> [TeamRequest] {
   if 0 <= at <= @open.size { @open[..at].filter(request => request.party.has(member)) } else { [] }
 }
 
@@ -97,8 +102,8 @@ pub spec fn Standing.better_than(self, at: Int, member: MemberId) -> [Request] {
 pub spec fn could_spoil(
   needed: [[Bool]],
   member: Int,
-  request: Request,
-  better: [Request],
+  request: TeamRequest,
+  better: [TeamRequest],
   days_left: Int,
 ) -> Bool {
   (any other in better { share_a_day(needed, member, request, other) })
@@ -106,7 +111,7 @@ pub spec fn could_spoil(
       > days_left
 }
 
-pub spec fn share_a_day(needed: [[Bool]], member: Int, a: Request, b: Request) -> Bool {
+pub spec fn share_a_day(needed: [[Bool]], member: Int, a: TeamRequest, b: TeamRequest) -> Bool {
   any mine in a.choices {
     any theirs in b.choices { compete(needed, member, mine, theirs) }
   }
@@ -116,7 +121,7 @@ pub spec fn compete(needed: [[Bool]], member: Int, a: Span, b: Span) -> Bool {
   any day in a.start..a.end { b.start <= day < b.end and is_needed(needed, member, day) }
 }
 
-pub spec fn most_days(needed: [[Bool]], member: Int, request: Request) -> Int {
+pub spec fn most_days(needed: [[Bool]], member: Int, request: TeamRequest) -> Int {
   request.choices.map(choice => days_needed(needed, member, choice.start, choice.end)).max() else 0
 }
 
@@ -193,7 +198,7 @@ pub proof fn nobody_loses_their_place(
   }
 }
 
-proof fn was_undecided(requests: [Request], decisions: [Decision], first: Int, second: Int) {
+proof fn was_undecided(requests: [TeamRequest], decisions: [Decision], first: Int, second: Int) {
   require 0 <= first <= second <= decisions.size
   claim every request in undecided(requests, decisions[..second]) {
     undecided(requests, decisions[..first]).has(request)

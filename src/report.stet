@@ -7,7 +7,7 @@ import ./calendar
 import ./roster { Roster }
 import ./rotation
 import ./rounds { Decision, Settlement }
-import ./team { Day, Request, Span, Team }
+import ./team { Day, TeamRequest, Span, Team }
 
 pub fn report(settlement: Settlement) -> Text {
   sections = short_section(settlement.roster.team)
@@ -84,7 +84,7 @@ fn length_text(team: Team, decision: Decision) -> Text {
   "{text}: {costs.join(", ")}"
 }
 
-fn refusal(request: Request) -> Text {
+fn refusal(request: TeamRequest) -> Text {
   shortest = request.shortest else return "refused"
   "refused, and no break of {shortest.with_noun("day", "days")} fits either"
 }

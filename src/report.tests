@@ -1,5 +1,5 @@
 import ./model { Model }
-import ./plan { Dates, Name, Person, Plan }
+import ./plan { Dates, Name, Person, Plan, Request }
 import ./printed
 import ./random_plans { patchy_plan, promised_plan, random_plan }
 import ./samples {
@@ -8,11 +8,11 @@ import ./samples {
 
 test "each kind of answer is reported, with the days that blocked it" {
   people: List<Person> = [nurse("Ann"), Person { ..nurse("Bo", balance: 9), peak_years: [2026] }]
-  requests: List<plan.Request> = [
+  requests: List<Request> = [
     ask(["Ann"], 4, 4),
-    plan.Request { ..ask(["Bo"], 2, 6), fallbacks: [dates(23, 27)] },
+    Request { ..ask(["Bo"], 2, 6), fallbacks: [dates(23, 27)] },
     ask(["Ann"], 6, 9, rank: 2),
-    plan.Request { ..ask(["Bo"], 2, 13, rank: 2), shortest: 3 },
+    Request { ..ask(["Bo"], 2, 13, rank: 2), shortest: 3 },
     ask(["Ann", "Bo"], 27, 27, rank: 3),
   ]
 
@@ -62,7 +62,7 @@ test "a promise that can't be kept is refused among the promises, with the days 
 }
 
 test "a fallback with no days left is blocked, and the next one is tried" {
-  request = plan.Request { ..ask(["Ann"], 2, 13), fallbacks: [dates(16, 17), dates(16, 20)] }
+  request = Request { ..ask(["Ann"], 2, 13), fallbacks: [dates(16, 17), dates(16, 20)] }
   expect report_on(ward([nurse("Ann", balance: 5)], 0, [promise(["Ann"], 16, 18), request]))
     .contains("""
         Ann, rank 1: granted a fallback, 19 Aug to 20 Aug (2 days)
@@ -75,7 +75,7 @@ test "a fallback with no days left is blocked, and the next one is tried" {
 }
 
 test "a promised day doesn't split a shorter break, or count toward its length" {
-  var requests = [promise(["Ann"], 4, 4), plan.Request { ..ask(["Ann"], 2, 13), shortest: 4 }]
+  var requests = [promise(["Ann"], 4, 4), Request { ..ask(["Ann"], 2, 13), shortest: 4 }]
   expect report_on(ward([nurse("Ann", balance: 5)], 0, requests))
     .contains("granted a shorter break, 2 Aug to 6 Aug (4 days)\n")
 
@@ -97,7 +97,7 @@ test "a refused promise holds no days, and a later promise doesn't change how it
 }
 
 test "a refusal says if a shorter break was tried" {
-  request = plan.Request { ..ask(["Ann"], 2, 6), shortest: 3 }
+  request = Request { ..ask(["Ann"], 2, 6), shortest: 3 }
   expect report_on(ward([nurse("Ann", balance: 2)], 0, [request]))
     .contains("Ann, rank 1: refused, and no break of 3 days fits either\n")
 }
@@ -114,7 +114,7 @@ test "a refusal doesn't blame a balance that could pay for the new days" {
 }
 
 test "a second fallback is called one, and each choice before it is explained" {
-  request = plan.Request { ..ask(["Ann"], 2, 6), fallbacks: [dates(9, 12), dates(16, 18)] }
+  request = Request { ..ask(["Ann"], 2, 6), fallbacks: [dates(9, 12), dates(16, 18)] }
   expect report_on(ward([nurse("Ann", balance: 3)], 0, [request])).contains("""
       Ann, rank 1: granted a fallback, 16 Aug to 18 Aug (3 days)
         2 Aug to 6 Aug was blocked:
@@ -160,13 +160,13 @@ test "the summary has the model's waits, balances and peak weeks" (seed: u64) {
 test "a day in a later year is shown with its year" {
   new_year = date(2028, 1, 3)
   period = Dates { from: august(31), to: new_year }
-  request = plan.Request { who: ["Ann"], dates: period }
+  request = Request { who: ["Ann"], dates: period }
   expect report_on(Plan { ..ward([nurse("Ann", balance: 99)], 0, [request]), period })
     .contains("granted 31 Aug to 3 Jan 2028 (90 days)")
 }
 
 test "someone who joins after New Year is no cover in December" {
-  request = plan.Request {
+  request = Request {
     who: ["Ann"],
     dates: Dates { from: date(2027, 12, 30), to: date(2028, 1, 4) },
     shortest: 1,
@@ -205,7 +205,7 @@ test "short days come first, by skill, and join into runs over the team's workin
 }
 
 test "dates are shown from the first of a request's days to the last" {
-  request = plan.Request { ..ask(["Ann"], 5, 20), fallbacks: [dates(19, 27)] }
+  request = Request { ..ask(["Ann"], 5, 20), fallbacks: [dates(19, 27)] }
   expect report_on(ward([part_timer("Ann", balance: 3)], 0, [request])).contains("""
       Ann, rank 1: granted a fallback, 23 Aug to 25 Aug (3 days)
         9 Aug to 18 Aug was blocked:
@@ -236,19 +236,19 @@ test "a name can't forge a line or control the terminal" {
 }
 
 test "a plan over New Year is reported under the year in which it starts" {
-  new_year = Plan {
+  plan = Plan {
     period: Dates { from: date(2027, 12, 27), to: date(2028, 1, 7) },
     holidays: [date(2027, 12, 27), date(2028, 1, 3)],
     peak_weeks: [Dates { from: date(2027, 12, 27), to: date(2027, 12, 31) }],
     cover: [cover("nurse", 1)],
     people: [Person { ..nurse("Ann"), peak_years: [2024] }, Person { ..nurse("Bo"), joined: 2028 }],
     requests: [
-      plan.Request {
+      Request {
         who: ["Ann"],
         dates: Dates { from: date(2027, 12, 30), to: date(2028, 1, 5) },
         shortest: 2,
       },
-      plan.Request {
+      Request {
         who: ["Bo"],
         dates: Dates { from: date(2028, 1, 5), to: date(2028, 1, 7) },
         fallbacks: [Dates { from: date(2028, 1, 6), to: date(2028, 1, 7) }],
@@ -256,7 +256,7 @@ test "a plan over New Year is reported under the year in which it starts" {
     ],
   }
 
-  expect report_on(new_year) == """
+  expect report_on(plan) == """
     January 2028
                  tu we th fr
                   4  5  6  7

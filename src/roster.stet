@@ -2,7 +2,7 @@
 // hold whatever order the requests are taken in.
 part proofs/less_room, proofs/paid_days
 
-import ./team { Day, Member, MemberId, Request, Skill, Span, Team, is_due_in }
+import ./team { Day, Member, MemberId, TeamRequest, Skill, Span, Team, is_due_in }
 
 pub type Roster {
   pub readonly team: Team,
@@ -144,7 +144,7 @@ pub spec fn Roster.keeps_cover(self, skill: Skill, party: [MemberId], day: Int) 
 }
 
 pub spec fn Roster.is_no_roomier_than(self, other: Roster) -> Bool {
-  every request: Request, span: Span {
+  every request: TeamRequest, span: Span {
     if @can_grant(request.party, span) { other.can_grant(request.party, span) }
   }
 }

@@ -6,13 +6,13 @@ import ./blockers
 import ./fairness { comes_in_turn, histories, standing, undecided }
 import ./roster { Roster, a_day_nobody_needs_keeps_cover, is_needed }
 import ./rotation
-import ./team { MemberId, Request, Span, Team, is_absent, is_due_in }
+import ./team { MemberId, TeamRequest, Span, Team, is_absent, is_due_in }
 import ./turns
 
 // Promises are decided before round 1, and their Decisions have this as their `round`.
 const before_rounds = 0
 
-pub data Decision { round: Int, request: Request, answer: Answer }
+pub data Decision { round: Int, request: TeamRequest, answer: Answer }
 
 pub type Settlement {
   pub readonly roster: Roster,
@@ -60,7 +60,7 @@ pub type Settlement {
       or comes_in_turn(decision.request, decision.round, @decisions[..at], @roster.team)
   }
 
-spec fn has_no_room_for(roster: Roster, request: Request) -> Bool {
+spec fn has_no_room_for(roster: Roster, request: TeamRequest) -> Bool {
   every choice in request.choices { not roster.can_grant(request.party, choice) }
 }
 
@@ -109,7 +109,7 @@ spec fn serve_someone_twice(a: Decision, b: Decision) -> Bool {
     and any member in a.request.party { a.serves(member) and b.serves(member) }
 }
 
-spec fn times_decided(decisions: [Decision], request: Request) -> Int {
+spec fn times_decided(decisions: [Decision], request: TeamRequest) -> Int {
   decisions.count(decision => decision.request == request)
 }
 
@@ -118,7 +118,7 @@ pub fn settle(team: Team) -> Settlement {
   claim result.roster.team == team
 
   // Every request is decided, just once.
-  claim every request: Request {
+  claim every request: TeamRequest {
     times_decided(result.decisions, request) == team.requests.count_of(request)
   }
 
@@ -143,7 +143,7 @@ pub fn settle(team: Team) -> Settlement {
 }
 
 // A refusal doesn't use up a turn, so its people go on to their next requests in the same round.
-fn Settlement.play_round(edit self, round: Int, edit open: List<Request>) {
+fn Settlement.play_round(edit self, round: Int, edit open: List<TeamRequest>) {
   proved require every decision in @decisions { decision.round < round }
   proved require every request in open { request.names_only(@roster.team.members.size) }
   proved require not open.is_empty() and open == undecided(@roster.team.requests, @decisions)
@@ -158,7 +158,7 @@ fn Settlement.play_round(edit self, round: Int, edit open: List<Request>) {
   claim open.size < (old open).size
   claim every decision in @decisions { decision.round <= round }
   claim @roster.team == old @roster.team
-  claim every request: Request {
+  claim every request: TeamRequest {
     times_decided(@decisions, request) + open.count_of(request)
       == times_decided(old @decisions, request) + (old open).count_of(request)
   }
@@ -207,7 +207,7 @@ pub spec fn was_served(decisions: [Decision], round: Int, member: Int) -> Bool {
 }
 
 // Returns true if the request was granted.
-fn Settlement.decide(edit self, round: Int, request: Request) -> Bool {
+fn Settlement.decide(edit self, round: Int, request: TeamRequest) -> Bool {
   proved require every decision in @decisions { decision.round <= round }
   proved require if request.promised {
     round == before_rounds and @roster.team.requests.get(@decisions.size) == request

@@ -1,6 +1,6 @@
 import time { Date, Year }
 import ./model { Outcome, Verdict }
-import ./plan { Count, Name, Person, Plan }
+import ./plan { Count, Name, Person, Plan, Request }
 import ./random_plans { patchy_plan, promised_plan, random_plan, roomy_plan }
 import ./samples { ask, dates, nurse, part_timer, promise, ward }
 
@@ -106,7 +106,7 @@ test "one day of a peak week sends someone to the back of the next round" {
 }
 
 // The order is Ann, Cy, Bo. Ann or Cy has to be at work, and Cy asks for the peak week.
-fn rivals(anns_balance: Count, requests: List<plan.Request>) -> Plan {
+fn rivals(anns_balance: Count, requests: List<Request>) -> Plan {
   people: List<Person> = [
     Person { ..nurse("Ann", anns_balance), peak_years: [2021] },
     Person { name: "Bo", balance: 10, peak_years: [2026, 2025] },
@@ -116,7 +116,7 @@ fn rivals(anns_balance: Count, requests: List<plan.Request>) -> Plan {
 }
 
 // Ann's week with Bo comes after his own request, and before her request for the peak week.
-fn busy_partner() -> List<plan.Request> {
+fn busy_partner() -> List<Request> {
   [ask(["Bo"], 16, 17), ask(["Ann", "Bo"], 23, 27, rank: 2), ask(["Ann"], 2, 6, rank: 3)]
 }
 
@@ -145,10 +145,7 @@ test "they wait if even the fallbacks share a working day" {
 
 test "going on has to leave the days and the longest choice of each better linked request" {
   var requests = busy_partner()
-  requests.insert(2, plan.Request {
-    ..ask(["Ann", "Cy"], 9, 9, rank: 3),
-    fallbacks: [dates(9, 11)],
-  })
+  requests.insert(2, Request { ..ask(["Ann", "Cy"], 9, 9, rank: 3), fallbacks: [dates(9, 11)] })
 
   expect outline(rivals(13, requests))[0] == "1 Ann 2-6"
   expect outline(rivals(12, requests))[0] == "1 Cy 2-6"

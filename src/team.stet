@@ -4,9 +4,7 @@ part team_specs, team_repeats
 
 import time { Date, Year }
 import unicode
-import ./plan { Count, Cover, Dates, Person, Plan, Positive, Weekday }
-
-type AskedFor = plan.Request
+import ./plan { Count, Cover, Dates, Person, Plan, Positive, Request, Weekday }
 
 const earliest_year = 1000
 
@@ -41,8 +39,9 @@ pub data Member {
 // `minimums` says how many of the holders have to be at work, for each Day.
 pub data Skill { name: Text, holders: List<MemberId>, minimums: List<Count> }
 
-// `choices` has the dates that were asked for, and then the fallbacks.
-pub data Request {
+// A plan's Request, once it's checked. `choices` has the dates that were asked for, and then the
+// fallbacks.
+pub data TeamRequest {
   party: List<MemberId>,
   rank: Int,
   choices: List<Span>,
@@ -55,8 +54,8 @@ pub type Team {
   pub readonly days: List<Date>,
   pub readonly peak_weeks: List<Span>,
   pub readonly members: List<Member>,
-  pub readonly skills: List<Skill>,      // only those that have a minimum
-  pub readonly requests: List<Request>,  // promises, then the rest by rank. Ties are as listed
+  pub readonly skills: List<Skill>,          // only those that have a minimum
+  pub readonly requests: List<TeamRequest>,  // promises, then the rest by rank. Ties are as listed
 }
   claim every skill in @skills { skill.has_enough_holders(@days.size) }
   claim every member in @members { member.has_history_before(@year) }
@@ -151,7 +150,7 @@ pub fn Team.short_days(self, skill: Skill) -> List<Day> {
 }
 
 // Says that its people are on the team throughout each choice, and that each has a day to take off.
-spec fn Request.is_for_days_at_work(self, members: [Member]) -> Bool {
+spec fn TeamRequest.is_for_days_at_work(self, members: [Member]) -> Bool {
   every choice in @choices {
     (every member in @party { is_on_team(members, member, choice) })
       and any day in choice.start..choice.end { is_day_before_promises(members, @party, day) }
@@ -165,13 +164,13 @@ spec fn is_on_team(members: [Member], member: MemberId, span: Span) -> Bool {
 }
 
 // Says that it names at least one member, nobody else, and nobody twice.
-pub spec fn Request.names_only(self, member_count: Int) -> Bool {
+pub spec fn TeamRequest.names_only(self, member_count: Int) -> Bool {
   not @party.is_empty()
     and are_distinct(@party)
     and every member in @party { member < member_count }
 }
 
-spec fn Request.is_fixed_if_promised(self) -> Bool {
+spec fn TeamRequest.is_fixed_if_promised(self) -> Bool {
   if @promised { @choices.size == 1 and @shortest is none }
 }
 
@@ -488,7 +487,7 @@ fn holders_of(plan: Plan, skill: Str) -> List<MemberId> {
   holders
 }
 
-fn ranked_requests(plan: Plan, ids: Map<Text, MemberId>, days: [Date]) -> List<Request> {
+fn ranked_requests(plan: Plan, ids: Map<Text, MemberId>, days: [Date]) -> List<TeamRequest> {
   proved require are_in_order(days)
   claim if succeeds and are_ids_of(ids, plan) {
     are_requests_of(result, plan, days) and are_ranked(result)
@@ -506,7 +505,7 @@ fn ranked_requests(plan: Plan, ids: Map<Text, MemberId>, days: [Date]) -> List<R
   listed.filter(request => request.promised) + ordinary
 }
 
-fn request_of(asked: AskedFor, plan: Plan, ids: Map<Text, MemberId>, days: [Date]) -> Request {
+fn request_of(asked: Request, plan: Plan, ids: Map<Text, MemberId>, days: [Date]) -> TeamRequest {
   proved require are_in_order(days)
   claim if succeeds and are_ids_of(ids, plan) {
     result.stands_for(asked, plan, days)
@@ -527,10 +526,16 @@ fn request_of(asked: AskedFor, plan: Plan, ids: Map<Text, MemberId>, days: [Date
     fail PlanError.nobody_due_in(party.map(member => plan.people[member].name), dates)
   }
 
-  Request { party, rank: asked.rank, choices, shortest: asked.shortest, promised: asked.promised }
+  TeamRequest {
+    party,
+    rank: asked.rank,
+    choices,
+    shortest: asked.shortest,
+    promised: asked.promised,
+  }
 }
 
-fn check_choices(request: Request, members: [Member], days: [Date]) {
+fn check_choices(request: TeamRequest, members: [Member], days: [Date]) {
   claim succeeds == request.is_for_days_at_work(members)
 
   for at, member in request.party {
@@ -550,7 +555,7 @@ fn check_choices(request: Request, members: [Member], days: [Date]) {
   }
 }
 
-fn Request.names(self, members: [Member]) -> List<Text> {
+fn TeamRequest.names(self, members: [Member]) -> List<Text> {
   @party.map(member => members[member].name)
 }
 

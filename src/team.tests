@@ -53,14 +53,14 @@ test "a minimum can only name workdays, and the first that isn't one is reported
   expect Team(Plan { ..plan, workdays: [:mon, :wed, :sat, :sun] }).skills.size == 2
 }
 
-fn requests_of(requests: List<plan.Request>) -> List<Request> {
+fn requests_of(requests: List<Request>) -> List<TeamRequest> {
   Team(ward([nurse("Ann"), nurse("Bo")], 1, requests)).requests
 }
 
 test "a request covers the working days between its dates" {
-  request = plan.Request { ..ask(["bo", "Ann"], 7, 15), fallbacks: [dates(6, 9)] }
+  request = Request { ..ask(["bo", "Ann"], 7, 15), fallbacks: [dates(6, 9)] }
   choices: List<Span> = [Span { start: 5, end: 10 }, Span { start: 4, end: 6 }]
-  expect requests_of([request]) == [Request { party: [1, 0], rank: 1, choices }]
+  expect requests_of([request]) == [TeamRequest { party: [1, 0], rank: 1, choices }]
 }
 
 test "requests are put in order of rank, and equal ranks stay as they were listed" {
@@ -80,9 +80,9 @@ test "a request has to name real people and working days of the period" {
 test "a promise can't have a fallback or a shortest, and all of its people are named" {
   both = promise(["bo", "Ann"], 2, 6)
   request = each(
-    plan.Request { ..both, fallbacks: [dates(9, 13)] },
-    plan.Request { ..both, fallbacks: [winter()] },
-    plan.Request { ..both, shortest: 5 },
+    Request { ..both, fallbacks: [dates(9, 13)] },
+    Request { ..both, fallbacks: [winter()] },
+    Request { ..both, shortest: 5 },
   )
   expect problem_for(nurse("Ann"), request)
     == "a promise to Bo and Ann can't have a fallback or a shortest"
@@ -153,7 +153,7 @@ test "before someone joins, a day can be short without them, and they can't ask 
   december = Dates { from: date(2027, 12, 31), to: date(2027, 12, 31) }
   january = Dates { from: date(2028, 1, 1), to: date(2028, 1, 3) }
   base = Plan { period: winter(), people: [nurse("Ann"), Person { ..nurse("Bo"), joined: 2028 }] }
-  request = plan.Request { who: ["Ann", "Bo"], dates: january }
+  request = Request { who: ["Ann", "Bo"], dates: january }
   rule = Cover { ..cover("nurse", 2), dates: january }
   expect Team(Plan { ..base, cover: [rule], requests: [request] }).requests.size == 1
 
@@ -162,12 +162,12 @@ test "before someone joins, a day can be short without them, and they can't ask 
     == team.days.filter(day => day.year == 2027)
   expect Team(Plan {
     ..base,
-    requests: [plan.Request { ..request, dates: december }],
+    requests: [Request { ..request, dates: december }],
   }) fails :leave_before_joining("Bo", _)
 
   expect Team(Plan {
     ..base,
-    requests: [plan.Request { ..request, fallbacks: [december] }],
+    requests: [Request { ..request, fallbacks: [december] }],
   }) fails :leave_before_joining("Bo", _)
 }
 
@@ -224,7 +224,7 @@ fn problem_with(plan: Plan) -> Text {
   "none"
 }
 
-fn problem_for(ann: Person, request: plan.Request) -> Text {
+fn problem_for(ann: Person, request: Request) -> Text {
   problem_with(ward([ann, part_timer("Bo")], 0, [request]))
 }
 
@@ -234,7 +234,7 @@ test "a request's people have to be on the team on each of its working days" {
   expect problem_for(ann, ask(["Ann"], 5, 18)) == "Ann asks for leave on 2027-08-05, before joining"
   expect problem_for(ann, ask(["Bo", "Ann"], 6, 20))
     == "Ann asks for leave on 2027-08-19, after their last day"
-  expect problem_for(ann, plan.Request { ..ask(["Ann"], 6, 18), fallbacks: [dates(23, 24)] })
+  expect problem_for(ann, Request { ..ask(["Ann"], 6, 18), fallbacks: [dates(23, 24)] })
     == "Ann asks for leave on 2027-08-23, after their last day"
 
   // Only the weekends are outside her time on the team.
@@ -247,7 +247,7 @@ test "each of a request's choices needs a day on which one of its people is due 
   expect problem_for(ann, ask(["Ann", "Bo"], 5, 6)) == "none"
   expect problem_for(ann, ask(["Ann", "Bo"], 12, 13))
     == "2027-08-12 to 2027-08-13 has no working day on which Ann or Bo is due in"
-  expect problem_for(ann, plan.Request { ..ask(["Bo"], 2, 4), fallbacks: [dates(5, 6)] })
+  expect problem_for(ann, Request { ..ask(["Bo"], 2, 4), fallbacks: [dates(5, 6)] })
     == "2027-08-05 to 2027-08-06 has no working day on which Bo is due in"
 }
 
@@ -265,14 +265,14 @@ test "a request is accepted just if the model says that its dates may be asked f
 }
 
 // Bo works from Monday to Wednesday.
-fn problem_among(requests: List<plan.Request>) -> Text {
+fn problem_among(requests: List<Request>) -> Text {
   problem_with(ward([nurse("Ann", balance: 1), part_timer("Bo")], 0, requests))
 }
 
 test "two requests are the same if their people and their days are, whatever else differs" {
   first = each(ask(["Bo"], 2, 4), promise(["Bo"], 2, 4))
   second = each(
-    plan.Request { ..ask(["bo"], 1, 4, rank: 2), fallbacks: [dates(9, 13)], shortest: 1 },
+    Request { ..ask(["bo"], 1, 4, rank: 2), fallbacks: [dates(9, 13)], shortest: 1 },
     promise(["Bo"], 2, 8),
   )
   expect problem_among([first, second]).ends_with("is entered twice for Bo")
@@ -287,7 +287,7 @@ test "a request may be promised in full by several promises, even ones that woul
 }
 
 test "other repeats are separate requests" {
-  second = each(ask(["Ann"], 2, 9), ask(["Ann", "Bo"], 2, 6), promise(["Ann"], 3, 4), plan.Request {
+  second = each(ask(["Ann"], 2, 9), ask(["Ann", "Bo"], 2, 6), promise(["Ann"], 3, 4), Request {
     ..ask(["Ann"], 9, 13),
     fallbacks: [dates(2, 6)],
   })
@@ -297,7 +297,7 @@ test "other repeats are separate requests" {
 
 test "a plan is rejected just if it has a repeat, whose people are then named" (seed: u64) {
   blank = Model { plan: unchecked_echoed_plan(seed) }
-  var repeats = List<plan.Request>()
+  var repeats = List<Request>()
   for at, request in blank.plan.requests {
     if blank.is_repeat(at) { repeats.push(request) }
   }

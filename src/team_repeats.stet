@@ -4,7 +4,7 @@ part of team
 
 data RequestKey { party: List<MemberId>, days: List<Day> }
 
-fn check_none_is_doubled(requests: [Request], members: [Member], days: [Date]) {
+fn check_none_is_doubled(requests: [TeamRequest], members: [Member], days: [Date]) {
   claim succeeds == has_no_doubles(requests, members)
 
   var seen = Set<RequestKey>()
@@ -43,7 +43,7 @@ fn check_none_is_doubled(requests: [Request], members: [Member], days: [Date]) {
   }
 }
 
-fn check_none_is_promised_in_full(requests: [Request], members: [Member], days: [Date]) {
+fn check_none_is_promised_in_full(requests: [TeamRequest], members: [Member], days: [Date]) {
   claim succeeds == every request in requests { not request.is_met_by_promises(requests, members) }
 
   // Nothing has been decided yet, so these include the promises that will be refused.
@@ -55,7 +55,7 @@ fn check_none_is_promised_in_full(requests: [Request], members: [Member], days: 
   }
 }
 
-fn dates_promised_to(member: MemberId, requests: [Request]) -> List<Span> {
+fn dates_promised_to(member: MemberId, requests: [TeamRequest]) -> List<Span> {
   claim are_promised_to(member, result, requests)
 
   requests.filter_map(request => if request.promised and request.party.has(member) {
@@ -65,8 +65,8 @@ fn dates_promised_to(member: MemberId, requests: [Request]) -> List<Span> {
   })
 }
 
-fn is_promised_in_full(request: Request, promised: [List<Span>], members: [Member]) -> Bool {
-  claim every requests: List<Request> {
+fn is_promised_in_full(request: TeamRequest, promised: [List<Span>], members: [Member]) -> Bool {
+  claim every requests: List<TeamRequest> {
     if every member, spans in promised { are_promised_to(member, spans, requests) } {
       result == request.is_met_by_promises(requests, members)
     }
@@ -80,20 +80,20 @@ fn is_promised_in_full(request: Request, promised: [List<Span>], members: [Membe
   })
 }
 
-spec fn has_no_doubles(requests: [Request], members: [Member]) -> Bool {
+spec fn has_no_doubles(requests: [TeamRequest], members: [Member]) -> Bool {
   opaque
   every i in 0..requests.size {
     every j in 0..i { not requests[i].is_double_of(requests[j], members) }
   }
 }
 
-spec fn Request.is_double_of(self, other: Request, members: [Member]) -> Bool {
+spec fn TeamRequest.is_double_of(self, other: TeamRequest, members: [Member]) -> Bool {
   is_permutation(@party, other.party) and @days_asked(members) == other.days_asked(members)
 }
 
 // Says that it's an ordinary request, and that each of its people has been promised all of its days
 // on which they're due in.
-spec fn Request.is_met_by_promises(self, requests: [Request], members: [Member]) -> Bool {
+spec fn TeamRequest.is_met_by_promises(self, requests: [TeamRequest], members: [Member]) -> Bool {
   opaque
   not @promised and @choices.first() is some(dates) and every member in @party {
     every day in dates.start..dates.end {
@@ -104,7 +104,7 @@ spec fn Request.is_met_by_promises(self, requests: [Request], members: [Member])
   }
 }
 
-spec fn are_promised_to(member: MemberId, spans: [Span], requests: [Request]) -> Bool {
+spec fn are_promised_to(member: MemberId, spans: [Span], requests: [TeamRequest]) -> Bool {
   opaque
   every day: Int {
     (any span in spans { span.start <= day < span.end })
@@ -112,19 +112,19 @@ spec fn are_promised_to(member: MemberId, spans: [Span], requests: [Request]) ->
   }
 }
 
-spec fn Request.promises(self, member: MemberId, day: Int) -> Bool {
+spec fn TeamRequest.promises(self, member: MemberId, day: Int) -> Bool {
   @promised
     and @party.has(member)
     and @choices.first() is some(dates)
     and dates.start <= day < dates.end
 }
 
-spec fn Request.days_asked(self, members: [Member]) -> [Int] {
+spec fn TeamRequest.days_asked(self, members: [Member]) -> [Int] {
   dates = @choices.first() else return []
   range_list(dates.start, dates.end).filter(day => is_day_before_promises(members, @party, day))
 }
 
-spec fn Request.has_key(self, key: RequestKey, members: [Member]) -> Bool {
+spec fn TeamRequest.has_key(self, key: RequestKey, members: [Member]) -> Bool {
   opaque
   is_permutation(key.party, @party)
     and (every i in 1..key.party.size { key.party[i - 1] <= key.party[i] })
@@ -132,9 +132,9 @@ spec fn Request.has_key(self, key: RequestKey, members: [Member]) -> Bool {
 }
 
 proof fn keys_tell_doubles(
-  a: Request,
+  a: TeamRequest,
   a_key: RequestKey,
-  b: Request,
+  b: TeamRequest,
   b_key: RequestKey,
   members: [Member],
 ) {

@@ -108,20 +108,20 @@ spec fn Span.stands_for(self, dates: Dates, days: [Date]) -> Bool {
 }
 
 // The requests are the plan's, in some order that has the promises as they're listed.
-spec fn are_requests_of(requests: [Request], plan: Plan, days: [Date]) -> Bool {
-  any listed: List<Request> {
+spec fn are_requests_of(requests: [TeamRequest], plan: Plan, days: [Date]) -> Bool {
+  any listed: List<TeamRequest> {
     are_listed_in(listed, plan, days)
       and is_permutation(requests, listed)
       and requests.filter(request => request.promised) == listed.filter(request => request.promised)
   }
 }
 
-spec fn are_listed_in(requests: [Request], plan: Plan, days: [Date]) -> Bool {
+spec fn are_listed_in(requests: [TeamRequest], plan: Plan, days: [Date]) -> Bool {
   requests.size == plan.requests.size
     and every at, asked in plan.requests { requests[at].stands_for(asked, plan, days) }
 }
 
-spec fn Request.stands_for(self, asked: AskedFor, plan: Plan, days: [Date]) -> Bool {
+spec fn TeamRequest.stands_for(self, asked: Request, plan: Plan, days: [Date]) -> Bool {
   opaque
   @rank == asked.rank
     and @shortest == asked.shortest
@@ -134,7 +134,7 @@ spec fn Request.stands_for(self, asked: AskedFor, plan: Plan, days: [Date]) -> B
 }
 
 // Promises come first, and the rest go by rank.
-spec fn are_ranked(requests: [Request]) -> Bool {
+spec fn are_ranked(requests: [TeamRequest]) -> Bool {
   every i in 0..requests.size {
     every j in 0..i {
       requests[j].promised or (not requests[i].promised and requests[j].rank <= requests[i].rank)

@@ -2,11 +2,11 @@
 import ./fairness { Standing }
 import ./roster { Roster }
 import ./rotation { Wait }
-import ./team { MemberId, Request, Span }
+import ./team { MemberId, TeamRequest, Span }
 
 // Returns the position in `open` of the next request to decide, or none if the round is over.
 // `open` is in order of rank, and `served` says who has been granted something in this round.
-pub fn next(open: [Request], served: [Bool], roster: Roster, waits: [Wait]) -> Size? {
+pub fn next(open: [TeamRequest], served: [Bool], roster: Roster, waits: [Wait]) -> Size? {
   spec now = standing_of(open, served, roster)
 
   proved require every request in open { request.names_only(served.size) }
@@ -22,7 +22,7 @@ pub fn next(open: [Request], served: [Bool], roster: Roster, waits: [Wait]) -> S
   ready_requests(open, served, roster).min_by(at => turn_of(open[at].party, waits))
 }
 
-pub spec fn standing_of(open: [Request], served: [Bool], roster: Roster) -> Standing {
+pub spec fn standing_of(open: [TeamRequest], served: [Bool], roster: Roster) -> Standing {
   days_left = range_list(0, roster.leave.size)
     .map(member => roster.team.members[member].balance - roster.paid[member])
   Standing { needed: roster.needed, open, served, days_left }
@@ -39,7 +39,7 @@ spec fn has_waited_longer(waits: [Wait], a: MemberId, b: MemberId) -> Bool {
 }
 
 // Finds each request that's due, and each that someone goes on to while their linked ones aren't.
-fn ready_requests(open: [Request], served: [Bool], roster: Roster) -> List<Size> {
+fn ready_requests(open: [TeamRequest], served: [Bool], roster: Roster) -> List<Size> {
   spec now = standing_of(open, served, roster)
 
   proved require every request in open { request.names_only(served.size) }
@@ -51,7 +51,7 @@ fn ready_requests(open: [Request], served: [Bool], roster: Roster) -> List<Size>
   // Each person goes down their requests, and stops at one that's due or unlinked. Until then,
   // `passed` collects the linked ones that they've gone past.
   var ready = List<Size>(), has_stopped = copy served
-  var passed = List.filled(served.size, List<read Request>())
+  var passed = List.filled(served.size, List<read TeamRequest>())
   for at, request in open {
     invariant every member in 0..served.size { has_stopped[member] != now.can_pass(member, at) }
 
@@ -83,7 +83,7 @@ fn ready_requests(open: [Request], served: [Bool], roster: Roster) -> List<Size>
   ready
 }
 
-fn note_passed(edit passed: [List<read Request>], request: Request) {
+fn note_passed(edit passed: [List<read TeamRequest>], request: TeamRequest) {
   from request
 
   proved require request.names_only(passed.size)
@@ -99,8 +99,8 @@ fn note_passed(edit passed: [List<read Request>], request: Request) {
 fn spares(
   roster: Roster,
   member: MemberId,
-  request: Request,
-  better: [read Request],
+  request: TeamRequest,
+  better: [read TeamRequest],
   days_left: Int,
 ) -> Bool {
   claim result == not fairness.could_spoil(roster.needed, member, request, better, days_left)
@@ -110,7 +110,7 @@ fn spares(
     and not better.any(other => overlap(roster, member, request, other))
 }
 
-fn highest_cost(roster: Roster, member: MemberId, request: Request) -> Int {
+fn highest_cost(roster: Roster, member: MemberId, request: TeamRequest) -> Int {
   claim result == fairness.most_days(roster.needed, member, request)
 
   var highest = 0
@@ -121,7 +121,7 @@ fn highest_cost(roster: Roster, member: MemberId, request: Request) -> Int {
   highest
 }
 
-fn overlap(roster: Roster, member: MemberId, a: Request, b: Request) -> Bool {
+fn overlap(roster: Roster, member: MemberId, a: TeamRequest, b: TeamRequest) -> Bool {
   claim result == fairness.share_a_day(roster.needed, member, a, b)
 
   a.choices.any(

@@ -12,7 +12,7 @@ proof fn booking_makes_no_room(
   require after.is_after_booking(before, booked, span, is_promise)
   claim after.is_no_roomier_than(before)
 
-  prove every request: Request, wanted: Span {
+  prove every request: TeamRequest, wanted: Span {
     if after.can_grant(request.party, wanted) { before.can_grant(request.party, wanted) }
   } by {
     fitted_before(before, after, booked, span, is_promise, request.party, wanted)

@@ -34,7 +34,7 @@ proof fn waits_follow_histories(
 
 // What the rounds keep track of is just what follows from the decisions.
 proof fn standings_agree(
-  open: [Request],
+  open: [TeamRequest],
   served: [Bool],
   roster: Roster,
   decisions: [Decision],
