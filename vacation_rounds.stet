@@ -7,6 +7,7 @@ pub module
 import ./src/answers
 import ./src/blockers
 import ./src/plan
+import ./src/plan_error
 import ./src/report as reports
 import ./src/roster
 import ./src/rotation
@@ -28,7 +29,7 @@ pub type Weekday = plan.Weekday
 // A plan that has been checked. It refers to people, skills and days by their positions in it.
 pub type Team = teams.Team
 pub type Member = teams.Member
-pub type PlanError = teams.PlanError
+pub type PlanError = plan_error.PlanError
 pub type Skill = teams.Skill
 pub type Span = teams.Span
 pub type TeamRequest = teams.TeamRequest
