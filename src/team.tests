@@ -136,6 +136,17 @@ test "a past year is rejected just if it's below 1000, whether of a peak week or
   expect problem_with(ward([nurse("Bo"), ann], 0)) == expected
 }
 
+test "everyone's terms are checked before anyone's short years, and those before late ones" {
+  people: List<Person> = [
+    Person { ..nurse("Ann"), peak_years: [2027] },
+    Person { ..nurse("Bo"), peak_years: [26] },
+    Person { ..nurse("Cy"), works: [] },
+  ]
+  expect Team(ward(people, 0)) fails :never_works("Cy")
+  expect Team(ward(copy people[..2], 0)) fails :short_peak_year("Bo", 26)
+  expect Team(ward(copy people[..1], 0)) fails :peak_year_not_past("Ann", 2027)
+}
+
 fn in_winter(person: Person) -> Team { Team(Plan { period: winter(), people: [person] }) }
 
 test "a period that runs over New Year belongs to the year in which it starts" {

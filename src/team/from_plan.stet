@@ -26,8 +26,7 @@ pub fn Team.new(plan: Plan) -> Team fails PlanError {
   ids = member_ids(plan)
   days = working_days(plan)
   peak_weeks = spans_of(plan.peak_weeks, plan.period, days)
-  for person in plan.people { check_terms(person, plan.workdays) }
-  for person in plan.people { check_years(person) }
+  check_people(plan)
   members = plan.people.map(person => member_of(person, plan.period, days))
   skills = covered_skills(plan, days)
   requests = ranked_requests(plan, ids, days)

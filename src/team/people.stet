@@ -17,6 +17,21 @@ fn member_ids(plan: Plan) -> Map<Text, MemberId> {
   ids
 }
 
+// These are all the checks of a person's own fields. Each goes over everyone before the next
+// begins. A single loop would change which of two people's mistakes is reported.
+fn check_people(plan: Plan) {
+  claim succeeds == every person in plan.people {
+    has_sound_terms(person, plan.workdays)
+      and has_four_digit_years(person)
+      and has_no_late_years(person, plan.period)
+  }
+
+  for person in plan.people { check_terms(person, plan.workdays) }
+  for person in plan.people { check_no_year_is_short(person) }
+  for person in plan.people { check_no_year_is_late(person, plan.period) }
+}
+
+// Someone's terms are the weekdays that they work, and when they join and leave.
 fn check_terms(person: Person, workdays: [Weekday]) {
   claim succeeds == has_sound_terms(person, workdays)
 
@@ -37,7 +52,8 @@ fn check_terms(person: Person, workdays: [Weekday]) {
 }
 
 // A year such as 26 would be a wait of two thousand years, which puts someone ahead of everyone.
-fn check_years(person: Person) {
+// A `first_day` is taken as written.
+fn check_no_year_is_short(person: Person) {
   claim succeeds == has_four_digit_years(person)
 
   for year in person.peak_years {
@@ -49,29 +65,27 @@ fn check_years(person: Person) {
   }
 }
 
-fn member_of(person: Person, period: Dates, days: [Date]) -> Member {
-  proved require are_in_order(days), has_four_digit_years(person)
-  claim fails
-    == (person.peak_years.any(year => year >= period.from.year)
-      or (joining_year(person) is some(joined) and joined > period.to.year))
-  claim if succeeds {
-    result.stands_for(person, period.from.year, days)
-      and result.has_history_before(period.from.year)
-  }
+fn check_no_year_is_late(person: Person, period: Dates) {
+  claim succeeds == has_no_late_years(person, period)
 
-  var years = List<Int>()
-  for at, year in person.peak_years {
-    invariant years.size == at and every i in 0..at { years[i] == person.peak_years[i] }
-
+  for year in person.peak_years {
     if year >= period.from.year { fail PlanError.peak_year_not_past(person.name, year) }
-    years.push(year)
   }
+
+  if person.year_joined() is some(joined) and joined > period.to.year {
+    fail PlanError.joins_after_period(person.name)
+  }
+}
+
+fn member_of(person: Person, period: Dates, days: [Date]) -> Member {
+  proved require are_in_order(days), has_four_digit_years(person), has_no_late_years(person, period)
+  claim result.stands_for(person, period.from.year, days)
+  claim result.has_history_before(period.from.year)
+
+  var years = copy person.peak_years
 
   // A newcomer has missed as many years as someone who had a peak week in the year before.
-  if person.year_joined() is some(joined) {
-    if joined > period.to.year { fail PlanError.joins_after_period(person.name) }
-    years.push(min(joined, period.from.year) - 1)
-  }
+  if person.year_joined() is some(joined) { years.push(min(joined, period.from.year) - 1) }
 
   years.sort_by(year => -year)
   prove every year: Int {

@@ -13,7 +13,13 @@ fn ranked_requests(plan: Plan, ids: Map<Text, MemberId>, days: [Date]) -> List<T
     }
   }
 
-  listed = plan.requests.map(asked => request_of(asked, plan, ids, days))
+  in_rank_order(plan.requests.map(asked => request_of(asked, plan, ids, days)))
+}
+
+fn in_rank_order(listed: [TeamRequest]) -> List<TeamRequest> {
+  claim are_ranked(result) and is_permutation(result, listed)
+  claim result.filter(request => request.promised) == listed.filter(request => request.promised)
+
   var ordinary = listed.filter(request => not request.promised)
   ordinary.sort_by(request => request.rank)
   listed.filter(request => request.promised) + ordinary
@@ -32,6 +38,8 @@ fn request_of(asked: Request, plan: Plan, ids: Map<Text, MemberId>, days: [Date]
     fail PlanError.flexible_promise(party.map(member => plan.people[member].name))
   }
 
+  // `no_working_day` suits a peak week, and names nobody. To a request, such dates are just some on
+  // which nobody is due in, so they get the same message as in `check_choices`, with the names.
   choices = spans_of(
     [asked.dates] + asked.fallbacks,
     plan.period,

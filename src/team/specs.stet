@@ -72,6 +72,12 @@ spec fn has_four_digit_years(person: Person) -> Bool {
     and (if person.joined is some(year) { year >= 1000 })
 }
 
+// Their peak weeks were before the plan's year, and they don't join in a year after the period.
+spec fn has_no_late_years(person: Person, period: Dates) -> Bool {
+  (every year in person.peak_years { year < period.from.year })
+    and (if joining_year(person) is some(joined) { joined <= period.to.year })
+}
+
 spec fn joining_year(person: Person) -> Int? {
   if person.first_day is some(first) { first.year } else { person.joined }
 }
