@@ -1,5 +1,5 @@
-import ./plan { Person }
-import ./samples { dates, nurse, part_timer, ward }
+import ./plan { Person, Plan, Request }
+import ./samples { ask, cover, dates, nurse, part_timer, promise, report_on, ward }
 import ./team { Day, Team }
 
 const ann = 0
@@ -113,4 +113,51 @@ test "dates that fit in full are granted, even with no day together" {
   roster = Roster(Team(ward([Person { ..nurse("Ann"), away: [dates(2, 6)] }, nurse("Bo")], 0)))
   request = TeamRequest { party: [ann, bo], rank: 1, choices: [days(0, 5)], shortest: 5 }
   expect answer(roster, request).leave == days(0, 5)
+}
+
+test "a promised day is one of a request's days if a partner needs it" {
+  plan = Plan {
+    period: dates(2, 13),
+    peak_weeks: [dates(2, 6)],
+    cover: [cover("nurse", 1)],
+    people: [
+      Person { ..nurse("Ann", balance: 5), peak_years: [2020] },
+      Person { name: "Bo", balance: 10, peak_years: [2021] },
+      Person { ..nurse("Cy"), peak_years: [2026] },
+    ],
+    requests: [
+      promise(["Ann"], 3, 4),
+      promise(["Cy"], 9, 13),
+      Request { ..ask(["Ann", "Bo"], 2, 13), shortest: 5 },
+    ],
+  }
+
+  expect report_on(plan) == """
+    August 2027
+                 mo tu we th fr  mo tu we th fr
+                  2  3  4  5  6   9 10 11 12 13
+                  *  *  *  *  *
+    Ann           #  #  #  #  #   .  .  .  .  .
+    Bo            #  #  #  #  #   .  .  .  .  .
+    Cy            .  .  .  .  .   #  #  #  #  #
+    spare nurse   0  0  0  0  0   0  0  0  0  0
+
+    # on leave   . at work   * peak week   spare: how many more could be away
+
+    Promised
+      Ann: granted 3 Aug to 4 Aug (2 days)
+      Cy: granted 9 Aug to 13 Aug (5 days)
+
+    Round 1
+      Ann and Bo, rank 1: granted a shorter break, 2 Aug to 6 Aug (5 days: Ann 3, Bo 5)
+        2 Aug to 13 Aug was blocked:
+          too little nurse cover on 9 Aug to 13 Aug
+          Ann has too little balance for 9 Aug to 13 Aug
+
+    Name  Waiting since  Days granted  Days left  Peak week in 2027
+    Ann   2020                      5          0  yes
+    Bo    2021                      5          5  yes
+    Cy    2026                      5         15  no
+
+    """
 }

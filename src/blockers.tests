@@ -98,6 +98,96 @@ test "three linked people are blocked by each skill's cover, and by any one bala
     """
 }
 
+test "a promise skips the days of earlier ones, and is blocked if none is left" {
+  plan = Plan {
+    period: dates(2, 13),
+    peak_weeks: [dates(2, 6)],
+    cover: [cover("nurse", 1)],
+    people: [
+      Person { ..nurse("Ann", balance: 10), peak_years: [2020] },
+      Person { ..nurse("Bo"), peak_years: [2026] },
+    ],
+    requests: [
+      promise(["Ann"], 2, 9),
+      promise(["Ann"], 9, 13),
+      promise(["Ann"], 3, 4),
+      ask(["Bo"], 10, 13),
+    ],
+  }
+
+  expect report_on(plan) == """
+    August 2027
+                 mo tu we th fr  mo tu we th fr
+                  2  3  4  5  6   9 10 11 12 13
+                  *  *  *  *  *
+    Ann           #  #  #  #  #   #  #  #  #  #
+    spare nurse   0  0  0  0  0   0  0  0  0  0
+
+    # on leave   . at work   * peak week   spare: how many more could be away
+
+    Promised
+      Ann: granted 2 Aug to 9 Aug (6 days)
+      Ann: granted 10 Aug to 13 Aug (4 days)
+      Ann: refused
+        3 Aug to 4 Aug was blocked:
+          Ann is already on leave on 3 Aug to 4 Aug
+
+    Round 1
+      Bo, rank 1: refused
+        10 Aug to 13 Aug was blocked:
+          too little nurse cover on 10 Aug to 13 Aug
+
+    Name  Waiting since  Days granted  Days left  Peak week in 2027
+    Ann   2020                     10          0  yes
+    Bo    2026                      0         20  no
+
+    """
+}
+
+test "a request skips a promised day, but leave from the rounds still blocks it" {
+  plan = Plan {
+    period: dates(2, 13),
+    peak_weeks: [dates(2, 6)],
+    cover: [cover("nurse", 1)],
+    people: [
+      Person { ..nurse("Ann", balance: 10), peak_years: [2020] },
+      Person { ..nurse("Bo"), peak_years: [2026] },
+    ],
+    requests: [
+      promise(["Ann"], 4, 4),
+      Request { ..ask(["Ann"], 2, 6), shortest: 3 },
+      ask(["Ann"], 4, 10, rank: 2),
+    ],
+  }
+
+  expect report_on(plan) == """
+    August 2027
+                 mo tu we th fr  mo tu we th fr
+                  2  3  4  5  6   9 10 11 12 13
+                  *  *  *  *  *
+    Ann           #  #  #  #  #   .  .  .  .  .
+    spare nurse   0  0  0  0  0   1  1  1  1  1
+
+    # on leave   . at work   * peak week   spare: how many more could be away
+
+    Promised
+      Ann: granted 4 Aug (1 day)
+
+    Round 1
+      Ann, rank 1: granted 2 Aug to 6 Aug (4 days)
+
+    Round 2
+      Ann, rank 2: refused
+        5 Aug to 10 Aug was blocked:
+          Ann is already on leave on 5 Aug to 6 Aug
+
+    Name  Waiting since  Days granted  Days left  Peak week in 2027
+    Ann   2020                      5          5  yes
+    Bo    2026                      0         20  no
+
+    """
+}
+
 test "the days that a round granted beside a promise block a later request" {
   plan = Plan {
     period: dates(2, 13),

@@ -1,5 +1,5 @@
 import ./plan { Person, Plan }
-import ./samples { ask, cover, date, dates, nurse, report_on }
+import ./samples { ask, cover, date, dates, nurse, promise, report_on }
 
 test "equal waits go by the peak week before, and then by the order of the people" {
   plan = Plan {
@@ -76,6 +76,45 @@ test "a first day is taken as written, even before the year 1000" {
     Name  Waiting since  Days granted  Days left  Peak week in 2027
     Ann   2015                      0         20  no
     Bo    25                        5         15  yes
+
+    """
+}
+
+test "a promised day of a peak week sends someone to the back of round 1" {
+  plan = Plan {
+    period: dates(2, 13),
+    peak_weeks: [dates(2, 13)],
+    cover: [cover("nurse", 1)],
+    people: [
+      Person { ..nurse("Ann", balance: 10), peak_years: [2022] },
+      Person { ..nurse("Bo", balance: 10), peak_years: [2026] },
+    ],
+    requests: [promise(["Ann"], 2, 2), ask(["Ann"], 9, 13), ask(["Bo"], 9, 13)],
+  }
+
+  expect report_on(plan) == """
+    August 2027
+                 mo tu we th fr  mo tu we th fr
+                  2  3  4  5  6   9 10 11 12 13
+                  *  *  *  *  *   *  *  *  *  *
+    Ann           #  .  .  .  .   .  .  .  .  .
+    Bo            .  .  .  .  .   #  #  #  #  #
+    spare nurse   0  1  1  1  1   0  0  0  0  0
+
+    # on leave   . at work   * peak week   spare: how many more could be away
+
+    Promised
+      Ann: granted 2 Aug (1 day)
+
+    Round 1
+      Bo, rank 1: granted 9 Aug to 13 Aug (5 days)
+      Ann, rank 1: refused
+        9 Aug to 13 Aug was blocked:
+          too little nurse cover on 9 Aug to 13 Aug
+
+    Name  Waiting since  Days granted  Days left  Peak week in 2027
+    Ann   2022                      1          9  yes
+    Bo    2026                      5          5  yes
 
     """
 }

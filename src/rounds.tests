@@ -2,7 +2,7 @@ import time { Date, Year }
 import ./model { Outcome, Verdict }
 import ./plan { Count, Name, Person, Plan, Request }
 import ./random_plans { patchy_plan, promised_plan, random_plan, roomy_plan }
-import ./samples { ask, dates, nurse, part_timer, promise, ward }
+import ./samples { ask, cover, dates, nurse, part_timer, promise, report_on, ward }
 
 // Describes each decision by its round, its people, and its first and last days in August.
 fn outline(plan: Plan) -> List<Text> {
@@ -241,6 +241,165 @@ test "someone may have several promises, linked or not, and still has a turn in 
   ]
   expect outline(ward(three_nurses(), 1, requests))
     == ["0 Ann+Bo 2-6", "0 Ann 9-13", "1 Ann 16-20", "1 Bo 23-27"]
+}
+
+test "a promise is kept ahead of a colleague who has waited longer" {
+  plan = Plan {
+    period: dates(2, 13),
+    peak_weeks: [dates(2, 6)],
+    cover: [cover("nurse", 1)],
+    people: [
+      Person { ..nurse("Ann", balance: 10), peak_years: [2022] },
+      Person { ..nurse("Bo", balance: 10), peak_years: [2026] },
+    ],
+    requests: [Request { ..ask(["Ann"], 2, 6), fallbacks: [dates(9, 13)] }, promise(["Bo"], 2, 6)],
+  }
+
+  expect report_on(plan) == """
+    August 2027
+                 mo tu we th fr  mo tu we th fr
+                  2  3  4  5  6   9 10 11 12 13
+                  *  *  *  *  *
+    Ann           .  .  .  .  .   #  #  #  #  #
+    Bo            #  #  #  #  #   .  .  .  .  .
+    spare nurse   0  0  0  0  0   0  0  0  0  0
+
+    # on leave   . at work   * peak week   spare: how many more could be away
+
+    Promised
+      Bo: granted 2 Aug to 6 Aug (5 days)
+
+    Round 1
+      Ann, rank 1: granted a fallback, 9 Aug to 13 Aug (5 days)
+        2 Aug to 6 Aug was blocked:
+          too little nurse cover on 2 Aug to 6 Aug
+
+    Name  Waiting since  Days granted  Days left  Peak week in 2027
+    Ann   2022                      5          5  no
+    Bo    2026                      5          5  yes
+
+    """
+}
+
+test "promises go as they're listed, and spend balance but no turn" {
+  plan = Plan {
+    period: dates(2, 13),
+    peak_weeks: [dates(9, 13)],
+    cover: [cover("nurse", 1)],
+    people: [
+      Person { ..nurse("Ann", balance: 7), peak_years: [2022] },
+      Person { ..nurse("Bo", balance: 10), peak_years: [2026] },
+    ],
+    requests: [
+      Request { ..ask(["Ann"], 9, 13), shortest: 2 },
+      promise(["Ann"], 5, 6, rank: 3),
+      promise(["Ann"], 2, 3, rank: 2),
+      Request { ..ask(["Bo"], 9, 13), shortest: 2 },
+    ],
+  }
+
+  expect report_on(plan) == """
+    August 2027
+                 mo tu we th fr  mo tu we th fr
+                  2  3  4  5  6   9 10 11 12 13
+                                  *  *  *  *  *
+    Ann           #  #  .  #  #   #  #  #  .  .
+    Bo            .  .  .  .  .   .  .  .  #  #
+    spare nurse   0  0  1  0  0   0  0  0  0  0
+
+    # on leave   . at work   * peak week   spare: how many more could be away
+
+    Promised
+      Ann: granted 5 Aug to 6 Aug (2 days)
+      Ann: granted 2 Aug to 3 Aug (2 days)
+
+    Round 1
+      Ann, rank 1: granted a shorter break, 9 Aug to 11 Aug (3 days)
+        9 Aug to 13 Aug was blocked:
+          Ann has too little balance for 12 Aug to 13 Aug
+      Bo, rank 1: granted a shorter break, 12 Aug to 13 Aug (2 days)
+        9 Aug to 13 Aug was blocked:
+          too little nurse cover on 9 Aug to 11 Aug
+
+    Name  Waiting since  Days granted  Days left  Peak week in 2027
+    Ann   2022                      7          0  yes
+    Bo    2026                      2          8  yes
+
+    """
+}
+
+test "a promise may be linked, and a plan may have nothing else" {
+  plan = Plan {
+    period: dates(2, 13),
+    cover: [cover("nurse", 1)],
+    people: [
+      part_timer("Ann", balance: 10),
+      nurse("Bo", balance: 10),
+      Person { ..nurse("Cy", balance: 10), peak_years: [2026] },
+    ],
+    requests: [promise(["Cy"], 2, 6), promise(["Ann", "Bo"], 9, 13)],
+  }
+
+  expect report_on(plan) == """
+    August 2027
+                 mo tu we th fr  mo tu we th fr
+                  2  3  4  5  6   9 10 11 12 13
+    Ann           .  .  .  -  -   #  #  #  -  -
+    Bo            .  .  .  .  .   #  #  #  #  #
+    Cy            #  #  #  #  #   .  .  .  .  .
+    spare nurse   1  1  1  0  0   0  0  0  0  0
+
+    # on leave   . at work   - not due in   * peak week   spare: how many more could be away
+
+    Promised
+      Cy: granted 2 Aug to 6 Aug (5 days)
+      Ann and Bo: granted 9 Aug to 13 Aug (5 days: Ann 3, Bo 5)
+
+    Name  Waiting since  Days granted  Days left  Peak week in 2027
+    Ann   the start                 3          7  no
+    Bo    the start                 5          5  no
+    Cy    2026                      5          5  no
+
+    """
+}
+
+test "a request with promised false is an ordinary one" {
+  plan = Plan {
+    period: dates(2, 13),
+    peak_weeks: [dates(2, 6)],
+    cover: [cover("nurse", 1)],
+    people: [
+      Person { ..nurse("Ann", balance: 10), peak_years: [2022] },
+      Person { ..nurse("Bo", balance: 10), peak_years: [2026] },
+    ],
+    requests: [
+      Request { ..ask(["Bo"], 2, 6), fallbacks: [dates(9, 13)], promised: false },
+      ask(["Ann"], 2, 6),
+    ],
+  }
+
+  expect report_on(plan) == """
+    August 2027
+                 mo tu we th fr  mo tu we th fr
+                  2  3  4  5  6   9 10 11 12 13
+                  *  *  *  *  *
+    Ann           #  #  #  #  #   .  .  .  .  .
+    Bo            .  .  .  .  .   #  #  #  #  #
+    spare nurse   0  0  0  0  0   0  0  0  0  0
+
+    # on leave   . at work   * peak week   spare: how many more could be away
+
+    Round 1
+      Ann, rank 1: granted 2 Aug to 6 Aug (5 days)
+      Bo, rank 1: granted a fallback, 9 Aug to 13 Aug (5 days)
+        2 Aug to 6 Aug was blocked:
+          too little nurse cover on 2 Aug to 6 Aug
+
+    Name  Waiting since  Days granted  Days left  Peak week in 2027
+    Ann   2022                      5          5  yes
+    Bo    2026                      5          5  no
+
+    """
 }
 
 test "a promised peak week counts from round 1, for those who are due in on a day of it" {

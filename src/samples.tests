@@ -1,10 +1,8 @@
 // Short ways to write plans in tests. They're set in August 2027, whose Mondays are the 2nd, 9th,
 // 16th, 23rd and 30th.
 import time { Date }
+import ../vacation_rounds { Team, report, settle }
 import ./plan { Count, Cover, Dates, Name, Names, Person, Plan, Positive, Request }
-import ./report
-import ./rounds
-import ./team { Team }
 
 pub fn date(year: Int, month: Int, day: Int) -> Date {
   Date.of(year, month, day) else panic("that isn't a date")
@@ -43,4 +41,4 @@ pub fn ward(people: List<Person>, minimum: Count, requests: List<Request> = []) 
   Plan { period: dates(1, 31), cover: [cover("nurse", minimum)], people, requests }
 }
 
-pub fn report_on(plan: Plan) -> Text { report.report(rounds.settle(Team(plan))) }
+pub fn report_on(plan: Plan) -> Text { report(settle(Team(plan))) }

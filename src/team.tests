@@ -1,4 +1,3 @@
-import ./due_in { report_on }
 import ./model { Model }
 import ./plan { Cover, Dates, Name, Person }
 import ./random_plans { random_plan, unchecked_echoed_plan, unchecked_patchy_plan }
@@ -88,6 +87,28 @@ test "a promise can't have a fallback or a shortest, and all of its people are n
     == "a promise to Bo and Ann can't have a fallback or a shortest"
 }
 
+test "a promise with a fallback is rejected" {
+  plan = Plan {
+    period: dates(2, 13),
+    cover: [cover("nurse", 1)],
+    people: [nurse("Ann", balance: 10), nurse("Bo", balance: 10)],
+    requests: [Request { ..promise(["Bo"], 2, 6), fallbacks: [dates(9, 13)] }],
+  }
+
+  expect problem_with(plan) == "a promise to Bo can't have a fallback or a shortest"
+}
+
+test "a promise with a shortest is rejected" {
+  plan = Plan {
+    period: dates(2, 13),
+    cover: [cover("nurse", 1)],
+    people: [nurse("Ann", balance: 10), nurse("Bo", balance: 10)],
+    requests: [Request { ..promise(["Ann"], 2, 6), shortest: 3 }],
+  }
+
+  expect problem_with(plan) == "a promise to Ann can't have a fallback or a shortest"
+}
+
 test "a promise's people and dates are checked like any request's" {
   expect requests_of([promise(["Di"], 2, 6)]) fails :unknown_person("Di")
   expect requests_of([promise(["Ann"], 7, 8)]) fails :nobody_due_in(["Ann"], _)
@@ -106,19 +127,18 @@ test "a history is put latest first, and has to be in the past" {
 }
 
 test "a peak year in two digits is rejected" {
-  text = report_on([
-    `{"period": {"from": "2027-08-02", "to": "2027-08-27"},`,
-    ` "peak_weeks": [{"from": "2027-08-02", "to": "2027-08-06"}],`,
-    ` "cover": [{"skill": "nurse", "minimum": 1}],`,
-    ` "people": [`,
-    `  {"name": "Ann", "skills": ["nurse"], "balance": 20, "peak_years": [26]},`,
-    `  {"name": "Bo", "skills": ["nurse"], "balance": 20, "peak_years": [2015]}],`,
-    ` "requests": [`,
-    `  {"who": ["Ann"], "dates": {"from": "2027-08-02", "to": "2027-08-06"}},`,
-    `  {"who": ["Bo"], "dates": {"from": "2027-08-02", "to": "2027-08-06"}}]}`,
-  ])
+  plan = Plan {
+    period: dates(2, 27),
+    peak_weeks: [dates(2, 6)],
+    cover: [cover("nurse", 1)],
+    people: [
+      Person { ..nurse("Ann"), peak_years: [26] },
+      Person { ..nurse("Bo"), peak_years: [2015] },
+    ],
+    requests: [ask(["Ann"], 2, 6), ask(["Bo"], 2, 6)],
+  }
 
-  expect text == "rejected: Ann's peak_years has 26, which isn't a four-digit year"
+  expect problem_with(plan) == "Ann's peak_years has 26, which isn't a four-digit year"
 }
 
 test "a past year is rejected just if it's below 1000, whether of a peak week or of joining" {
@@ -295,6 +315,44 @@ test "a request may be promised in full by several promises, even ones that woul
     == "2027-08-02 to 2027-08-06 is asked for, but is already promised to Ann and Bo"
   expect problem_among([ask(["Bo"], 2, 6), promise(["Bo", "Ann"], 2, 4)])
     == "2027-08-02 to 2027-08-06 is asked for, but is already promised to Bo"
+}
+
+test "a request that's left in beside its promise is rejected" {
+  plan = Plan {
+    period: dates(2, 27),
+    peak_weeks: [dates(2, 6)],
+    cover: [cover("nurse", 1)],
+    people: [
+      Person { ..nurse("Ann", balance: 10), peak_years: [2020] },
+      Person { ..nurse("Bo"), peak_years: [2026] },
+    ],
+    requests: [
+      Request { ..ask(["Ann"], 2, 6), fallbacks: [dates(16, 20)] },
+      promise(["Ann"], 2, 10),
+    ],
+  }
+
+  expect problem_with(plan)
+    == "2027-08-02 to 2027-08-06 is asked for, but is already promised to Ann"
+}
+
+test "a linked request that both partners hand in is rejected" {
+  plan = Plan {
+    period: dates(2, 27),
+    peak_weeks: [dates(2, 6)],
+    cover: [cover("nurse", 1)],
+    people: [
+      Person { ..nurse("Ann"), peak_years: [2020] },
+      Person { name: "Bo", balance: 20, peak_years: [2021] },
+      Person { ..nurse("Cy"), peak_years: [2026] },
+    ],
+    requests: [
+      Request { ..ask(["Ann", "Bo"], 2, 6), fallbacks: [dates(16, 20)] },
+      Request { ..ask(["Bo", "Ann"], 2, 8, rank: 2), fallbacks: [dates(16, 20)] },
+    ],
+  }
+
+  expect problem_with(plan) == "2027-08-02 to 2027-08-06 is entered twice for Bo and Ann"
 }
 
 test "other repeats are separate requests" {
