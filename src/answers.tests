@@ -83,10 +83,85 @@ test "days that a request skips don't break it, or count toward its length" {
   expect answer(roster, TeamRequest { ..request, shortest: 5 }).leave is none
 }
 
+test "a shorter break skips the days on which its person isn't due in" {
+  plan = Plan {
+    period: dates(2, 20),
+    cover: [cover("nurse", 1)],
+    people: [
+      Person { ..nurse("Bo", balance: 10), peak_years: [2020] },
+      Person { ..part_timer("Ann", balance: 10), peak_years: [2025] },
+    ],
+    requests: [
+      ask(["Bo"], 9, 10),
+      Request { ..ask(["Ann"], 5, 13), shortest: 2 },
+      Request { ..ask(["Ann"], 5, 20, rank: 2), shortest: 4 },
+    ],
+  }
+
+  expect report_on(plan) == """
+    August 2027
+                 mo tu we th fr  mo tu we th fr  mo tu we th fr
+                  2  3  4  5  6   9 10 11 12 13  16 17 18 19 20
+    Bo            .  .  .  .  .   #  #  .  .  .   .  .  .  .  .
+    Ann           .  .  .  -  -   .  .  #  -  -   #  #  #  -  -
+    spare nurse   1  1  1  0  0   0  0  0  0  0   0  0  0  0  0
+
+    # on leave   . at work   - not due in   * peak week   spare: how many more could be away
+
+    Round 1
+      Bo, rank 1: granted 9 Aug to 10 Aug (2 days)
+      Ann, rank 1: refused, and no break of 2 days fits either
+        9 Aug to 11 Aug was blocked:
+          too little nurse cover on 9 Aug to 10 Aug
+      Ann, rank 2: granted a shorter break, 11 Aug to 18 Aug (4 days)
+        9 Aug to 18 Aug was blocked:
+          too little nurse cover on 9 Aug to 10 Aug
+
+    Name  Waiting since  Days granted  Days left  Peak week in 2027
+    Bo    2020                      2          8  no
+    Ann   2025                      4          6  no
+
+    """
+}
+
 test "a couple's break is the longest that each can pay for, wherever it starts" {
   roster = Roster(Team(ward([part_timer("Ann", balance: each(0, 1)), nurse("Bo")], 0)))
   request = TeamRequest { party: [ann, bo], rank: 1, choices: [days(0, 10)], shortest: 1 }
   expect answer(roster, request).leave == days(3 - roster.days_left(ann), 5)
+}
+
+test "linked people get the same dates, and each pays for their own days" {
+  plan = Plan {
+    period: dates(2, 20),
+    people: [part_timer("Ann", balance: 4), nurse("Bo", balance: 15)],
+    requests: [
+      Request { ..ask(["Ann", "Bo"], 2, 13), shortest: 5 },
+      ask(["Ann", "Bo"], 19, 20, rank: 2),
+    ],
+  }
+
+  expect report_on(plan) == """
+    August 2027
+         mo tu we th fr  mo tu we th fr  mo tu we th fr
+          2  3  4  5  6   9 10 11 12 13  16 17 18 19 20
+    Ann   .  .  #  -  -   #  #  #  -  -   .  .  .  -  -
+    Bo    .  .  #  #  #   #  #  #  #  #   .  .  .  #  #
+
+    # on leave   . at work   - not due in   * peak week   spare: how many more could be away
+
+    Round 1
+      Ann and Bo, rank 1: granted a shorter break, 4 Aug to 13 Aug (8 days: Ann 4, Bo 8)
+        2 Aug to 13 Aug was blocked:
+          Ann has too little balance for 10 Aug to 11 Aug
+
+    Round 2
+      Ann and Bo, rank 2: granted 19 Aug to 20 Aug (2 days: Ann 0, Bo 2)
+
+    Name  Waiting since  Days granted  Days left  Peak week in 2027
+    Ann   the start                 4          0  no
+    Bo    the start                10          5  no
+
+    """
 }
 
 // They ask for two weeks, and Bo can only pay for one.
@@ -107,6 +182,87 @@ test "of equal breaks with enough days together, the earliest wins, not the one 
   shortest = each(1, 2, 3, 4, 5)
   expect couple_gets(Person { ..nurse("Ann"), away: [dates(2, 6)] }, shortest)
     == days(shortest, shortest + 5)
+}
+
+test "a couple is refused a shorter break that falls in one partner's absence" {
+  plan = Plan {
+    period: dates(2, 13),
+    peak_weeks: [dates(2, 6)],
+    cover: [cover("nurse", 1)],
+    people: [
+      Person { ..nurse("Ann"), peak_years: [2020], away: [dates(2, 6)] },
+      Person { name: "Bo", balance: 20, peak_years: [2021] },
+      Person { ..nurse("Cy"), peak_years: [2026] },
+    ],
+    requests: [promise(["Cy"], 9, 13), Request { ..ask(["Ann", "Bo"], 2, 13), shortest: 5 }],
+  }
+
+  expect report_on(plan) == """
+    August 2027
+                 mo tu we th fr  mo tu we th fr
+                  2  3  4  5  6   9 10 11 12 13
+                  *  *  *  *  *
+    Ann           -  -  -  -  -   .  .  .  .  .
+    Cy            .  .  .  .  .   #  #  #  #  #
+    spare nurse   0  0  0  0  0   0  0  0  0  0
+
+    # on leave   . at work   - not due in   * peak week   spare: how many more could be away
+
+    Promised
+      Cy: granted 9 Aug to 13 Aug (5 days)
+
+    Round 1
+      Ann and Bo, rank 1: refused, and no break of 5 days fits either
+        2 Aug to 13 Aug was blocked:
+          too little nurse cover on 9 Aug to 13 Aug
+
+    Name  Waiting since  Days granted  Days left  Peak week in 2027
+    Ann   2020                      0         20  no
+    Bo    2021                      0         20  no
+    Cy    2026                      5         15  no
+
+    """
+}
+
+test "a couple's shorter break is the longest with enough days on which neither is away" {
+  plan = Plan {
+    period: dates(2, 20),
+    peak_weeks: [dates(2, 6)],
+    cover: [cover("nurse", 1)],
+    people: [
+      Person { ..nurse("Ann"), peak_years: [2020], away: [dates(2, 6), dates(18, 18)] },
+      Person { name: "Bo", balance: 20, peak_years: [2021] },
+      Person { ..nurse("Cy"), peak_years: [2026] },
+    ],
+    requests: [promise(["Cy"], 11, 13), Request { ..ask(["Ann", "Bo"], 2, 20), shortest: 4 }],
+  }
+
+  expect report_on(plan) == """
+    August 2027
+                 mo tu we th fr  mo tu we th fr  mo tu we th fr
+                  2  3  4  5  6   9 10 11 12 13  16 17 18 19 20
+                  *  *  *  *  *
+    Ann           -  -  -  -  -   .  .  .  .  .   #  #  -  #  #
+    Bo            .  .  .  .  .   .  .  .  .  .   #  #  #  #  #
+    Cy            .  .  .  .  .   .  .  #  #  #   .  .  .  .  .
+    spare nurse   0  0  0  0  0   1  1  0  0  0   0  0  0  0  0
+
+    # on leave   . at work   - not due in   * peak week   spare: how many more could be away
+
+    Promised
+      Cy: granted 11 Aug to 13 Aug (3 days)
+
+    Round 1
+      Ann and Bo, rank 1: granted a shorter break, 16 Aug to 20 Aug (5 days: Ann 4, Bo 5)
+        2 Aug to 20 Aug was blocked:
+          too little nurse cover on 11 Aug to 13 Aug
+
+    Name  Waiting since  Days granted  Days left  Peak week in 2027
+    Ann   2020                      4         16  no
+    Bo    2021                      5         15  no
+    Cy    2026                      3         17  no
+
+    """
 }
 
 test "dates that fit in full are granted, even with no day together" {

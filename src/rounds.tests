@@ -201,6 +201,45 @@ test "going on counts only the days on which that person is due in" {
   expect outline(plan)[0] == "1 Cy 2-6"
 }
 
+test "going on, and a peak week, count only the days on which someone is due in" {
+  plan = Plan {
+    period: dates(2, 20),
+    peak_weeks: [dates(5, 6)],
+    people: [
+      Person { ..part_timer("Ann", balance: 6), peak_years: [2021] },
+      Person { ..nurse("Bo", balance: 10), peak_years: [2026] },
+    ],
+    requests: [
+      ask(["Bo"], 19, 20),
+      ask(["Ann", "Bo"], 5, 11, rank: 2),
+      ask(["Ann"], 2, 6, rank: 3),
+    ],
+  }
+
+  expect report_on(plan) == """
+    August 2027
+         mo tu we th fr  mo tu we th fr  mo tu we th fr
+          2  3  4  5  6   9 10 11 12 13  16 17 18 19 20
+                   *  *
+    Ann   #  #  #  -  -   #  #  #  -  -   .  .  .  -  -
+    Bo    .  .  .  #  #   #  #  #  .  .   .  .  .  #  #
+
+    # on leave   . at work   - not due in   * peak week   spare: how many more could be away
+
+    Round 1
+      Ann, rank 3: granted 2 Aug to 4 Aug (3 days)
+      Bo, rank 1: granted 19 Aug to 20 Aug (2 days)
+
+    Round 2
+      Ann and Bo, rank 2: granted 5 Aug to 11 Aug (5 days: Ann 3, Bo 5)
+
+    Name  Waiting since  Days granted  Days left  Peak week in 2027
+    Ann   2021                      6          0  no
+    Bo    2026                      7          3  yes
+
+    """
+}
+
 test "a peak week only counts for someone who's due in on a day of it that they're granted" {
   plan = ward([part_timer("Ann"), nurse("Bo")], 0, [ask(["Ann", "Bo"], 2, 6)])
   for (first, winners) in [(4, 2), (5, 1)] {

@@ -273,6 +273,19 @@ test "a request's people have to be on the team on each of its working days" {
   expect problem_for(one_week, ask(["Ann"], 7, 15)) == "none"
 }
 
+test "a request that runs past someone's last day is rejected" {
+  plan = Plan {
+    period: dates(2, 13),
+    people: [
+      nurse("Ann", balance: 10),
+      Person { ..nurse("Bo", balance: 10), last_day: august(11) },
+    ],
+    requests: [ask(["Ann", "Bo"], 9, 13)],
+  }
+
+  expect problem_with(plan) == "Bo asks for leave on 2027-08-12, after their last day"
+}
+
 test "each of a request's choices needs a day on which one of its people is due in" {
   ann = Person { ..nurse("Ann"), away: [dates(9, 13)] }
   expect problem_for(ann, ask(["Ann", "Bo"], 5, 6)) == "none"
@@ -280,6 +293,16 @@ test "each of a request's choices needs a day on which one of its people is due 
     == "2027-08-12 to 2027-08-13 has no working day on which Ann or Bo is due in"
   expect problem_for(ann, Request { ..ask(["Bo"], 2, 4), fallbacks: [dates(5, 6)] })
     == "2027-08-05 to 2027-08-06 has no working day on which Bo is due in"
+}
+
+test "a fallback with no day due in is rejected" {
+  plan = Plan {
+    period: dates(2, 13),
+    people: [nurse("Bo", balance: 10), part_timer("Ann", balance: 10)],
+    requests: [Request { ..ask(["Ann"], 2, 4), fallbacks: [dates(5, 6)] }],
+  }
+
+  expect problem_with(plan) == "2027-08-05 to 2027-08-06 has no working day on which Ann is due in"
 }
 
 test "a request is accepted just if the model says that its dates may be asked for" (seed: u64) {
