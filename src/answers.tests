@@ -1,11 +1,6 @@
 import ./plan { Person, Plan, Request }
-import ./samples { ask, cover, dates, nurse, part_timer, promise, report_on, ward }
-import ./team { Day, Team }
-
-const ann = 0
-const bo = 1
-
-fn days(start: Day, end: Day) -> Span { Span { start, end } }
+import ./samples { ann, ask, bo, cover, dates, days, nurse, part_timer, promise, report_on, ward }
+import ./team { Team }
 
 // Ann and Bo can't both be away, and Bo already has these days.
 fn with_bo_away(spans: List<Span>) -> Roster {

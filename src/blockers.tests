@@ -1,35 +1,31 @@
 import ./plan { Person, Plan, Request }
 import ./random_plans { patchy_plan, random_plan }
 import ./rounds
-import ./samples { ask, cover, dates, nurse, part_timer, promise, report_on, ward }
+import ./samples { ann, ask, bo, cover, dates, days, nurse, part_timer, promise, report_on, ward }
 import ./team { Team }
-
-const ann = 0
-const bo = 1
 
 test "each cause is listed with just the days that it blocks" {
   var roster = Roster(Team(ward([nurse("Ann", balance: 5), nurse("Bo")], 1)))
-  roster.book([ann], Span { start: 0, end: 1 })
-  roster.book([bo], Span { start: 2, end: 4 })
+  roster.book([ann], days(0, 1))
+  roster.book([bo], days(2, 4))
 
-  expect find(roster, [ann], Span { start: 0, end: 6 }) == [
+  expect find(roster, [ann], days(0, 6)) == [
     Blocker { cause: :short_of(0), days: [2, 3] },
     Blocker { cause: :already_away(ann), days: [0] },
     Blocker { cause: :over_balance(ann), days: [5] },
   ]
-  expect find(roster, [ann], Span { start: 4, end: 8 }).is_empty()
+  expect find(roster, [ann], days(4, 8)).is_empty()
 }
 
 test "a couple is blocked by either partner's balance" {
   roster = Roster(Team(ward([nurse("Ann"), nurse("Bo", balance: 0)], 0)))
-  expect find(roster, [ann, bo], Span { start: 3, end: 5 })
-    == [Blocker { cause: :over_balance(bo), days: [3, 4] }]
+  expect find(roster, [ann, bo], days(3, 5)) == [Blocker { cause: :over_balance(bo), days: [3, 4] }]
 }
 
 test "nobody is blocked on a day when they aren't due in" {
   var roster = Roster(Team(ward([part_timer("Ann", balance: 3), nurse("Bo")], 1)))
-  roster.book([ann], Span { start: 2, end: 5 })
-  expect find(roster, [ann], Span { start: 1, end: 10 }) == [
+  roster.book([ann], days(2, 5))
+  expect find(roster, [ann], days(1, 10)) == [
     Blocker { cause: :already_away(ann), days: [2] },
     Blocker { cause: :over_balance(ann), days: [6, 7] },
   ]

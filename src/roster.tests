@@ -1,11 +1,7 @@
 import ./plan { Dates, Person, Plan, Request }
-import ./samples { ask, august, cover, date, dates, nurse, part_timer, report_on, ward }
-
-const ann = 0
-const bo = 1
-const cy = 2
-
-fn days(start: Day, end: Day) -> Span { Span { start, end } }
+import ./samples {
+  ann, ask, august, bo, cover, cy, date, dates, days, nurse, part_timer, report_on, ward,
+}
 
 fn three_nurses(minimum: Size) -> Roster {
   Roster(Team(ward([nurse("Ann", balance: 5), nurse("Bo"), nurse("Cy")], minimum)))

@@ -3,6 +3,12 @@
 import time { Date }
 import ../vacation_rounds { Team, report, settle }
 import ./plan { Count, Cover, Dates, Name, Names, Person, Plan, Positive, Request }
+import ./team { Day, Span }
+
+// Their MemberIds, in a plan that lists them first, and in this order.
+pub const ann = 0
+pub const bo = 1
+pub const cy = 2
 
 pub fn date(year: Int, month: Int, day: Int) -> Date {
   Date.of(year, month, day) else panic("that isn't a date")
@@ -11,6 +17,9 @@ pub fn date(year: Int, month: Int, day: Int) -> Date {
 pub fn august(day: Int) -> Date { date(2027, 8, day) }
 
 pub fn dates(from: Int, to: Int) -> Dates { Dates { from: august(from), to: august(to) } }
+
+// Unlike `dates`, this counts a team's working days from 0, and leaves out `end`.
+pub fn days(start: Day, end: Day) -> Span { Span { start, end } }
 
 pub fn nurse(name: Name, balance: Count = 20) -> Person {
   Person { name, skills: ["nurse"], balance }

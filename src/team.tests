@@ -3,6 +3,16 @@ import ./plan { Cover, Dates, Name, Person }
 import ./random_plans { random_plan, unchecked_echoed_plan, unchecked_patchy_plan }
 import ./samples { ask, august, cover, date, dates, nurse, part_timer, promise, ward, winter }
 
+fn problem_with(plan: Plan) -> Text {
+  _ = Team(plan) catch e { return e.message() }
+  "none"
+}
+
+// Bo works from Monday to Wednesday. By default, Ann can't pay for a promise of more than a day.
+fn ann_and_bo(requests: List<Request>, ann: Person = nurse("Ann", balance: 1)) -> Plan {
+  ward([ann, part_timer("Bo")], 0, requests)
+}
+
 test "weekends and holidays aren't working days" {
   plan = Plan { ..ward([nurse("Ann")], 0), period: dates(5, 10), holidays: [august(9)] }
   expect Team(plan).days == [august(5), august(6), august(10)]
@@ -83,7 +93,7 @@ test "a promise can't have a fallback or a shortest, and all of its people are n
     Request { ..both, fallbacks: [winter()] },
     Request { ..both, shortest: 5 },
   )
-  expect problem_for(nurse("Ann"), request)
+  expect problem_with(ann_and_bo([request], nurse("Ann")))
     == "a promise to Bo and Ann can't have a fallback or a shortest"
 }
 
@@ -112,7 +122,8 @@ test "a promise with a shortest is rejected" {
 test "a promise's people and dates are checked like any request's" {
   expect requests_of([promise(["Di"], 2, 6)]) fails :unknown_person("Di")
   expect requests_of([promise(["Ann"], 7, 8)]) fails :nobody_due_in(["Ann"], _)
-  expect problem_for(Person { ..nurse("Ann"), last_day: august(5) }, promise(["Ann"], 2, 6))
+  leaver = Person { ..nurse("Ann"), last_day: august(5) }
+  expect problem_with(ann_and_bo([promise(["Ann"], 2, 6)], leaver))
     == "Ann asks for leave on 2027-08-06, after their last day"
 }
 
@@ -250,27 +261,21 @@ test "someone has to work on workdays, join once, and not leave before that" {
   expect in_winter(Person { ..leaver, joined: 2027 }).members.size == 1
 }
 
-fn problem_with(plan: Plan) -> Text {
-  _ = Team(plan) catch e { return e.message() }
-  "none"
-}
-
-fn problem_for(ann: Person, request: Request) -> Text {
-  problem_with(ward([ann, part_timer("Bo")], 0, [request]))
-}
-
 test "a request's people have to be on the team on each of its working days" {
   ann = Person { ..part_timer("Ann"), first_day: august(6), last_day: august(18) }
-  expect problem_for(ann, ask(["Ann"], 6, 18)) == "none"
-  expect problem_for(ann, ask(["Ann"], 5, 18)) == "Ann asks for leave on 2027-08-05, before joining"
-  expect problem_for(ann, ask(["Bo", "Ann"], 6, 20))
+  expect problem_with(ann_and_bo([ask(["Ann"], 6, 18)], ann)) == "none"
+  expect problem_with(ann_and_bo([ask(["Ann"], 5, 18)], ann))
+    == "Ann asks for leave on 2027-08-05, before joining"
+  expect problem_with(ann_and_bo([ask(["Bo", "Ann"], 6, 20)], ann))
     == "Ann asks for leave on 2027-08-19, after their last day"
-  expect problem_for(ann, Request { ..ask(["Ann"], 6, 18), fallbacks: [dates(23, 24)] })
+
+  late_fallback = Request { ..ask(["Ann"], 6, 18), fallbacks: [dates(23, 24)] }
+  expect problem_with(ann_and_bo([late_fallback], ann))
     == "Ann asks for leave on 2027-08-23, after their last day"
 
   // Only the weekends are outside her time on the team.
   one_week = Person { ..ann, first_day: august(9), last_day: august(13) }
-  expect problem_for(one_week, ask(["Ann"], 7, 15)) == "none"
+  expect problem_with(ann_and_bo([ask(["Ann"], 7, 15)], one_week)) == "none"
 }
 
 test "a request that runs past someone's last day is rejected" {
@@ -288,10 +293,10 @@ test "a request that runs past someone's last day is rejected" {
 
 test "each of a request's choices needs a day on which one of its people is due in" {
   ann = Person { ..nurse("Ann"), away: [dates(9, 13)] }
-  expect problem_for(ann, ask(["Ann", "Bo"], 5, 6)) == "none"
-  expect problem_for(ann, ask(["Ann", "Bo"], 12, 13))
+  expect problem_with(ann_and_bo([ask(["Ann", "Bo"], 5, 6)], ann)) == "none"
+  expect problem_with(ann_and_bo([ask(["Ann", "Bo"], 12, 13)], ann))
     == "2027-08-12 to 2027-08-13 has no working day on which Ann or Bo is due in"
-  expect problem_for(ann, Request { ..ask(["Bo"], 2, 4), fallbacks: [dates(5, 6)] })
+  expect problem_with(ann_and_bo([Request { ..ask(["Bo"], 2, 4), fallbacks: [dates(5, 6)] }], ann))
     == "2027-08-05 to 2027-08-06 has no working day on which Bo is due in"
 }
 
@@ -318,25 +323,20 @@ test "a request is accepted just if the model says that its dates may be asked f
   }
 }
 
-// Bo works from Monday to Wednesday.
-fn problem_among(requests: List<Request>) -> Text {
-  problem_with(ward([nurse("Ann", balance: 1), part_timer("Bo")], 0, requests))
-}
-
 test "two requests are the same if their people and their days are, whatever else differs" {
   first = each(ask(["Bo"], 2, 4), promise(["Bo"], 2, 4))
   second = each(
     Request { ..ask(["bo"], 1, 4, rank: 2), fallbacks: [dates(9, 13)], shortest: 1 },
     promise(["Bo"], 2, 8),
   )
-  expect problem_among([first, second]).ends_with("is entered twice for Bo")
+  expect problem_with(ann_and_bo([first, second])).ends_with("is entered twice for Bo")
 }
 
 test "a request may be promised in full by several promises, even ones that would be refused" {
   promises = [promise(["Ann"], 2, 3), promise(["Bo", "Ann"], 4, 6), promise(["Bo"], 2, 3)]
-  expect problem_among([ask(["Ann", "Bo"], 2, 6)] + promises)
+  expect problem_with(ann_and_bo([ask(["Ann", "Bo"], 2, 6)] + promises))
     == "2027-08-02 to 2027-08-06 is asked for, but is already promised to Ann and Bo"
-  expect problem_among([ask(["Bo"], 2, 6), promise(["Bo", "Ann"], 2, 4)])
+  expect problem_with(ann_and_bo([ask(["Bo"], 2, 6), promise(["Bo", "Ann"], 2, 4)]))
     == "2027-08-02 to 2027-08-06 is asked for, but is already promised to Bo"
 }
 
@@ -384,7 +384,8 @@ test "other repeats are separate requests" {
     fallbacks: [dates(2, 6)],
   })
 
-  expect problem_among([each(ask(["Ann"], 2, 6), promise(["Ann"], 2, 6)), second]) == "none"
+  expect problem_with(ann_and_bo([each(ask(["Ann"], 2, 6), promise(["Ann"], 2, 6)), second]))
+    == "none"
 }
 
 test "a plan is rejected just if it has a repeat, whose people are then named" (seed: u64) {
