@@ -1,5 +1,5 @@
 import ./plan { Person, Plan, Request }
-import ./random_plans { patchy_plan, random_plan }
+import ./random_plans { each_kind_of_plan }
 import ./rounds
 import ./samples { ann, ask, bo, cover, dates, days, nurse, part_timer, promise, report_on, ward }
 import ./team { Team }
@@ -32,7 +32,7 @@ test "nobody is blocked on a day when they aren't due in" {
 }
 
 test "a balance is blamed for just as many days as it would be overdrawn by" (seed: u64) {
-  team = Team(each(random_plan(seed), patchy_plan(seed)))
+  team = Team(each_kind_of_plan(seed))
   roster = rounds.settle(team).roster
   all_days = List<Day>.filled_by(team.days.size, day => day)
   for id, member in team.members {

@@ -1,7 +1,7 @@
 import time { Date }
 import ./model { Model, is_due_in, is_on_team }
 import ./plan { Dates, Person, Plan, Request }
-import ./random_plans { patchy_plan, promised_plan, random_plan }
+import ./random_plans { each_kind_of_plan }
 import ./rounds
 import ./samples { ask, august, date, dates, nurse, part_timer, ward, winter }
 
@@ -172,7 +172,7 @@ fn words_of_rows(drawn: Str) -> List<Text> {
 }
 
 test "every cell of the calendar matches the model's" (seed: u64) {
-  plan = each(random_plan(seed), patchy_plan(seed), promised_plan(seed))
+  plan = each_kind_of_plan(seed)
   settled = model.settle(plan)
   months = settled.working_days(plan.period).chunks_by(day => day.month)
   expected = months.flat_map(days => expected_month(settled, days))

@@ -8,7 +8,13 @@ import ./samples { august, cover, date }
 const skills: List<Name> = ["nurse", "driver"]
 const period_length = 31
 
-pub fn random_plan(seed: u64) -> Plan {
+// Runs the test that calls it once with each kind of valid plan. A test that takes just one kind
+// says why. The `unchecked` plans aren't here, since they may be rejected.
+pub fn each_kind_of_plan(seed: u64) -> Plan {
+  each(random_plan(seed), roomy_plan(seed), patchy_plan(seed), promised_plan(seed))
+}
+
+fn random_plan(seed: u64) -> Plan {
   var rng = random.new(seed)
   start = random_start(edit rng)
   period = Dates { from: start, to: later(start, period_length - 1) }
@@ -27,9 +33,9 @@ pub fn random_plan(seed: u64) -> Plan {
   })
 }
 
-// The same, with more requests, fewer fallbacks and larger balances. People then often go on past a
-// linked request, which they do in only one random plan in a hundred.
-pub fn roomy_plan(seed: u64) -> Plan {
+// A `random_plan` with more requests, fewer fallbacks and larger balances. People then often go on
+// past a linked request, which they do in only one random plan in a hundred.
+fn roomy_plan(seed: u64) -> Plan {
   var plan = random_plan(seed), rng = random.new(~seed)
   for edit person in plan.people { person.balance += rng.below(25) }
   for _ in 0..12 {
@@ -69,7 +75,7 @@ pub fn unchecked_patchy_plan(seed: u64) -> Plan {
 }
 
 // The same, without the dates that can't be asked for.
-pub fn patchy_plan(seed: u64) -> Plan {
+fn patchy_plan(seed: u64) -> Plan {
   blank = Model { plan: unchecked_patchy_plan(seed) }
   requests = blank.plan.requests.filter_map(request => {
     who = request.who.map(name => Text(name))

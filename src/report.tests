@@ -1,7 +1,7 @@
 import ./model { Model }
 import ./plan { Dates, Name, Person, Plan, Request }
 import ./printed
-import ./random_plans { patchy_plan, promised_plan, random_plan }
+import ./random_plans { each_kind_of_plan }
 import ./samples {
   ask, august, cover, date, dates, nurse, part_timer, promise, report_on, ward, winter,
 }
@@ -126,12 +126,12 @@ test "a second fallback is called one, and each choice before it is explained" {
 }
 
 test "the printed rounds give the model's answers, and name all of its blocked days" (seed: u64) {
-  plan = each(random_plan(seed), patchy_plan(seed), promised_plan(seed))
+  plan = each_kind_of_plan(seed)
   expect printed.read_rounds(report_on(plan), plan) == model.settle(plan).outcomes
 }
 
 test "the days that are listed as short are the model's" (seed: u64) {
-  blank = Model { plan: patchy_plan(seed) }
+  blank = Model { plan: each_kind_of_plan(seed) }
   var expected = List<Text>()
   for rule in blank.plan.cover {
     for day in blank.working_days(blank.plan.period) {
@@ -143,7 +143,7 @@ test "the days that are listed as short are the model's" (seed: u64) {
 }
 
 test "the summary has the model's waits, balances and peak weeks" (seed: u64) {
-  plan = each(random_plan(seed), patchy_plan(seed), promised_plan(seed))
+  plan = each_kind_of_plan(seed)
   settled = model.settle(plan)
   expected = plan.people.map(person => {
     since = Model { plan }.history(person).first().map(year => "{year}") else "the start"

@@ -1,7 +1,7 @@
 import time { Date, Year }
 import ./model { Outcome, Verdict }
 import ./plan { Count, Name, Person, Plan, Request }
-import ./random_plans { patchy_plan, promised_plan, random_plan, roomy_plan }
+import ./random_plans { each_kind_of_plan, promised_plan }
 import ./samples { ask, cover, dates, nurse, part_timer, promise, report_on, ward }
 
 // Describes each decision by its round, its people, and its first and last days in August.
@@ -520,14 +520,14 @@ fn outcome_of(team: Team, decision: Decision) -> Outcome {
 }
 
 test "every answer, and every blocked day, matches the model's" (seed: u64) {
-  plan = each(random_plan(seed), roomy_plan(seed), patchy_plan(seed), promised_plan(seed))
+  plan = each_kind_of_plan(seed)
   team = Team(plan)
   expect settle(team).decisions.map(decision => outcome_of(team, decision))
     == model.settle(plan).outcomes
 }
 
 test "whatever else is asked for, everyone has the leave that the promises alone give" (seed: u64) {
-  plan = promised_plan(seed)
+  plan = promised_plan(seed)  // No other kind of plan has promises.
   promises = plan.requests.filter(request => request.promised)
   alone = settle(Team(Plan { ..plan, requests: promises })).roster
   finished = settle(Team(plan)).roster
@@ -539,9 +539,13 @@ test "whatever else is asked for, everyone has the leave that the promises alone
 }
 
 test "in the first round, only a link of their own puts someone behind a shorter wait" (seed: u64) {
-  plan = random_plan(seed)
+  plan = each_kind_of_plan(seed)
   team = Team(plan)
-  since = team.members.map(member => member.wait_starts.first() else 0)
+
+  // A promised peak week already counts in the first round.
+  promises = plan.requests.filter(request => request.promised)
+  promised = model.settle(Plan { ..plan, requests: promises })
+  since = plan.people.map(person => promised.history(person).first() else 0)
   first_round = settle(team).decisions.filter(decision => decision.round == 1)
   for at, later in first_round {
     member = later.request.party[0]
@@ -556,8 +560,11 @@ test "in the first round, only a link of their own puts someone behind a shorter
 }
 
 test "a request that goes ahead of a better one leaves it its days and its balance" (seed: u64) {
-  team = Team(each(roomy_plan(seed), patchy_plan(seed)))
-  decisions = settle(team).decisions
+  team = Team(each_kind_of_plan(seed))
+  settlement = settle(team)
+
+  // Promises go ahead whatever their ranks, and a better request doesn't need their days.
+  decisions = settlement.decisions.filter(decision => not decision.request.promised)
   for at, ahead in decisions {
     for later in decisions[at + 1..] {
       member =
@@ -568,7 +575,7 @@ test "a request that goes ahead of a better one leaves it its days and its balan
       if ahead.answer.leave is some(leave) {
         for day in leave.start..leave.end {
           is_wanted = later.request.choices.any(choice => choice.has(day))
-          expect not (is_wanted and team.members[member].due_in[day])
+          expect not (is_wanted and settlement.roster.is_due_in_after_promises(member, day))
         }
       }
 

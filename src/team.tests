@@ -1,6 +1,6 @@
 import ./model { Model }
 import ./plan { Cover, Dates, Name, Person }
-import ./random_plans { random_plan, unchecked_echoed_plan, unchecked_patchy_plan }
+import ./random_plans { each_kind_of_plan, unchecked_echoed_plan, unchecked_patchy_plan }
 import ./samples { ask, august, cover, date, dates, nurse, part_timer, promise, ward, winter }
 
 fn problem_with(plan: Plan) -> Text {
@@ -414,7 +414,7 @@ fn respelled(name: Name, at: Int) -> Name {
 }
 
 test "the case of a name or a skill, and the spaces around it, change nothing" (seed: u64) {
-  plan = random_plan(seed)
+  plan = each_kind_of_plan(seed)
   var other = copy plan
   for at, edit rule in other.cover { rule.skill = respelled(rule.skill, at) }
   for at, edit person in other.people {
