@@ -125,7 +125,7 @@ spec fn accepts_shorter(roster: Roster, request: TeamRequest, start: Int, end: I
     and any choice in request.choices { choice.start <= start and end <= choice.end }
 }
 
-// Counts a request's days from `start` up to `end` on which none of its people is `away`.
+// Counts a request's days from `start` up to `end` on which none of its people is absent.
 spec fn days_together(roster: Roster, party: [MemberId], start: Int, end: Int) -> Int {
   range_list(start, end).count(day => is_day_together(roster, party, day))
 }
@@ -207,7 +207,7 @@ fn longest_stretch(
   best
 }
 
-// How many of a request's days are in a run, on how many of those none of its people is `away`, and
+// How many of a request's days are in a run, on how many of those none of its people is absent, and
 // what the run would leave of each of their balances.
 data Tally { length: Int, together: Int, days_left: List<Int> }
 

@@ -2,8 +2,8 @@ import ./plan { Person, Plan, Request }
 import ./samples { ann, ask, bo, cover, dates, days, nurse, part_timer, promise, report_on, ward }
 import ./team { Team }
 
-// Ann and Bo can't both be away, and Bo already has these days.
-fn with_bo_away(spans: List<Span>) -> Roster {
+// Ann and Bo can't both be on leave, and Bo already has these days.
+fn with_bo_on_leave(spans: List<Span>) -> Roster {
   var roster = Roster(Team(ward([nurse("Ann", balance: 8), nurse("Bo")], 1)))
   for span in spans {
     // Tests don't check the `proved require` of `book`, so they could build a roster that can't be.
@@ -18,16 +18,16 @@ fn ann_asks(choices: List<Span>) -> TeamRequest { TeamRequest { party: [ann], ra
 
 test "the first choice that fits is granted" {
   request = ann_asks([days(0, 5), days(5, 10), days(10, 15)])
-  expect answer(with_bo_away([]), request)
+  expect answer(with_bo_on_leave([]), request)
     == Answer { leave: days(0, 5), days: [0, 1, 2, 3, 4], costs: [5], blocked: [] }
 
-  second = answer(with_bo_away([days(4, 5)]), request)
+  second = answer(with_bo_on_leave([days(4, 5)]), request)
   expect second.leave == days(5, 10)
   expect second.blocked.map(blocked => blocked.span) == [days(0, 5)]
 }
 
 test "a refusal says what blocked each choice" {
-  refusal = answer(with_bo_away([days(3, 5)]), ann_asks([days(0, 5), days(5, 15)]))
+  refusal = answer(with_bo_on_leave([days(3, 5)]), ann_asks([days(0, 5), days(5, 15)]))
   expect refusal.leave is none
   expect refusal.blocked == [
     BlockedChoice {
@@ -43,8 +43,8 @@ test "a refusal says what blocked each choice" {
   ]
 }
 
-fn ann_gets(bo_away: List<Span>, choices: List<Span>, shortest: Positive) -> Span? {
-  answer(with_bo_away(bo_away), TeamRequest { ..ann_asks(choices), shortest }).leave
+fn ann_gets(bos_leave: List<Span>, choices: List<Span>, shortest: Positive) -> Span? {
+  answer(with_bo_on_leave(bos_leave), TeamRequest { ..ann_asks(choices), shortest }).leave
 }
 
 test "a fallback in full is better than a shorter break" {
@@ -165,12 +165,12 @@ fn couple_gets(partner: Person, shortest: Positive) -> Span? {
   answer(roster, TeamRequest { party: [ann, bo], rank: 1, choices: [days(0, 10)], shortest }).leave
 }
 
-test "a part-timer's day off is a day together, unless they're away on it" {
+test "a part-timer's day off is a day together, unless they're absent on it" {
   expect couple_gets(part_timer("Ann"), 5) == days(0, 5)
 
-  away_on_fridays = Person { ..part_timer("Ann"), away: [dates(6, 6), dates(13, 13)] }
-  expect couple_gets(away_on_fridays, 5) is none
-  expect couple_gets(away_on_fridays, 4) == days(0, 5)
+  absent_on_fridays = Person { ..part_timer("Ann"), away: [dates(6, 6), dates(13, 13)] }
+  expect couple_gets(absent_on_fridays, 5) is none
+  expect couple_gets(absent_on_fridays, 4) == days(0, 5)
 }
 
 test "of equal breaks with enough days together, the earliest wins, not the one with the most" {
@@ -219,7 +219,7 @@ test "a couple is refused a shorter break that falls in one partner's absence" {
     """
 }
 
-test "a couple's shorter break is the longest with enough days on which neither is away" {
+test "a couple's shorter break is the longest with enough days on which neither is absent" {
   plan = Plan {
     period: dates(2, 20),
     peak_weeks: [dates(2, 6)],

@@ -3,8 +3,8 @@ import ./roster { Roster, days_needed, is_needed }
 import ./team { Day, MemberId, Span }
 
 pub type Cause =
-  | short_of(skill: Size)  // a position in Team.skills
-  | already_away(MemberId)
+  | short_of(skill: Size)   // a position in Team.skills
+  | already_away(MemberId)  // already on leave. An absence, the plan's `away`, is never this cause
   | over_balance(MemberId)
 
 pub data Blocker { cause: Cause, days: List<Day> }
@@ -105,16 +105,16 @@ pub fn find(roster: Roster, party: [MemberId], span: Span) -> List<Blocker> {
       }
     }
 
-    away = days_where(span, day => {
+    on_leave = days_where(span, day => {
       if has_no_day_left {
-        roster.is_away(member, day)
+        roster.has_leave(member, day)
       } else {
         roster.has_leave_from_a_round(member, day)
       }
     })
 
-    if not away.is_empty() {
-      found.push(Blocker { cause: :already_away(member), days: away })
+    if not on_leave.is_empty() {
+      found.push(Blocker { cause: :already_away(member), days: on_leave })
     }
 
     unpaid = unpaid_days(roster, member, span)
@@ -154,7 +154,10 @@ fn unpaid_days(roster: Roster, member: MemberId, span: Span) -> List<Day> {
   for day in span.start..span.end {
     invariant cost == cost_of(roster, member, span.start, day)
 
-    if not roster.is_due_in_after_promises(member, day) or roster.is_away(member, day) { continue }
+    if not roster.is_due_in_after_promises(member, day) or roster.has_leave(member, day) {
+      continue
+    }
+
     cost += 1
     if cost > days_left { unpaid.push(day) }
   }

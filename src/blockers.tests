@@ -38,7 +38,7 @@ test "a balance is blamed for just as many days as it would be overdrawn by" (se
   for id, member in team.members {
     for span in team.requests.flat_map(request => request.choices) {
       days_off =
-        all_days.count(day => (span.has(day) and member.due_in[day]) or roster.is_away(id, day))
+        all_days.count(day => (span.has(day) and member.due_in[day]) or roster.has_leave(id, day))
       blamed = find(roster, [id], span).filter(blocker => blocker.cause is :over_balance(_))
       expect blamed.sum(blocker => blocker.days.size) == max(days_off - member.balance, 0)
     }

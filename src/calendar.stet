@@ -27,6 +27,7 @@ pub fn calendar(roster: Roster) -> Text {
   }
 }
 
+// In the legend, "away" means on leave.
 fn legend(has_dash: Bool) -> Text {
   dash = mark(has_dash, "   - not due in", "")
   "# on leave   . at work{dash}   * peak week   spare: how many more could be away\n"
@@ -56,7 +57,7 @@ fn people_rows(roster: Roster, days: [Day]) -> List<Row> {
   for id, member in roster.team.members {
     if not days.any(day => member.first_day <= day < member.end_day) { continue }
     cells = days.map(day => if member.due_in[day] {
-      mark(roster.is_away(id, day), "#", ".")
+      mark(roster.has_leave(id, day), "#", ".")
     } else {
       "-"
     })

@@ -12,7 +12,7 @@ const dash_legend =
 
 fn calendar_of(plan: Plan) -> Text { calendar(rounds.settle(Team(plan)).roster) }
 
-test "the calendar shows who is away, and the cover that's left" {
+test "the calendar shows who is on leave, and the cover that's left" {
   people = [nurse("Ann"), nurse("Bo"), nurse("陽子")]
   plan = Plan {
     ..ward(people, 1, [ask(["Ann"], 5, 10), ask(["陽子"], 10, 11)]),

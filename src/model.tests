@@ -136,10 +136,10 @@ pub fn is_on_team(person: Person, date: Date) -> Bool {
 // `date` is a working day.
 pub fn is_due_in(person: Person, date: Date) -> Bool {
   works = person.works.map(days => days.any(day => Int(day) + 1 == date.weekday())) else true
-  works and is_on_team(person, date) and not is_away(person, date)
+  works and is_on_team(person, date) and not is_absent(person, date)
 }
 
-fn is_away(person: Person, date: Date) -> Bool { person.away.any(dates => within(dates, date)) }
+fn is_absent(person: Person, date: Date) -> Bool { person.away.any(dates => within(dates, date)) }
 
 // Says whether these people may ask for these dates.
 pub fn Model.may_ask(self, who: List<Text>, dates: Dates) -> Bool {
@@ -190,7 +190,7 @@ fn Model.decide(self, request: Request, round: Int) -> Outcome {
   for at, dates in [request.dates] + request.fallbacks {
     days = @days_shown(outcome.who, dates)
     problems = if choices[at].is_empty() {
-      request.who.flat_map(name => @days_of([name], dates).map(date => "{date} away {name}"))
+      request.who.flat_map(name => @days_of([name], dates).map(date => "{date} leave {name}"))
     } else {
       @problems(request, days)
     }
@@ -213,7 +213,7 @@ fn Model.decide(self, request: Request, round: Int) -> Outcome {
     for days in choices {
       for start in 0..days.size - length + 1 {
         part = copy days[start..start + length]
-        together = part.count(date => request.who.all(name => not is_away(@person(name), date)))
+        together = part.count(date => request.who.all(name => not is_absent(@person(name), date)))
         if together >= shortest and @problems(request, part).is_empty() {
           paid = request.who.map(name => @own_days(name, part).size)
           return Outcome { ..outcome, verdict: :shorter_break, leave: part, paid }
@@ -233,7 +233,7 @@ fn Model.problems(self, request: Request, days: [Date]) -> List<Text> {
     for person in taken_off {
       leave = @leave_of(person.name)
       asked = @own_days(person.name, days[..at + 1])
-      if leave.has(date) { problems.push("{date} away {person.name}") }
+      if leave.has(date) { problems.push("{date} leave {person.name}") }
       if not leave.has(date) and Set.of(leave + asked).size > person.balance {
         problems.push("{date} balance {person.name}")
       }
@@ -250,7 +250,7 @@ fn Model.problems(self, request: Request, days: [Date]) -> List<Text> {
   problems
 }
 
-// How many more with this skill could be away on a date, once those in `leaving` have gone.
+// How many more with this skill could take leave on a date, once those in `leaving` have gone.
 pub fn Model.spare(self, skill: Str, date: Date, leaving: List<Text> = []) -> Int {
   var needed = 0
   for rule in @plan.cover {

@@ -36,7 +36,7 @@ pub data Person {
   first_day: Date? = none,  // in place of `joined`
   last_day: Date? = none,
   works: List<Weekday>? = none,  // none means all of the plan's workdays
-  away: List<Dates> = [],        // known absences, which cost no balance
+  away: List<Dates> = [],        // when they're absent, which isn't leave and costs no balance
 }
 
 // A request that names several people is linked: they get the same days, or none of them does.

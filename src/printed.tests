@@ -101,7 +101,7 @@ fn read_grant(answer: Str) -> (Verdict, Str) {
 fn read_blocker(line: Str, model: Model) -> List<Text> {
   for (phrase, cause) in [
     (" cover on ", "cover"),
-    (" is already on leave on ", "away"),
+    (" is already on leave on ", "leave"),
     (" has too little balance for ", "balance"),
   ] {
     (subject, rest) = line.cut_text(phrase)

@@ -1,5 +1,5 @@
-// Who is away when. Leave can only be added through `book`, so the rules about cover and balances
-// hold whatever order the requests are taken in.
+// Who is on leave when. Leave can only be added through `book`, so the rules about cover and
+// balances hold whatever order the requests are taken in.
 part proofs/less_room, proofs/paid_days
 
 import ./team { Day, Member, MemberId, TeamRequest, Skill, Span, Team, is_due_in }
@@ -160,10 +160,18 @@ internal fn Roster.new(take team: Team) -> Roster {
   Roster { team, leave, needed, paid }
 }
 
-pub fn Roster.is_away(self, member: MemberId, day: Day) -> Bool {
+internal fn Roster.has_leave(self, member: MemberId, day: Day) -> Bool {
   claim result == @is_on_leave(member, day)
 
   @team.members[member].due_in[day] and @leave[member].any(span => span.has(day))
+}
+
+// Says whether someone is on leave, as other projects ask it. It has nothing to do with the plan's
+// `away`, which is an absence, and is in `Member.absent`.
+pub fn Roster.is_away(self, member: MemberId, day: Day) -> Bool {
+  claim result == @is_on_leave(member, day)
+
+  @has_leave(member, day)
 }
 
 internal fn Roster.is_due_in_after_promises(self, member: MemberId, day: Day) -> Bool {
@@ -176,7 +184,7 @@ internal fn Roster.is_due_in_after_promises(self, member: MemberId, day: Day) ->
 internal fn Roster.has_leave_from_a_round(self, member: MemberId, day: Day) -> Bool {
   claim result == @has_from_a_round(member, day)
 
-  @is_due_in_after_promises(member, day) and @is_away(member, day)
+  @is_due_in_after_promises(member, day) and @has_leave(member, day)
 }
 
 pub fn Roster.days_left(self, member: MemberId) -> Int {
@@ -212,10 +220,10 @@ internal fn Roster.has_no_day_left(self, party: [MemberId], span: Span) -> Bool 
   not any day in span.start..span.end { @has_day_after_promises(party, day) }
 }
 
-// Counts the people with this skill who'd be at work on `day`, if `party` were away too.
+// Counts the people with this skill who'd be at work on `day`, if `party` were on leave too.
 internal fn Roster.at_work(self, skill: Skill, day: Day, party: [MemberId] = []) -> Size {
   skill.holders.count(holder => {
-    @team.members[holder].due_in[day] and not @is_away(holder, day) and not party.has(holder)
+    @team.members[holder].due_in[day] and not @has_leave(holder, day) and not party.has(holder)
   })
 }
 

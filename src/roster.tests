@@ -198,7 +198,7 @@ test "only a day on which someone is due in costs them balance, or is already le
   var roster = Roster(Team(ward([part_timer("Ann", balance: 4), nurse("Bo")], 0)))
   roster.book([ann], days(0, 5))
   expect roster.days_left(ann) == 1
-  expect roster.is_away(ann, 2) and not roster.is_away(ann, 3)
+  expect roster.has_leave(ann, 2) and not roster.has_leave(ann, 3)
   expect roster.fits([ann, bo], days(3, 6))
   expect not roster.fits([ann, bo], days(3, 7)) and not roster.fits([ann, bo], days(2, 5))
 

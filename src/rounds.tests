@@ -498,7 +498,7 @@ fn outcome_of(team: Team, decision: Decision) -> Outcome {
     for blocker in choice.blockers {
       cause = match blocker.cause {
         :short_of(skill) => "cover {team.skills[skill].name}"
-        :already_away(member) => "away {team.members[member].name}"
+        :already_away(member) => "leave {team.members[member].name}"
         :over_balance(member) => "balance {team.members[member].name}"
       }
 
@@ -533,7 +533,7 @@ test "whatever else is asked for, everyone has the leave that the promises alone
   finished = settle(Team(plan)).roster
   for member in 0..plan.people.size {
     for day in 0..alone.team.days.size {
-      if alone.is_away(member, day) { expect finished.is_away(member, day) }
+      if alone.has_leave(member, day) { expect finished.has_leave(member, day) }
     }
   }
 }

@@ -28,10 +28,10 @@ internal fn Span.days(self) -> List<Day> {
 pub data Member {
   name: Text,
   balance: Count,
-  first_day: Day,          // the first on which they're on the team
-  end_day: Day,            // the one after their last
-  due_in: List<Bool>,      // for each Day, whether they'd be at work if they had no leave
-  absent: List<Bool>,      // for each Day, whether it's in their `away`, even if they never work it
+  first_day: Day,  // the first on which they're on the team
+  end_day: Day,  // the one after their last
+  due_in: List<Bool>,  // for each Day, whether they'd be at work if they had no leave
+  absent: List<Bool>,  // for each Day, whether the plan's `away` has it, even if they never work it
   wait_starts: List<Int>,  // each earlier year after which they began to wait, latest first
 }
 

@@ -223,15 +223,15 @@ fn days_due_in(person: Person) -> List<Int> {
   due
 }
 
-test "someone is due in on the days that they work, while on the team and not away" {
+test "someone is due in on the days that they work, while on the team and not absent" {
   ann = nurse("Ann")
   expect days_due_in(ann) == [2, 3, 4, 5, 6, 9, 11, 12, 13]
   expect days_due_in(part_timer("Ann")) == [2, 3, 4, 9, 11]
   expect days_due_in(Person { ..ann, first_day: august(5), last_day: august(9) }) == [5, 6, 9]
   expect days_due_in(Person { ..ann, first_day: august(5), last_day: august(5) }) == [5]
 
-  away = [dates(12, 31), dates(4, 6), dates(1, 2), dates(5, 5)]
-  expect days_due_in(Person { ..ann, away }) == [3, 9, 11]
+  absences = [dates(12, 31), dates(4, 6), dates(1, 2), dates(5, 5)]
+  expect days_due_in(Person { ..ann, away: absences }) == [3, 9, 11]
 }
 
 test "a first or a last day may be outside the period" {

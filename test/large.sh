@@ -42,7 +42,7 @@ if grep -E ' -[0-9]' out; then
   exit 1
 fi
 
-# The same plan, where every third person is a part-timer, and every seventh is away for a week.
+# The same plan, where every third person is a part-timer, and every seventh is absent for a week.
 awk '/"name"/ {
   person++
   if (person % 3 == 0) sub(/"balance"/, "\"works\": [\"mon\", \"tue\", \"wed\"], &")

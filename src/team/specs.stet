@@ -31,7 +31,7 @@ spec fn is_end_day(end: Int, person: Person, days: [Date]) -> Bool {
 }
 
 // Someone is due in on a working day that's one of their `works`, while they're on the team, and
-// not `away`.
+// not absent.
 spec fn are_days_due(due_in: [Bool], person: Person, days: [Date]) -> Bool {
   opaque
   due_in.size == days.size and every day, date in days {
