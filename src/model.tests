@@ -95,22 +95,22 @@ fn Model.could_spoil(self, person: Person, own: Request, better: [Request]) -> B
 
 fn Model.choices(self, request: Request) -> List<List<Date>> {
   ([request.dates] + request.fallbacks).map(
-    dates => @days_left(request.who.map(name => name), dates)
+    dates => @days_after_promises(request.who.map(name => name), dates)
   )
 }
 
-pub fn Model.days_of(self, who: List<Text>, dates: Dates) -> List<Date> {
+pub fn Model.days_before_promises(self, who: List<Text>, dates: Dates) -> List<Date> {
   @working_days(dates).filter(date => who.any(name => is_due_in(@person(name), date)))
 }
 
-fn Model.days_left(self, who: List<Text>, dates: Dates) -> List<Date> {
+fn Model.days_after_promises(self, who: List<Text>, dates: Dates) -> List<Date> {
   @working_days(dates).filter(date => who.any(name => @needs(name, date)))
 }
 
 // Dates that have no days left are shown with the days that were promised.
 pub fn Model.days_shown(self, who: List<Text>, dates: Dates) -> List<Date> {
-  left = @days_left(who, dates)
-  if left.is_empty() { @days_of(who, dates) } else { left }
+  left = @days_after_promises(who, dates)
+  if left.is_empty() { @days_before_promises(who, dates) } else { left }
 }
 
 fn Model.own_days(self, name: Str, days: [Date]) -> List<Date> {
@@ -143,7 +143,7 @@ fn is_absent(person: Person, date: Date) -> Bool { person.away.any(dates => with
 
 // Says whether these people may ask for these dates.
 pub fn Model.may_ask(self, who: List<Text>, dates: Dates) -> Bool {
-  not @days_of(who, dates).is_empty()
+  not @days_before_promises(who, dates).is_empty()
     and @working_days(dates).all(date => who.all(name => is_on_team(@person(name), date)))
 }
 
@@ -154,13 +154,14 @@ pub fn Model.is_repeat(self, at: Int) -> Bool {
   who = request.who.map(name => Text(name))
   is_double = @plan.requests[..at].any(other => {
     Set.of(other.who) == Set.of(request.who)
-      and @days_of(who, other.dates) == @days_of(who, request.dates)
+      and @days_before_promises(who, other.dates) == @days_before_promises(who, request.dates)
   })
 
   is_double
     or (not request.promised and request.who.all(name => {
       promises = @plan.requests.filter(other => other.promised and other.who.has(name))
-      @days_of([name], request.dates).all(date => promises.any(other => within(other.dates, date)))
+      @days_before_promises([name], request.dates)
+        .all(date => promises.any(other => within(other.dates, date)))
     }))
 }
 
@@ -190,7 +191,9 @@ fn Model.decide(self, request: Request, round: Int) -> Outcome {
   for at, dates in [request.dates] + request.fallbacks {
     days = @days_shown(outcome.who, dates)
     problems = if choices[at].is_empty() {
-      request.who.flat_map(name => @days_of([name], dates).map(date => "{date} leave {name}"))
+      request.who.flat_map(
+        name => @days_before_promises([name], dates).map(date => "{date} leave {name}")
+      )
     } else {
       @problems(request, days)
     }
