@@ -1,6 +1,6 @@
 // Who is on leave when. Leave can only be added through `book`, so the rules about cover and
 // balances hold whatever order the requests are taken in.
-part proofs/less_room, proofs/paid_days
+part proofs/less_room, proofs/paid_days, proofs/short_days
 
 import ./team { Day, Member, MemberId, TeamRequest, Skill, Span, Team, is_due_in }
 
@@ -85,7 +85,7 @@ spec fn is_granted(leave: [List<Span>], member: Int, day: Int) -> Bool {
   0 <= member < leave.size and any span in leave[member] { span.start <= day < span.end }
 }
 
-spec fn is_at_work(members: [Member], leave: [List<Span>], member: Int, day: Int) -> Bool {
+internal spec fn is_at_work(members: [Member], leave: [List<Span>], member: Int, day: Int) -> Bool {
   is_due_in(members, member, day) and not is_granted(leave, member, day)
 }
 
@@ -325,31 +325,4 @@ fn mark_promised(edit needed: [List<Bool>], party: [MemberId], span: Span) {
   for member, edit days in needed {
     if party.has(member) { days[span.start..span.end].fill(false) }
   }
-}
-
-// The harm on a day that has nobody to spare, or is already short: everyone with the skill who's
-// due in is still at work.
-pub proof fn a_short_day_gets_no_shorter(roster: Roster, skill: Skill, day: Day) {
-  spec members = roster.team.members
-
-  require roster.team.skills.has(skill), day < skill.minimums.size
-  require skill.holders.count(holder => is_due_in(members, holder, day)) <= skill.minimums[day]
-
-  claim every holder in skill.holders { not roster.is_on_leave(holder, day) }
-}
-
-// Says that taking people off on a day that they already have off can't break the cover.
-pub proof fn a_day_nobody_needs_keeps_cover(
-  roster: Roster,
-  skill: Skill,
-  party: [MemberId],
-  day: Day,
-) {
-  require roster.team.skills.has(skill), not roster.is_day_after_promises(party, day)
-  claim roster.keeps_cover(skill, party, day)
-
-  spec members = roster.team.members
-  prove skill.holders.count(
-    holder => is_at_work(members, roster.leave, holder, day) and not party.has(holder)
-  ) == skill.holders.count(holder => is_at_work(members, roster.leave, holder, day))
 }
