@@ -21,7 +21,7 @@ pub spec fn comes_in_turn(
       not (now.is_ready(at)
         and jumps_ahead(request.party, other.party, histories(team, earlier, round)))
     })
-    and if earlier.last() is some(last) and 1 <= last.round < round {
+    and if earlier.last() is some(last) and not last.request.promised and last.round < round {
       standing(team, earlier, last.round).is_over()
     }
 }

@@ -22,12 +22,13 @@ pub type Settlement {
   // days, and a refusal gives nothing to any of them.
   claim has_just(@roster, @decisions)
 
-  // Every promise is decided before round 1, and nothing else is. They go in the team's order.
+  // Every promise is decided before round 1, and nothing else is. They go in the team's order. So
+  // the other claims can tell a promise by `request.promised`.
   claim every at, decision in @decisions {
     if decision.request.promised {
       decision.round == before_rounds and @roster.team.requests.get(at) == decision.request
     } else {
-      decision.round >= 1
+      decision.round > before_rounds
     }
   }
 
@@ -104,7 +105,7 @@ pub spec fn Decision.serves(self, member: Int) -> Bool {
 }
 
 spec fn serve_someone_twice(a: Decision, b: Decision) -> Bool {
-  a.round >= 1
+  not a.request.promised
     and a.round == b.round
     and any member in a.request.party { a.serves(member) and b.serves(member) }
 }
@@ -147,7 +148,7 @@ fn Settlement.play_round(edit self, round: Int, edit open: List<TeamRequest>) {
   proved require every decision in @decisions { decision.round < round }
   proved require every request in open { request.names_only(@roster.team.members.size) }
   proved require not open.is_empty() and open == undecided(@roster.team.requests, @decisions)
-  proved require round >= 1 and every request in open { not request.promised }
+  proved require round > before_rounds and every request in open { not request.promised }
   proved require round == 1 or has_ended(@decisions, round - 1, @roster.team)
   claim open == undecided(@roster.team.requests, @decisions)
   claim every request in open { request.names_only(@roster.team.members.size) }
@@ -212,7 +213,7 @@ fn Settlement.decide(edit self, round: Int, request: TeamRequest) -> Bool {
   proved require if request.promised {
     round == before_rounds and @roster.team.requests.get(@decisions.size) == request
   } else {
-    round >= 1
+    round > before_rounds
       and comes_in_turn(request, round, @decisions, @roster.team)
       and every member in request.party { not was_served(@decisions, round, member) }
   }

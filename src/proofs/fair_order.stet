@@ -12,7 +12,7 @@ pub proof fn nobody_loses_their_place(
   spec decisions = settlement.decisions
 
   require first < second < decisions.size, decisions[first].round == decisions[second].round
-  require decisions[first].round >= 1, decisions[second].request.party.has(member)
+  require not decisions[first].request.promised, decisions[second].request.party.has(member)
   require every request in settlement.roster.team.requests {
     if request.party.has(member) { request.party == [member] }
   }
@@ -56,7 +56,7 @@ pub proof fn only_a_link_costs_a_place(
   member: MemberId,
   own: Int,
 ) {
-  require 0 <= at < settlement.decisions.size, settlement.decisions[at].round >= 1
+  require 0 <= at < settlement.decisions.size, not settlement.decisions[at].request.promised
 
   spec team = settlement.roster.team
   spec decision = settlement.decisions[at]
@@ -100,7 +100,7 @@ pub proof fn going_on_takes_nothing(
   own: Int,
   get: [Span],
 ) {
-  require 0 <= at < settlement.decisions.size, settlement.decisions[at].round >= 1
+  require 0 <= at < settlement.decisions.size, not settlement.decisions[at].request.promised
 
   spec team = settlement.roster.team
   spec decision = settlement.decisions[at]
