@@ -1,5 +1,6 @@
 // Says what a fair order of decisions is. It has no code, and speaks only of a team's history and
-// of the decisions, so it doesn't depend on how the rounds work out whose turn it is.
+// of the decisions, so it doesn't depend on how the rounds work out whose turn it is. What
+// such an order guarantees is proved in proofs/fair_order.stet.
 part proofs/fair_order
 
 import ./roster { days_needed, days_off, is_needed }

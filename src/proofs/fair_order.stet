@@ -3,6 +3,10 @@ part of fairness
 
 // The harm that the order is there to prevent. Someone who has no linked request never has to
 // choose after a colleague who has waited less, whoever that colleague is linked to.
+//
+// `only_a_link_costs_a_place` covers more people, but it takes a Standing's word for who can still
+// choose. This speaks only of the finished decisions, so it also catches a Standing that loses
+// someone's request, or counts them as served too soon.
 pub proof fn nobody_loses_their_place(
   settlement: Settlement,
   member: MemberId,
