@@ -1,5 +1,7 @@
 import ./plan { Person, Plan, Request }
-import ./samples { ann, ask, bo, cover, dates, days, nurse, part_timer, promise, report_on, ward }
+import ./samples {
+  ann, ask, bo, cover, dates, days, fits, nurse, part_timer, promise, report_on, ward,
+}
 import ./team { Team }
 
 // Ann and Bo can't both be on leave, and Bo already has these days.
@@ -7,8 +9,8 @@ fn with_bo_on_leave(spans: List<Span>) -> Roster {
   var roster = Roster(Team(ward([nurse("Ann", balance: 8), nurse("Bo")], 1)))
   for span in spans {
     // Tests don't check the `proved require` of `book`, so they could build a roster that can't be.
-    if not roster.fits([bo], span) { panic("Bo's leave has to fit") }
-    roster.book([bo], span)
+    if not fits(roster, [bo], span) { panic("Bo's leave has to fit") }
+    roster.book([bo], span, is_promise: false)
   }
 
   roster

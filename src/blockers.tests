@@ -6,8 +6,8 @@ import ./team { Team }
 
 test "each cause is listed with just the days that it blocks" {
   var roster = Roster(Team(ward([nurse("Ann", balance: 5), nurse("Bo")], 1)))
-  roster.book([ann], days(0, 1))
-  roster.book([bo], days(2, 4))
+  roster.book([ann], days(0, 1), is_promise: false)
+  roster.book([bo], days(2, 4), is_promise: false)
 
   expect find(roster, [ann], days(0, 6)) == [
     Blocker { cause: :short_of(0), days: [2, 3] },
@@ -24,7 +24,7 @@ test "a couple is blocked by either partner's balance" {
 
 test "nobody is blocked on a day when they aren't due in" {
   var roster = Roster(Team(ward([part_timer("Ann", balance: 3), nurse("Bo")], 1)))
-  roster.book([ann], days(2, 5))
+  roster.book([ann], days(2, 5), is_promise: false)
   expect find(roster, [ann], days(1, 10)) == [
     Blocker { cause: :already_away(ann), days: [2] },
     Blocker { cause: :over_balance(ann), days: [6, 7] },

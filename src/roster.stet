@@ -243,14 +243,9 @@ internal fn Roster.is_open(self, party: [MemberId], day: Day) -> Bool {
     and @team.skills.all(skill => not @would_be_short(skill, day, party))
 }
 
-internal fn Roster.fits(self, party: [MemberId], span: Span) -> Bool {
-  claim result == @allows(party, span.start, span.end)
-
-  party.all(member => @cost_after_promises(member, span) <= @days_left(member))
-    and every day in span.start..span.end { @is_open(party, day) }
-}
-
-internal fn Roster.book(edit self, party: [MemberId], span: Span, is_promise: Bool = false) {
+// Gives `party` these dates, and charges each for the days that they needed. A promise also takes
+// its days out of `needed`, so later requests skip them, and aren't blocked by them.
+internal fn Roster.book(edit self, party: [MemberId], span: Span, is_promise: Bool) {
   proved require @allows(party, span.start, span.end)
   claim @is_after_booking(old self, party, span, is_promise)
 

@@ -3,7 +3,8 @@
 import time { Date }
 import ../vacation_rounds { Team, report, settle }
 import ./plan { Count, Cover, Dates, Name, Names, Person, Plan, Positive, Request }
-import ./team { Day, Span }
+import ./roster { Roster }
+import ./team { Day, MemberId, Span }
 
 // Their MemberIds, in a plan that lists them first, and in this order.
 pub const ann = 0
@@ -51,3 +52,9 @@ pub fn ward(people: List<Person>, minimum: Count, requests: List<Request> = []) 
 }
 
 pub fn report_on(plan: Plan) -> Text { report(settle(Team(plan))) }
+
+// Says whether the roster's balances and days have room for `party` to take all of `span`.
+pub fn fits(roster: Roster, party: [MemberId], span: Span) -> Bool {
+  party.all(member => roster.cost_after_promises(member, span) <= roster.days_left(member))
+    and span.days().all(day => roster.is_open(party, day))
+}
