@@ -2,7 +2,7 @@
 import ./blockers { Blocker }
 import ./plan { Positive }
 import ./roster { Roster, days_needed, is_needed }
-import ./team { Day, MemberId, TeamRequest, Span, days_before_promises, is_absent }
+import ./team { Day, MemberId, Span, TeamRequest, days_before_promises, is_absent }
 
 // A span may begin or end with days that its request skips, since none of its people needs them.
 // Which those are depends on the promises before it, so an Answer lists the days that it has.

@@ -113,7 +113,6 @@ test "a dash neither shows a month, nor is explained unless it's shown" {
     """
 }
 
-// In a period that runs over New Year, such plans were accepted before there were dashes.
 test "someone who joined in January has no row in December" {
   people: List<Person> = [nurse("Ann"), Person { ..nurse("Bo"), joined: 2028 }]
   text = calendar_of(Plan {

@@ -5,7 +5,7 @@ part proofs/fair_order
 
 import ./roster { days_needed, days_off, is_needed }
 import ./rounds { Decision, Settlement, still_needs, was_served }
-import ./team { MemberId, TeamRequest, Span, Team, are_apart }
+import ./team { MemberId, Span, Team, TeamRequest, are_apart }
 
 // Says that deciding `request` in `round`, after the `earlier` decisions, wrongs nobody. It's
 // ready, it doesn't jump the queue, and no round has ended while someone could still choose.

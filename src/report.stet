@@ -7,7 +7,7 @@ import ./calendar
 import ./roster { Roster }
 import ./rotation
 import ./rounds { Decision, Settlement }
-import ./team { Day, TeamRequest, Span, Team }
+import ./team { Day, Span, Team, TeamRequest }
 
 pub fn report(settlement: Settlement) -> Text {
   sections = short_section(settlement.roster.team)

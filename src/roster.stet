@@ -2,7 +2,7 @@
 // balances hold whatever order the requests are taken in.
 part proofs/less_room, proofs/paid_days, proofs/short_days
 
-import ./team { Day, Member, MemberId, TeamRequest, Skill, Span, Team, is_due_in }
+import ./team { Day, Member, MemberId, Skill, Span, Team, TeamRequest, is_due_in }
 
 pub type Roster {
   pub readonly team: Team,

@@ -1,4 +1,5 @@
-// The library's entry point, which settles all of a team's requests.
+// Settles all of a team's requests: first the promises, and then the rest in rounds. The rules are
+// the claims on Settlement, and the theorems that follow from them are in proofs/.
 part proofs/days_together, proofs/promised_days, proofs/turn_order
 
 import ./answers { Answer, BlockedChoice }

@@ -28,10 +28,10 @@ internal fn Span.days(self) -> List<Day> {
 pub data Member {
   name: Text,
   balance: Count,
-  first_day: Day,  // the first on which they're on the team
-  end_day: Day,  // the one after their last
-  due_in: List<Bool>,  // for each Day, whether they'd be at work if they had no leave
-  absent: List<Bool>,  // for each Day, whether the plan's `away` has it, even if they never work it
+  first_day: Day,          // the first on which they're on the team
+  end_day: Day,            // the one after their last
+  due_in: List<Bool>,      // for each Day, whether they'd be at work if they had no leave
+  absent: List<Bool>,      // for each Day, whether it's in their `away`, even if they never work it
   wait_starts: List<Int>,  // each earlier year after which they began to wait, latest first
 }
 
@@ -85,13 +85,6 @@ pub spec fn is_day_before_promises(members: [Member], party: [MemberId], day: In
   any member in party { is_due_in(members, member, day) }
 }
 
-pub fn Team.days_of(self, party: [MemberId], span: Span) -> List<Day> {
-  claim result
-    == range_list(span.start, span.end).filter(day => is_day_before_promises(@members, party, day))
-
-  days_before_promises(@members, party, span)
-}
-
 internal fn days_before_promises(members: [Member], party: [MemberId], span: Span) -> List<Day> {
   claim result
     == range_list(span.start, span.end).filter(day => is_day_before_promises(members, party, day))
@@ -105,16 +98,26 @@ fn has_day_before_promises(members: [Member], party: [MemberId], day: Day) -> Bo
   party.any(member => members[member].due_in[day])
 }
 
-// Counts the days from `start` up to `end` on which someone is due in.
-spec fn days_due(members: [Member], member: Int, start: Int, end: Int) -> Int {
-  range_list(start, end).count(day => is_due_in(members, member, day))
+// Lists the days in `span` on which any of `party` is due in. This is for other projects, and it
+// ignores promises, so it may have days that a request skips. `Answer.days` has those of a grant.
+pub fn Team.days_of(self, party: [MemberId], span: Span) -> List<Day> {
+  claim result
+    == range_list(span.start, span.end).filter(day => is_day_before_promises(@members, party, day))
+
+  days_before_promises(@members, party, span)
 }
 
-// Returns how much of their balance someone would pay for `span`, if none of it were promised.
+// Counts the days in `span` on which someone is due in. This is for other projects, and it ignores
+// promises, so it's more than they'd pay if `span` runs over one. `Answer.costs` has what they pay.
 pub fn Team.cost(self, member: MemberId, span: Span) -> Size {
   claim result == days_due(@members, member, span.start, span.end)
 
   @members[member].due_in[span.start..span.end].count(is_due => is_due)
+}
+
+// Counts the days from `start` up to `end` on which someone is due in.
+spec fn days_due(members: [Member], member: Int, start: Int, end: Int) -> Int {
+  range_list(start, end).count(day => is_due_in(members, member, day))
 }
 
 // Says that two spans have no day in common on which this member is due in.

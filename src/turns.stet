@@ -2,7 +2,7 @@
 import ./fairness { Standing }
 import ./roster { Roster }
 import ./rotation { Wait }
-import ./team { MemberId, TeamRequest, Span }
+import ./team { MemberId, Span, TeamRequest }
 
 // Returns the position in `open` of the next request to decide, or none if the round is over.
 // `open` is in order of rank, and `served` says who has been granted something in this round.
