@@ -23,7 +23,6 @@ These are the ones that neither SPEC.md nor README.md gives.
 
 ### Waiting for a peak week
 - A plan's year is the one in which its period starts.
-- Someone with no `peak_years`, `joined` or `first_day` has waited longest of all.
 - A newcomer waits as if they'd had a peak week in the year before that of their `joined` or `first_day`,
   so they can tie with last year's winners. Someone who joins after the plan's year waits as if they'd
   joined in it.
@@ -57,7 +56,6 @@ These are the ones that neither SPEC.md nor README.md gives.
 ### Reading a plan
 - Names and skills match whatever spaces are around them, and whatever their case. Case matches by
   Unicode's default rules, which don't pair Turkish İ with i.
-- Holidays outside the period are ignored.
 - Whether a request is entered twice goes by the days on which its people are due in, promised or not.
   So with the 2nd promised, requests for 2 to 6 and for 3 to 6 are separate.
 - Besides the mistakes that README.md gives, a plan is rejected whole if it has:
@@ -68,6 +66,7 @@ These are the ones that neither SPEC.md nor README.md gives.
     one in `peak_years`, even in a second plan for the year.
   - a request or a promise that names an unknown person, or someone twice. An empty `fallbacks` is no
     fallback, so a promise may have it.
-- A message about one person's fields names them. If a plan can be read, the mistake that's reported
-  before any other is the first minimum whose `weekdays` has a day outside `workdays`, with the first such
-  day. That's so even if the minimum is 0. A holiday isn't such a day.
+- If a plan can be read, the mistake that's reported before any other is the first minimum whose
+  `weekdays` has a day outside `workdays`, with the first such day. That's so even if the minimum is 0,
+  and a holiday isn't such a day. A message names the person if it's about their `works`, years, joining
+  or leaving, or about dates on which they aren't on the team or due in.
